@@ -5,6 +5,7 @@ import cli
 import io
 import system
 import ./header
+import ./python
 
 // Rebuilds source from a file that Python 3.11 compiled, and lists what it can't recover.
 data Options { file: cli.File }
@@ -18,6 +19,10 @@ fn refuse(file: cli.File, reason: Str) -> u8 {
 fn main() -> u8 {
   options = cli.read<Options>("rebuild") catch e { return cli.report(e) }
   file = io.read(options.file.path()) catch e { return io.report(2, "rebuild: {e}") }
-  _ = header.strip(file) catch e { return refuse(options.file, "{e}") }
+  marshaled = header.strip(file) catch e { return refuse(options.file, "{e}") }
+  _ = python.load_checked(marshaled) catch e {
+    return refuse(options.file, "it's damaged: {e.reason}")
+  }
+
   0
 }

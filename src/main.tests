@@ -23,3 +23,11 @@ test "a missing file is reported" with scenarios {
       == CommandResult { exit_code: 2, stderr: "rebuild: \"x\": no such file or folder\n" }
   })
 }
+
+test "a damaged file is refused" with scenarios {
+  with_tool(() => {
+    write_file("lost.pyc", concat([[0xa7, 0x0d], "\r\n", [u8(0); 12]]))
+    expect run_command("lost.pyc")
+      == refusal("it's damaged: EOFError: EOF read where object expected")
+  })
+}

@@ -1,0 +1,111 @@
+// A Python code object, as plain data. There's one for a module, and one for each class body,
+// function, lambda and comprehension in it.
+
+// Two constants are equal only if they have the same type and bits, so 1 isn't 1.0 or True, and
+// 0.0 isn't -0.0.
+pub type Constant =
+  | nothing
+  | ellipsis
+  | boolean(Bool)
+  | integer(hex: Text)
+  | real(bits: u64)
+  | complex(real_bits: u64, imaginary_bits: u64)
+  | string(utf8: List<u8>)  // Python allows lone surrogates, so this may not be a valid Text.
+  | binary(List<u8>)
+  | tuple(List<Constant>)
+  | frozen_set(sorted: List<Constant>)
+  | child(nth: Size)  // One of the code objects directly inside this one.
+
+// Where in the lost source an instruction came from. A file may leave the columns out.
+pub data Position { line: Int, end_line: Int?, column: Int?, end_column: Int? }
+
+pub data Instruction {
+  offset: Size,
+  name: Text,
+  argument: Int?,
+  meaning: Text,  // What dis says the argument stands for.
+  target: Int?,   // The offset that a jump goes to.
+  position: Position?,
+}
+
+pub data Code {
+  name: Text,
+  qualified_name: Text,
+  flags: u32,
+  positional_count: Size,
+  positional_only_count: Size,
+  keyword_only_count: Size,
+  bytecode: List<u8>,
+  exception_table: List<u8>,
+  constants: List<Constant>,
+  names: List<Text>,
+  local_names: List<Text>,
+  cell_names: List<Text>,
+  free_names: List<Text>,
+
+  // The rest describes what's above, or says where it came from.
+  instructions: List<Instruction>,
+  handlers: List<Text>,  // The rows of the exception table.
+  first_line: Int,
+  descendant_count: Size,
+}
+
+pub table Kind  | noun: Str {
+  module        | "module"
+  class         | "class"
+  function      | "function"
+  lambda        | "lambda"
+  comprehension | "comprehension"
+}
+
+pub table Flag       | bit: u32 {
+  optimized          | 0x1
+  extra_positional   | 0x4
+  extra_keywords     | 0x8
+  coroutine          | 0x80
+  async_generator    | 0x200
+  future_annotations | 0x100_0000
+}
+
+pub fn Code.has(self, flag: Flag) -> Bool { (@flags & flag.bit) != 0 }
+
+pub fn Code.kind(self) -> Kind {
+  if not @has(:optimized) {
+    return if @name == "<module>" { :module } else { :class }
+  }
+
+  match @name {
+    "<lambda>" => :lambda
+    "<listcomp>" | "<setcomp>" | "<dictcomp>" | "<genexpr>" => :comprehension
+    else => :function
+  }
+}
+
+// A lambda or a comprehension is written inside an expression, and has no statement of its own.
+pub fn Code.is_inline(self) -> Bool { @kind() is :lambda | :comprehension }
+
+// dis steps over the caches that follow some instructions. A compiler leaves them zero, so anything
+// else there could be an instruction that's hidden from the listing.
+pub fn Code.is_fully_listed(self) -> Bool {
+  listed = Set.of(@instructions.map(instruction => instruction.offset))
+  for offset, byte in @bytecode {
+    if byte != 0 and not listed.has(offset - offset % 2) { return false }
+  }
+
+  true
+}
+
+// A file's code objects are kept in one list, with the module first and each one followed by its
+// descendants. A code object's id is its place in that list.
+pub fn children(codes: [Code], id: Size) -> List<Size> {
+  var ids = List<Size>(), next = id + 1
+  while next <= id + codes[id].descendant_count {
+    ids.push(next)
+    next += 1 + codes[next].descendant_count
+  }
+
+  ids
+}
+
+// Returns a code object and all of its descendants.
+pub fn family(codes: [Code], id: Size) -> [Code] { codes[id..id + 1 + codes[id].descendant_count] }

@@ -1,0 +1,28 @@
+// What this program asks of Python 3.11. python.py answers the port, inside a sandbox.
+import ./code { Code }
+
+pub data Rejected { reason: Text }
+
+pub port Python {
+  // Unmarshals a module and lists its code objects, without running any of them.
+  load(marshaled: [u8]) readonly -> List<Code> fails Rejected
+
+  // Compiles a module without running it, and marshals the result.
+  compile(source: Str) readonly -> List<u8> fails Rejected
+}
+
+// Loads a module that may have been damaged or tampered with.
+pub fn load_checked(marshaled: [u8]) -> List<Code> {
+  codes = Python.load(marshaled)
+  if codes[0].kind() is not :module { fail Rejected { reason: "its code isn't a module's" } }
+  for id, code in codes {
+    if id > 0 and code.kind() is :module { fail Rejected { reason: "it has a module inside it" } }
+    if not code.is_fully_listed() {
+      fail Rejected { reason: "{code.qualified_name} has instructions that dis doesn't list" }
+    }
+  }
+
+  codes
+}
+
+pub fn compile_and_load(source: Str) -> List<Code> { Python.load(Python.compile(source)) }
