@@ -1,13 +1,15 @@
 """The Python side of python.stet. Nothing here runs the code that it's given."""
+import ast
 import builtins
 import dis
 import marshal
+import math
 import struct
 import sys
 import types
 import warnings
 
-from stet import Code, Constant, Instruction, Position, Rejected
+from stet import Code, Constant, Instruction, Position, Rejected, Token
 
 if sys.implementation.name != "cpython" or sys.version_info[:2] != (3, 11):
     raise RuntimeError("this program has to be built with CPython 3.11")
@@ -17,6 +19,15 @@ warnings.simplefilter("ignore")
 
 # dis writes every number in decimal, however long it is.
 sys.set_int_max_str_digits(0)
+
+# ast.unparse takes three frames for each level of a tree, and Python compiles 3,000 levels.
+sys.setrecursionlimit(10_000)
+
+# By default, Python refuses a decimal literal of more than 4,300 digits.
+MAX_DECIMAL_BITS = 14_000
+
+# ast.unparse escapes this character wherever the source has it, so it can mark our own additions.
+MARK = "\0"
 
 # Stet doesn't accept a result that nests much deeper than this.
 MAX_CONSTANT_DEPTH = 100
@@ -34,6 +45,13 @@ def load(marshaled):
             raise ValueError("there's no code object")
         return describe_family(module)
     except Exception as error:  # Damage can surface as almost any exception.
+        raise rejected(error)
+
+
+def unparse(tokens):
+    try:
+        return ast.unparse(build_tree(tokens)).replace("@" + MARK, "")
+    except (SyntaxError, ValueError, RecursionError, MemoryError) as error:
         raise rejected(error)
 
 
@@ -138,3 +156,81 @@ def describe_instruction(code, instruction):
         target=instruction.argval if is_jump else None,
         position=None if line is None else Position(line, end_line, column, end_column),
     )
+
+
+def build_tree(tokens):
+    stack = []
+
+    def take(count):
+        parts = stack[len(stack) - count :]
+        del stack[len(stack) - count :]
+        return parts
+
+    for token in tokens:
+        match token:
+            case Token.node(name, field_count):
+                stack.append(getattr(ast, name)(*take(field_count), lineno=0))
+            case Token.list(size):
+                stack.append(take(size))
+            case Token.absent:
+                stack.append(None)
+            case Token.number(number):
+                stack.append(number)
+            case Token.identifier(name):
+                # ast.unparse would print anything as a name, even a line of code.
+                if name != "*" and not all(part.isidentifier() for part in name.split(".")):
+                    raise ValueError(f"{name!r} isn't a name")
+                stack.append(name)
+            case Token.literal(constant):
+                stack.append(literal(constant))
+            case Token.annotation(source):
+                stack.append(ast.parse(source, mode="eval").body)
+            case Token.comment(line):
+                stack.append(ast.Name(MARK + line))
+
+    (tree,) = stack
+    return tree
+
+
+def float_of(bits):
+    return struct.unpack(">d", bits.to_bytes(8))[0]
+
+
+def is_negative(number):
+    return math.copysign(1, number) < 0
+
+
+def signed(negative, magnitude):
+    """Source has no negative literals, and ast.unparse leaves out the parentheses that one needs."""
+    return ast.UnaryOp(ast.USub(), magnitude) if negative else magnitude
+
+
+def literal(constant):
+    match constant:
+        case Constant.nothing:
+            return ast.Constant(None)
+        case Constant.ellipsis:
+            return ast.Constant(...)
+        case Constant.boolean(value) | Constant.binary(value):
+            return ast.Constant(value)
+        case Constant.string(utf8):
+            return ast.Constant(utf8.decode("utf-8", "surrogatepass"))
+        case Constant.integer(digits):
+            number = int(digits, 16)
+            is_long = number.bit_length() > MAX_DECIMAL_BITS
+            return signed(number < 0, ast.Name(hex(abs(number))) if is_long else ast.Constant(abs(number)))
+        case Constant.real(bits):
+            number = float_of(bits)
+            return signed(is_negative(number), ast.Constant(abs(number)))
+        case Constant.complex(real_bits, imaginary_bits):
+            real, imaginary = float_of(real_bits), float_of(imaginary_bits)
+            magnitude = ast.Constant(complex(0, abs(imaginary)))
+            if real == 0 and is_negative(real) == is_negative(imaginary):
+                return signed(is_negative(real), magnitude)
+            operator = ast.Sub() if is_negative(imaginary) else ast.Add()
+            return ast.BinOp(literal(Constant.real(real_bits)), operator, magnitude)
+        case Constant.tuple(items):
+            return ast.Tuple([literal(item) for item in items])
+        case Constant.frozen_set(items):
+            return ast.Set([literal(item) for item in items])
+    raise ValueError("a code object has no literal")

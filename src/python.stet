@@ -1,11 +1,25 @@
 // What this program asks of Python 3.11. python.py answers the port, inside a sandbox.
-import ./code { Code }
+import ./code { Code, Constant }
 
 pub data Rejected { reason: Text }
+
+// One step in building an ast tree on a stack. The first two take their parts off the stack.
+pub type Token =
+  | node(class: Text, field_count: Size)
+  | list(size: Size)
+  | absent
+  | number(Int)
+  | identifier(Text)
+  | literal(Constant)
+  | annotation(source: Text)
+  | comment(line: Text)
 
 pub port Python {
   // Unmarshals a module and lists its code objects, without running any of them.
   load(marshaled: [u8]) readonly -> List<Code> fails Rejected
+
+  // Builds a tree from the tokens, and prints it.
+  unparse(tokens: [Token]) readonly -> Text fails Rejected
 
   // Compiles a module without running it, and marshals the result.
   compile(source: Str) readonly -> List<u8> fails Rejected
