@@ -16,6 +16,11 @@ pub type Constant =
   | frozen_set(sorted: List<Constant>)
   | child(nth: Size)  // One of the code objects directly inside this one.
 
+pub fn Constant.text(self) -> Text? {
+  :string(utf8) = self else return none
+  utf8.utf8()
+}
+
 // Where in the lost source an instruction came from. A file may leave the columns out.
 pub data Position { line: Int, end_line: Int?, column: Int?, end_column: Int? }
 

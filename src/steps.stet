@@ -1,0 +1,372 @@
+// Turns instructions into steps, which are closer to the source. Each of the compiler's fixed
+// idioms becomes one step, and a jump's target is a step's index.
+//
+// This and the reader only propose source. Anything that they overlook makes the recompiled code
+// differ, so it can't end up verified.
+import ./code as codes { Code, Constant, Instruction }
+import ./syntax { Comparison, Container, Expr, Operator, Suspension, Unary }
+
+// A step that takes operands off the stack and leaves a result.
+pub type Computation =
+  | load(Expr)
+  | push_null  // It lies below a function that's about to be called.
+  | load_build_class
+  | load_assertion_error
+  | attribute(Text)
+  | method(Text)
+  | subscript
+  | slice(has_step: Bool)
+  | unary(Unary)
+  | binary(Operator)
+  | compare(Comparison)
+  | compare_and_go_on(Comparison)  // The `a < b` of `a < b < c`.
+  | call(count: Size, keywords: List<Text>)
+  | call_unpacked(has_keywords: Bool)
+  | build(Container, count: Size)
+  | append
+  | extend
+  | list_to_tuple
+  | build_dictionary(count: Size)
+  | build_from_keys(count: Size)
+  | add_entry
+  | update
+  | format(conversion: u8?, has_format: Bool)
+  | join(count: Size)
+  | walrus(Text)
+  | suspend(Suspension)
+  | make_function(id: Size, flags: Size)
+
+pub type Place = variable(Text) | attribute(Text) | subscript
+
+pub type Op =
+  | compute(Computation)
+  | store(Place)
+  | delete(Place)
+  | unpack(count: Size, starred: Size?)
+  | augment(Operator)
+  | duplicate
+  | swap(count: Size)
+  | pop
+  | nop
+  | collect  // Adds to a comprehension's result.
+  | return_value
+  | raise(count: Size)
+  | import_module(Text)
+  | import_name(Text)
+  | import_star
+  | jump(target: Size, is_written: Bool)  // `break` is written, and the jump over an `else` isn't.
+  | branch(target: Size, when: Bool, keeps_value: Bool)
+  | next_item(target: Size)
+  | unsupported
+
+pub data Step { op: Op, offset: Size }
+
+pub fn Op.target(self) -> Size? {
+  match self {
+    :jump(target, _) | :branch(target, _, _) | :next_item(target) => target
+    else => none
+  }
+}
+
+// Running off the end of a body is a jump to the index after the last step.
+pub fn decode(all: [Code], id: Size) -> List<Step> {
+  code = all[id]
+  instructions = code.instructions.filter(instruction => not is_bookkeeping(instruction.name))
+  var decoder = Decoder {
+    code,
+    children: codes.children(all, id),
+    instructions,
+    shapes: instructions.map(shape),
+  }
+
+  for index, instruction in instructions {
+    if instruction.target is some(target) {
+      decoder.sources.get_or_insert(instructions.partition_point(each => each.offset < target), [])
+        .push(index)
+    }
+  }
+
+  while decoder.at < instructions.size { decoder.at += decoder.decode_next() }
+  var steps = without_cleanups(decoder.steps, decoder.cleanups)
+  steps = without_copied_endings(steps, code.bytecode.size)
+  steps.map(step => Step { ..step, op: retargeted(step.op, steps) })
+}
+
+// The compiler adds these wherever the source calls for them, so they say nothing new about it.
+fn is_bookkeeping(name: Str) -> Bool {
+  name is "RESUME" | "EXTENDED_ARG" | "PRECALL" | "MAKE_CELL" | "COPY_FREE_VARS" | "GET_ITER"
+    | "SETUP_ANNOTATIONS" | "ASYNC_GEN_WRAP"
+}
+
+// An instruction's name, as the patterns in `decode_next` spell it.
+fn shape(instruction: Instruction) -> Text {
+  match instruction.name {
+    "COPY" | "SWAP" | "GET_AWAITABLE" => "{instruction.name} {instruction.argument else 0}"
+    "STORE_FAST" | "STORE_NAME" | "STORE_GLOBAL" | "STORE_DEREF" => "STORE"
+    "COMPARE_OP" | "IS_OP" | "CONTAINS_OP" => "COMPARE"
+    else => instruction.name.replace("_FORWARD", "").replace("_BACKWARD", "")
+  }
+}
+
+// The instruction that tidies up when a chained comparison turns out false partway through.
+data Cleanup { offset: Size, is_in_test: Bool }
+
+// While it decodes, targets are still offsets.
+type Decoder {
+  code: read Code,
+  children: List<Size>,
+  instructions: [Instruction],
+  shapes: List<Text>,
+  sources: Map<Size, List<Size>> = Map(),  // The jumps to each instruction.
+  at: Size = 0,
+  steps: List<Step> = [],
+  cleanups: List<Cleanup> = [],
+}
+
+// Adds a step, and returns the number of instructions that it stands for.
+fn Decoder.add(edit self, take op: Op?, count: Size = 1) -> Size {
+  @steps.push(Step { op: op else :unsupported, offset: @instructions[@at].offset })
+  count
+}
+
+fn Decoder.compute(edit self, take computation: Computation?, count: Size = 1) -> Size {
+  known = computation else return @add(none)
+  @add(:compute(known), count)
+}
+
+// Decodes the idiom or instruction that comes next, and returns its length.
+fn Decoder.decode_next(edit self) -> Size {
+  instructions = @instructions
+  ahead = instructions[@at..]
+  first = ahead[0]
+  match copy @shapes[@at..].first_items(5) {
+    ["RETURN_GENERATOR", "POP_TOP", ..] => 2
+    // This drops an iterator before a `return`, or a package on the way to its module.
+    ["SWAP 2", "POP_TOP", ..] => 2
+    // An augmented assignment reads its target, and then stores to the same place.
+    ["COPY 1", "LOAD_ATTR", ..] => 1
+    ["COPY 2", "COPY 2", "BINARY_SUBSCR", ..] => 2
+    ["BINARY_OP", "STORE", ..] if is_in_place(first) => @add(augmentation(first), 2)
+    ["BINARY_OP", "SWAP 2", "STORE_ATTR", ..] if is_in_place(first) => @add(augmentation(first), 3)
+    ["BINARY_OP", "SWAP 3", "SWAP 2", "STORE_SUBSCR", ..] if is_in_place(first) =>
+      @add(augmentation(first), 4)
+    ["COPY 1", "STORE", ..] => @compute(:walrus(ahead[1].meaning), 2)
+    ["KW_NAMES", "CALL", ..] => @compute(keyword_call(@constant(first), ahead[1]), 2)
+    ["LOAD_CONST", "MAKE_FUNCTION", ..] => @compute(@function(first, ahead[1]), 2)
+    ["GET_YIELD_FROM_ITER", "LOAD_CONST", "SEND", "YIELD_VALUE", "JUMP_NO_INTERRUPT"] =>
+      @compute(:suspend(:delegate), 5)
+    ["GET_AWAITABLE 0", "LOAD_CONST", "SEND", "YIELD_VALUE", "JUMP_NO_INTERRUPT"] =>
+      @compute(:suspend(:wait), 5)
+    ["SWAP 2", "COPY 2", "COMPARE", "POP_JUMP_IF_FALSE" | "JUMP_IF_FALSE_OR_POP", ..] => {
+      offset = offset_of_target(ahead[3]) else return @add(none)
+      @cleanups.push(Cleanup { offset, is_in_test: ahead[3].name.starts_with("POP") })
+      @compute(comparison(ahead[2]).map(found => Computation.compare_and_go_on(found)), 4)
+    }
+    // A class whose methods use super() ends in this way.
+    ["LOAD_CLOSURE", "COPY 1", "STORE", "RETURN_VALUE", ..] =>
+      @add(:jump(@code.bytecode.size, false), 4)
+    ["LOAD_CONST", "RETURN_VALUE", ..] if @is_ending() =>
+      @add(:jump(@code.bytecode.size, @is_written()), 2)
+    ["POP_JUMP_IF_NONE" | "POP_JUMP_IF_NOT_NONE", ..] => {
+      _ = @compute(:load(:constant(:nothing)))
+      _ = @compute(:compare(:same))
+      when = not first.name.ends_with("NOT_NONE")
+      @add(offset_of_target(first).map(target => Op.branch(target, when, false)))
+    }
+    ["LOAD_GLOBAL", ..] => {
+      if first.meaning.starts_with("NULL + ") { _ = @compute(:push_null) }
+      @compute(:load(:name(first.meaning.trim_prefix("NULL + "))))
+    }
+    else => @add(@single_op())
+  }
+}
+
+fn Decoder.single_op(self) -> Op? {
+  instruction = @instructions[@at]
+  shape = @shapes[@at]
+  count = try Size.of(instruction.argument else 0)
+  if @computation(shape, instruction, count) is some(found) { return :compute(found) }
+
+  match shape {
+    "STORE" => :store(:variable(instruction.meaning))
+    "STORE_ATTR" => :store(:attribute(instruction.meaning))
+    "STORE_SUBSCR" => :store(:subscript)
+    "DELETE_FAST" | "DELETE_NAME" | "DELETE_GLOBAL" | "DELETE_DEREF" =>
+      :delete(:variable(instruction.meaning))
+    "DELETE_ATTR" => :delete(:attribute(instruction.meaning))
+    "DELETE_SUBSCR" => :delete(:subscript)
+    "UNPACK_SEQUENCE" => :unpack(count, none)
+    "UNPACK_EX" => :unpack(count % 256 + 1 + count / 256, count % 256)
+    "COPY 1" => :duplicate
+    "SWAP 2" | "SWAP 3" => :swap(count)
+    "POP_TOP" => :pop
+    "NOP" => :nop
+    "LIST_APPEND" | "SET_ADD" | "MAP_ADD" => :collect
+    "RETURN_VALUE" => :return_value
+    "RAISE_VARARGS" => :raise(count)
+    "IMPORT_NAME" => :import_module(instruction.meaning)
+    "IMPORT_FROM" => :import_name(instruction.meaning)
+    "IMPORT_STAR" => :import_star
+    "JUMP" => :jump(try offset_of_target(instruction), @is_written())
+    "POP_JUMP_IF_TRUE" => :branch(try offset_of_target(instruction), true, false)
+    "POP_JUMP_IF_FALSE" => :branch(try offset_of_target(instruction), false, false)
+    "JUMP_IF_TRUE_OR_POP" => :branch(try offset_of_target(instruction), true, true)
+    "JUMP_IF_FALSE_OR_POP" => :branch(try offset_of_target(instruction), false, true)
+    "FOR_ITER" => :next_item(try offset_of_target(instruction))
+    else => none
+  }
+}
+
+fn Decoder.computation(self, shape: Str, instruction: Instruction, count: Size) -> Computation? {
+  match shape {
+    "LOAD_CONST" => :load(:constant(try @constant(instruction)))
+    "LOAD_FAST" | "LOAD_NAME" | "LOAD_DEREF" | "LOAD_CLASSDEREF" | "LOAD_CLOSURE" =>
+      :load(:name(instruction.meaning))
+    "PUSH_NULL" => :push_null
+    "LOAD_BUILD_CLASS" => :load_build_class
+    "LOAD_ASSERTION_ERROR" => :load_assertion_error
+    "LOAD_ATTR" => :attribute(instruction.meaning)
+    "LOAD_METHOD" => :method(instruction.meaning)
+    "BINARY_SUBSCR" => :subscript
+    "BUILD_SLICE" => :slice(count == 3)
+    "UNARY_POSITIVE" => :unary(:plus)
+    "UNARY_NEGATIVE" => :unary(:minus)
+    "UNARY_INVERT" => :unary(:invert)
+    "UNARY_NOT" => :unary(:negate)
+    "BINARY_OP" => :binary(try operator(instruction.meaning))
+    "COMPARE" => :compare(try comparison(instruction))
+    "CALL" => :call(count, [])
+    "CALL_FUNCTION_EX" => :call_unpacked(count == 1)
+    "BUILD_TUPLE" => :build(:tuple, count)
+    "BUILD_LIST" => :build(:list, count)
+    "BUILD_SET" => :build(:set, count)
+    "LIST_APPEND" | "SET_ADD" if count == 1 => :append
+    "LIST_EXTEND" | "SET_UPDATE" => :extend
+    "LIST_TO_TUPLE" => :list_to_tuple
+    "BUILD_MAP" => :build_dictionary(count)
+    "BUILD_CONST_KEY_MAP" => :build_from_keys(count)
+    "MAP_ADD" if count == 1 => :add_entry
+    "DICT_UPDATE" | "DICT_MERGE" => :update
+    "FORMAT_VALUE" => :format(conversion(count % 4), (count & 4) != 0)
+    "BUILD_STRING" => :join(count)
+    "YIELD_VALUE" => :suspend(:give)
+    else => none
+  }
+}
+
+table conversion(number: Int) -> u8? {
+  1    => 's'
+  2    => 'r'
+  3    => 'a'
+  else => none
+}
+
+fn offset_of_target(instruction: Instruction) -> Size? { Size.of(try instruction.target) }
+
+fn operator(symbol: Str) -> Operator? { Operator.all.first_where(each => each.symbol == symbol) }
+
+fn is_in_place(instruction: Instruction) -> Bool { instruction.meaning.ends_with("=") }
+
+fn augmentation(instruction: Instruction) -> Op? {
+  :augment(try operator(instruction.meaning.trim_suffix("=")))
+}
+
+fn comparison(instruction: Instruction) -> Comparison? {
+  is_negated = instruction.argument == 1
+  match instruction.name {
+    "IS_OP" => if is_negated { :not_same } else { :same }
+    "CONTAINS_OP" => if is_negated { :not_inside } else { :inside }
+    else => Comparison.all.first_where(each => each.symbol == instruction.meaning)
+  }
+}
+
+fn keyword_call(names: Constant?, call: Instruction) -> Computation? {
+  :tuple(items) = try names else return none
+  count = try Size.of(try call.argument)
+  keywords = items.filter_map(item => item.text())
+  if keywords.size != items.size or keywords.size > count { return none }
+  :call(count, keywords)
+}
+
+fn Decoder.constant(self, instruction: Instruction) -> Constant? {
+  @code.constants.get(try instruction.argument)
+}
+
+fn Decoder.function(self, load: Instruction, make: Instruction) -> Computation? {
+  :child(nth) = try @constant(load) else return none
+  :make_function(@children[nth], try Size.of(try make.argument))
+}
+
+// Says whether the LOAD_CONST and RETURN_VALUE that come next stand for reaching the end of the
+// body. The compiler copies that pair in place of a jump to it, even for a `break`.
+fn Decoder.is_ending(self) -> Bool {
+  load = @instructions[@at]
+  if @constant(load) != :nothing or @sources.has(@at + 1) or @code.is_inline() { return false }
+  @code.kind() is not :function or not @is_written() or width(load) == "break".size
+}
+
+fn width(instruction: Instruction) -> Int? {
+  position = try instruction.position
+  if position.end_line != position.line { return none }
+  (try position.end_column) - (try position.column)
+}
+
+// Guesses whether the next instruction comes from a statement of its own. One that the compiler
+// added has no position, or that of an instruction which leads to it.
+fn Decoder.is_written(self) -> Bool {
+  position = @instructions[@at].position else return false
+
+  // A `break` or a `return` begins by dropping the iterators of the loops that it leaves.
+  var start = @at
+  while start > 0 and @shapes[start - 1] == "POP_TOP" { start -= 1 }
+  if start == 0 or @instructions[start - 1].position == position { return false }
+
+  sources = @sources.get(start) else return true
+  not sources.any(source => @instructions[source].position == position)
+}
+
+fn index_of(steps: [Step], offset: Size) -> Size {
+  steps.partition_point(step => step.offset < offset)
+}
+
+// Leaves out each cleanup and the jump over it, so that a chained comparison is a straight line.
+fn without_cleanups(steps: [Step], cleanups: [Cleanup]) -> List<Step> {
+  var dropped = Set<Int>()
+  for cleanup in cleanups {
+    at = index_of(steps, cleanup.offset)
+    dropped.add(at - 1)
+    if cleanup.is_in_test {
+      dropped.add(at)
+      if steps.get(at - 2)?.op is some(:branch(_, false, _)) { dropped.add(at + 1) }
+    }
+  }
+
+  var kept = List<Step>()
+  for index, step in steps {
+    if not dropped.has(index) or step.op is :unsupported { kept.push(step) }
+  }
+
+  kept
+}
+
+// Each branch that goes to the end of the body gets a copy of the ending. Keeps one of each run of
+// copies, and none of the last.
+fn without_copied_endings(steps: [Step], end: Size) -> List<Step> {
+  ending = Op.jump(end, false)
+  var kept = List<Step>()
+  for index, step in steps {
+    is_copy = step.op == ending and (index + 1 == steps.size or steps[index + 1].op == ending)
+    if not is_copy { kept.push(step) }
+  }
+
+  kept
+}
+
+fn retargeted(op: Op, steps: [Step]) -> Op {
+  match op {
+    :jump(offset, is_written) => :jump(index_of(steps, offset), is_written)
+    :branch(offset, when, keeps_value) => :branch(index_of(steps, offset), when, keeps_value)
+    :next_item(offset) => :next_item(index_of(steps, offset))
+    else => op
+  }
+}
