@@ -89,6 +89,12 @@ pub fn Code.kind(self) -> Kind {
 // A lambda or a comprehension is written inside an expression, and has no statement of its own.
 pub fn Code.is_inline(self) -> Bool { @kind() is :lambda | :comprehension }
 
+// A module or a class stores its docstring with instructions, and so has none here.
+pub fn Code.docstring(self) -> Text? {
+  if @kind() is not :function { return none }
+  (try @constants.first()).text()
+}
+
 // dis steps over the caches that follow some instructions. A compiler leaves them zero, so anything
 // else there could be an instruction that's hidden from the listing.
 pub fn Code.is_fully_listed(self) -> Bool {

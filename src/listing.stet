@@ -1,0 +1,79 @@
+// The annotated listing of a code object that couldn't be recovered.
+import ./code { Code, Instruction }
+import ./compare { Difference }
+import ./steps
+
+pub type Reason =
+  | unsupported
+  | not_understood(offset: Size)  // The instructions are supported, but not in this arrangement.
+  | not_compilable(Text)
+  | differs(Difference, offset: Size?)
+  | differs_in_place
+  | holds_listed(name: Text)
+  | inside_listed
+
+pub fn list(codes: [Code], id: Size, reason: Reason) -> List<Text> {
+  code = codes[id]
+  unsupported = unsupported_offsets(codes, id)
+  var lines: List<Text> = [
+    "NOT RECOVERED: {code.kind().noun} {code.qualified_name}, from line {code.first_line}",
+    "Why: {explain(reason, code, unsupported)}.",
+  ]
+
+  // A docstring is the one constant that no instruction loads.
+  if code.docstring() is some(text) { lines.push("Docstring: {text.words().list().join(" ")}") }
+  lines.push("  line    offset  instruction")
+  lines.append(rows(code, unsupported, reason))
+  for handler in code.handlers { lines.push("An exception from offset {handler}.") }
+  lines
+}
+
+pub fn unsupported_offsets(codes: [Code], id: Size) -> Set<Size> {
+  Set.of(steps.decode(codes, id).filter(step => step.op is :unsupported).map(step => step.offset))
+}
+
+fn explain(reason: Reason, code: Code, unsupported: Set<Size>) -> Text {
+  match reason {
+    :unsupported => {
+      marked = code.instructions.filter(instruction => unsupported.has(instruction.offset))
+      names = Set.of(marked.map(instruction => instruction.name)).keys()
+      "it has unsupported instructions ({names.join(", ")})"
+    }
+    :not_understood(offset) => "no source was found for the instructions around offset {offset}"
+    :not_compilable(error) => "the source that was found can't be compiled ({error})"
+    :differs(difference, _) => "the source that was found compiles to other {difference.noun}"
+    :differs_in_place =>
+      "the source that was found compiles differently among the rest of this file"
+    :holds_listed(name) => "it contains {name}, which wasn't recovered"
+    :inside_listed => "it's part of code that wasn't recovered"
+  }
+}
+
+fn rows(code: Code, unsupported: Set<Size>, reason: Reason) -> List<Text> {
+  claim result.size == code.instructions.size
+
+  targets = Set.of(code.instructions.filter_map(instruction => instruction.target))
+  code.instructions.map(instruction => {
+    row(instruction, targets.has(instruction.offset), note(instruction.offset, unsupported, reason))
+  })
+}
+
+fn note(offset: Size, unsupported: Set<Size>, reason: Reason) -> Str {
+  if unsupported.has(offset) { return "  <-- unsupported" }
+
+  match reason {
+    :not_understood(at) if at == offset => "  <-- not understood"
+    :differs(_, some(at)) if at == offset => "  <-- first difference"
+    else => ""
+  }
+}
+
+fn row(instruction: Instruction, is_target: Bool, note: Str) -> Text {
+  line = if instruction.position is some(position) { "{position.line}" } else { "" }
+  arrow = if is_target { ">>" } else { "  " }
+  offset = "{instruction.offset}"
+  var operation = instruction.name
+  if instruction.argument is some(argument) { operation.add(" {argument}") }
+  if not instruction.meaning.is_empty() { operation.add(" ({instruction.meaning})") }
+  "{line.pad_start(6)} {arrow} {offset.pad_start(6)}  {operation}{note}"
+}

@@ -1,0 +1,30 @@
+import ./python
+
+test "a listing marks jump targets and unsupported instructions" {
+  codes = python.compile_and_load("def f():\n 'Tries\\n  it.'\n try:\n  return 1\n except: raise")
+  expect list(codes, 1, :unsupported).join("\n") == """
+    NOT RECOVERED: function f, from line 1
+    Why: it has unsupported instructions (PUSH_EXC_INFO, COPY, POP_EXCEPT, RERAISE).
+    Docstring: Tries it.
+      line    offset  instruction
+         1         0  RESUME 0
+         3         2  NOP
+         4         4  LOAD_CONST 1 (1)
+         4         6  RETURN_VALUE
+                   8  PUSH_EXC_INFO  <-- unsupported
+         5        10  POP_TOP
+         5        12  RAISE_VARARGS 0
+                  14  COPY 3  <-- unsupported
+                  16  POP_EXCEPT  <-- unsupported
+                  18  RERAISE 1  <-- unsupported
+    An exception from offset 8 up to 14 is handled at 14.
+    """
+}
+
+test "a listing points to where the trouble starts" {
+  codes = python.compile_and_load("x = a or b")
+  expect list(codes, 0, :not_understood(8))
+    .has("     1 >>      8  STORE_NAME 2 (x)  <-- not understood")
+  expect list(codes, 0, :differs(:instructions, 4))
+    .has("     1         4  JUMP_IF_TRUE_OR_POP 1 (to 8)  <-- first difference")
+}
