@@ -1,0 +1,116 @@
+// The last word on what's verified. The rest of the program proposes a text, with a status for each
+// code object, and this compiles that very text and checks every status against the original.
+import ./code { Code, children }
+import ./compare { is_same_code, is_same_family }
+import ./python { Python }
+
+pub type Status =
+  | verified
+  | own_code_matches  // A module or a class is the same, apart from something listed inside it.
+  | listed
+
+// A status that the recompiled text doesn't bear out, for each of these code objects.
+pub data Overstated { ids: List<Size> }
+
+// `twins` says which recompiled code object was made from each original's part of the source.
+pub type Accepted {
+  pub readonly source: Text,
+  pub readonly statuses: List<Status>,
+  pub readonly recompiled: List<Code>,
+  pub readonly twins: List<Size?>,
+}
+
+spec fn is_borne_out(
+  original: [Code],
+  id: Int,
+  status: Status,
+  recompiled: [Code],
+  twin: Size?,
+) -> Bool {
+  if status is :listed { return true }
+  other = twin else return false
+  if id < 0 or id >= original.size or other >= recompiled.size { return false }
+  if status is :own_code_matches {
+    return original[id].flags % 2 == 0 and is_same_code(original[id], recompiled[other])
+  }
+
+  end = id + 1 + original[id].descendant_count
+  other_end = other + 1 + recompiled[other].descendant_count
+  end <= original.size
+    and other_end <= recompiled.size
+    and is_same_family(original[id..end], recompiled[other..other_end])
+}
+
+// Every code object has a status, and none says more than the recompiled code shows.
+pub spec fn Accepted.is_true_of(self, original: [Code]) -> Bool {
+  @statuses.size == original.size
+    and @twins.size == original.size
+    and every id in 0..original.size {
+      is_borne_out(original, id, @statuses[id], @recompiled, @twins[id])
+    }
+}
+
+pub fn accept(original: [Code], source: Str, statuses: [Status]) -> Accepted {
+  require statuses.size == original.size
+  claim if succeeds { result.source == source and result.statuses == statuses }
+  claim if succeeds { result.is_true_of(original) }
+  claim if succeeds {
+    any Python.compile(text) returned marshaled {
+      text == source
+        and any Python.load(loaded) returned codes {
+          loaded == marshaled and codes == result.recompiled
+        }
+    }
+  }
+
+  recompiled = Python.load(Python.compile(source))
+  twins = pair(original, recompiled)
+  var ids = List<Size>()
+  for id, status in statuses {
+    invariant if ids.is_empty() {
+      every done in 0..id {
+        is_borne_out(original, done, statuses[done], recompiled, twins[done])
+      }
+    }
+
+    if not bears_out(original, id, status, recompiled, twins[id]) { ids.push(id) }
+  }
+
+  if not ids.is_empty() { fail Overstated { ids } }
+  Accepted { source, statuses, recompiled, twins }
+}
+
+fn bears_out(original: [Code], id: Size, status: Status, recompiled: [Code], twin: Size?) -> Bool {
+  claim result == is_borne_out(original, id, status, recompiled, twin)
+
+  match (status, twin) {
+    (:listed, _) => true
+    (_, none) => false
+    (:verified, some(other)) =>
+      compare.family_difference(code.family(original, id), code.family(recompiled, other)) is none
+    (:own_code_matches, some(other)) => not original[id].has(:optimized)
+      and compare.difference(original[id], recompiled[other]) is none
+  }
+}
+
+// Children pair up in order. What stands in for listed code keeps the functions and classes that it
+// defines, but not its lambdas or comprehensions, so the two kinds are paired separately.
+fn pair(original: [Code], recompiled: [Code]) -> List<Size?> {
+  claim result.size == original.size
+
+  var twins = List<Size?>.filled(original.size, none)
+  twins[0] = 0
+  for id in 0..original.size {
+    twin = twins[id] else continue
+    for is_inline in [false, true] {
+      ours = children(original, id).filter(child => original[child].is_inline() == is_inline)
+      theirs =
+        children(recompiled, twin).filter(child => recompiled[child].is_inline() == is_inline)
+      if ours.size == theirs.size {
+        for nth, child in ours { twins[child] = theirs[nth] }
+      }
+    }
+  }
+
+  twins
+}

@@ -1,0 +1,40 @@
+const shapes = "class Box:\n def area(self): return 1\n def key(self): return lambda: 2"
+
+// The ids are those of the module, Box, area, key and the lambda.
+fn check(source: Str, statuses: [Status]) {
+  _ = accept(python.compile_and_load(shapes), source, statuses)
+}
+
+const all_verified: List<Status> = [:verified, :verified, :verified, :verified, :verified]
+
+expect check("# A comment.\n{shapes}", all_verified) succeeds
+expect check("", [:listed, :listed, :listed, :listed, :listed]) succeeds
+expect check("", all_verified) fails Overstated { ids: [0, 1, 2, 3, 4] }
+
+test "a change counts against everything around it" {
+  expect check(shapes.replace("1", "1.0"), all_verified) fails Overstated { ids: [0, 1, 2] }
+  expect check(shapes.replace("2", "3"), all_verified) fails Overstated { ids: [0, 1, 3, 4] }
+}
+
+test "a function can be verified beside one that's listed" {
+  source = shapes.replace("return lambda: 2", "raise NotImplementedError")
+  expect check(source, [:own_code_matches, :own_code_matches, :verified, :listed, :listed]) succeeds
+}
+
+test "a function is never partly recovered" {
+  statuses: List<Status> = [
+    :own_code_matches,
+    :own_code_matches,
+    :verified,
+    :own_code_matches,
+    :listed,
+  ]
+  expect check(shapes.replace("2", "3"), statuses) fails Overstated { ids: [3] }
+}
+
+test "a function isn't verified by another's source" {
+  swapped = "class Box:\n def key(self): return lambda: 2\n def area(self): return 1"
+  expect check(swapped, [:listed, :listed, :verified, :listed, :listed]) fails Overstated {
+    ids: [2],
+  }
+}
