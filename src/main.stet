@@ -6,6 +6,7 @@ import io
 import system
 import ./header
 import ./python
+import ./rebuild
 
 // Rebuilds source from a file that Python 3.11 compiled, and lists what it can't recover.
 data Options { file: cli.File }
@@ -20,9 +21,12 @@ fn main() -> u8 {
   options = cli.read<Options>("rebuild") catch e { return cli.report(e) }
   file = io.read(options.file.path()) catch e { return io.report(2, "rebuild: {e}") }
   marshaled = header.strip(file) catch e { return refuse(options.file, "{e}") }
-  _ = python.load_checked(marshaled) catch e {
+  codes = python.load_checked(marshaled) catch e {
     return refuse(options.file, "it's damaged: {e.reason}")
   }
 
-  0
+  accepted = rebuild.rebuild(codes)
+  io.write_stdout(accepted.source) catch e { return io.report(3, "rebuild: output was lost: {e}") }
+
+  if accepted.statuses.has(:listed) { 1 } else { 0 }
 }

@@ -1,4 +1,5 @@
 import server/scenarios { CommandResult, run_command, write_file }
+import ./python { Python }
 
 fn with_tool(scene: fn()) { scenarios.run(main, autostart: false, scene) }
 
@@ -29,5 +30,22 @@ test "a damaged file is refused" with scenarios {
     write_file("lost.pyc", concat([[0xa7, 0x0d], "\r\n", [u8(0); 12]]))
     expect run_command("lost.pyc")
       == refusal("it's damaged: EOFError: EOF read where object expected")
+  })
+}
+
+fn compiled(source: Str) -> List<u8> {
+  concat([[0xa7, 0x0d], "\r\n", [u8(0); 12], Python.compile(source)])
+}
+
+test "the exit code says whether everything was recovered" with scenarios {
+  (whole, partial) = (compiled("x = f(1)"), compiled("with a: f(1)"))
+  with_tool(() => {
+    write_file("whole.pyc", whole)
+    result = run_command("whole.pyc")
+    expect result.exit_code == 0 and result.stdout.ends_with("\nx = f(1)\n")
+
+    write_file("partial.pyc", partial)
+    listed = run_command("partial.pyc")
+    expect listed.exit_code == 1 and listed.stdout.contains("BEFORE_WITH  <-- unsupported")
   })
 }

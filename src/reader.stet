@@ -1,0 +1,50 @@
+// Reads a code object's steps as Python statements, by following what they'd do to the stack.
+// What it returns is only a proposal, until it has been compiled and compared.
+part values, statements
+
+import ./code { Code }
+import ./steps { Computation, Op, Step }
+import ./syntax { Expr, Keyword, Link, Statement }
+
+// No source was found for the instruction at this offset.
+pub data Stuck { offset: Size }
+
+pub fn read_body(codes: [Code], id: Size) -> List<Statement> {
+  var reader = Reader.new(codes, id)
+  var statements = List<Statement>(), at = 0
+  while at < reader.steps.size {
+    (statement, end) = reader.simple_statement(reader.run(at))
+    statements.push(statement)
+    at = end
+  }
+
+  statements
+}
+
+type Reader { codes: [Code], id: Size, steps: List<Step> }
+
+fn Reader.new(codes: [Code], id: Size) -> Reader {
+  Reader { codes, id, steps: steps.decode(codes, id) }
+}
+
+fn Reader.op(self, at: Int) -> read Op? { @steps.get(at)?.op }
+
+// After the last step there's only the ending, which the last instruction belongs to.
+fn Reader.stuck(self, at: Int) -> Stuck {
+  offset = @steps.get(at)?.offset else @codes[@id].instructions.last()?.offset
+  Stuck { offset: offset else 0 }
+}
+
+// The stack after some steps, and the first step that wasn't taken.
+data Run { stack: Stack, end: Size }
+
+// Starts with an empty stack, and takes steps for as long as they only compute values.
+fn Reader.run(edit self, start: Size) -> Run {
+  var stack = Stack {}, at = start
+  while @op(at) is some(:compute(computation)) and operand_count(computation) <= stack.items.size {
+    @compute(edit stack, computation) catch Misfit(_) { fail @stuck(at) }
+    at += 1
+  }
+
+  Run { stack, end: at }
+}
