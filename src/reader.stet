@@ -1,10 +1,10 @@
 // Reads a code object's steps as Python statements, by following what they'd do to the stack.
 // What it returns is only a proposal, until it has been compiled and compared.
-part values, statements
+part values, displays, statements
 
-import ./code { Code }
+import ./code { Code, Constant }
 import ./steps { Computation, Op, Step }
-import ./syntax { Expr, Keyword, Link, Statement }
+import ./syntax { Container, Entry, Expr, Keyword, Link, Statement }
 
 // No source was found for the instruction at this offset.
 pub data Stuck { offset: Size }

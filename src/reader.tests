@@ -25,3 +25,34 @@ test "expressions" {
 test "calls" {
   expect_round_trip(each("f()", "f(a, 1)(b)", "a.b.c(d, key=e, other=None)"))
 }
+
+test "displays" {
+  expect_round_trip(
+    each(
+      "x = (a, [], (), [1, 2], [1, 2, 3], (b,))",
+      "x = [*a, b, *(1, 2)] + (*c, d)",
+      `x = {a, *b} | {1, 2, 3}`,
+      `x = a in {'b', 'c'}`,
+      `x = ({}, {a: b}, {'a': b, 2: c})`,
+      `x = {**a, b: c, 'd': e, **f}`,
+      "x = a[b, 1:2]",
+    )
+  )
+}
+
+test "displays that are too long to build at once" {
+  items = List.filled_by(70, n => "a{n}")
+  expect_round_trip("x = [{items.join(", ")}]")
+  expect_round_trip("x = \{{items.map(item => "'{item}': {item}").join(", ")}}")
+  expect_round_trip("f({items.map(item => "{item}={item}").join(", ")})")
+}
+
+test "calls that unpack" {
+  expect_round_trip(
+    each("f(*a)", "f(**a)", "f(1, **a)", "a.f(b, *c, d, e=1, **g, h=2)", `f(**{'a': b})`)
+  )
+}
+
+test "f-strings" {
+  expect_round_trip(each(`x = f'{a}'`, `x = f'{{{a!r:>{b}}}} and {c.d:03}'`, `x = f"{a['b']!a}"`))
+}

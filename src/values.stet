@@ -82,6 +82,17 @@ fn Reader.compute(self, edit stack: Stack, computation: Computation) {
       stack.items.push(:open_comparison(first, links))
     }
     :call(count, names) => @call(edit stack, count, names)
+    :call_unpacked(has_keywords) => stack.call_unpacked(has_keywords)
+    :build(container, count) => stack.push(:display(container, stack.pop_many(count)))
+    :append => stack.append([stack.pop()])
+    :extend => stack.extend()
+    :list_to_tuple => stack.push(:display(:tuple, stack.pop_display().1))
+    :build_dictionary(count) => stack.build_dictionary(count)
+    :build_from_keys(count) => stack.build_from_keys(count)
+    :add_entry => stack.add_entry()
+    :update => stack.update()
+    :format(conversion, has_format) => stack.format(conversion, has_format)
+    :join(count) => stack.join(count)
     else => fail Misfit {}
   }
 }

@@ -1,0 +1,117 @@
+// Tuples, lists, sets, dictionaries and f-strings, and the calls that unpack their arguments.
+part of reader
+
+fn Stack.pop_display(edit self) -> (Container, List<Expr>) {
+  :display(container, items) = @pop() else fail Misfit {}
+  (container, items)
+}
+
+fn Stack.pop_entries(edit self) -> List<Entry> {
+  :dictionary(entries) = @pop() else fail Misfit {}
+  entries
+}
+
+fn Stack.append(edit self, take added: List<Expr>) {
+  (container, items) = @pop_display()
+  @push(:display(container, items + added))
+}
+
+// The compiler builds a display of three or more constants by extending an empty one.
+fn Stack.extend(edit self) {
+  source = @pop()
+  is_empty = @items.last() is some(:value(:display(_, [])))
+  match source {
+    :constant(:tuple(items) | :frozen_set(items)) if is_empty and items.size > 2 =>
+      @append(literals(items))
+    else => @append([:starred(source)])
+  }
+}
+
+fn literals(constants: [Constant]) -> List<Expr> { constants.map(each => Expr.constant(each)) }
+
+// The compiler folds a tuple of constants into one constant.
+fn tuple_items(value: Expr) -> List<Expr>? {
+  match value {
+    :display(:tuple, items) => items
+    :constant(:tuple(items)) => literals(items)
+    else => none
+  }
+}
+
+fn Stack.build_dictionary(edit self, count: Size) {
+  var entries = List<Entry>()
+  for _ in 0..count { entries.push(@pop_entry()) }
+  entries.reverse()
+  @push(:dictionary(entries))
+}
+
+fn Stack.pop_entry(edit self) -> Entry {
+  value = @pop()
+  Entry { key: @pop(), value }
+}
+
+fn Stack.build_from_keys(edit self, count: Size) {
+  keys = tuple_items(@pop()) else fail Misfit {}
+  if keys.size != count { fail Misfit {} }
+  var entries = List<Entry>()
+  for nth, value in @pop_many(count) { entries.push(Entry { key: keys[nth], value }) }
+  @push(:dictionary(entries))
+}
+
+fn Stack.add_entry(edit self) {
+  entry = @pop_entry()
+  @push(:dictionary(@pop_entries() + [entry]))
+}
+
+// The entries that follow a `**`, or that are too many to build at once, come as a dictionary.
+fn Stack.update(edit self) {
+  source = @pop()
+  var entries = @pop_entries()
+  if source is :dictionary(more)
+      and not entries.is_empty()
+      and not more.is_empty()
+      and more.all(entry => entry.key is not none) {
+    entries.extend(more)
+  } else {
+    entries.push(Entry { key: none, value: source })
+  }
+
+  @push(:dictionary(entries))
+}
+
+fn Stack.call_unpacked(edit self, has_keywords: Bool) {
+  entries: List<Entry> = if has_keywords { @pop_entries() } else { [] }
+  packed = @pop()
+  arguments = tuple_items(packed) else [:starred(packed)]
+  callee = @pop()
+  :null = @pop_item() else fail Misfit {}
+  @push(:call(callee, arguments, entries.map(keyword)))
+}
+
+fn keyword(entry: Entry) -> Keyword {
+  if entry.key is none { return Keyword { name: none, value: entry.value } }
+  if entry.key is some(:constant(key)) and key.text() is some(name) {
+    return Keyword { name, value: entry.value }
+  }
+
+  Keyword { name: none, value: :dictionary([entry]) }
+}
+
+fn Stack.format(edit self, conversion: u8?, has_format: Bool) {
+  format: Expr? = if has_format { :f_string(f_string_parts(@pop())) } else { none }
+  @push(:f_string([:formatted(@pop(), conversion, format)]))
+}
+
+fn Stack.join(edit self, count: Size) {
+  var parts = List<Expr>()
+  for piece in @pop_many(count) { parts.append(f_string_parts(piece)) }
+  @push(:f_string(parts))
+}
+
+fn f_string_parts(piece: Expr) -> List<Expr> {
+  match piece {
+    :f_string(parts) => parts
+    :constant(:string(_)) => [piece]
+    else => fail Misfit {}
+  }
+}
