@@ -3,8 +3,8 @@
 part values, displays, statements
 
 import ./code { Code, Constant }
-import ./steps { Computation, Op, Step }
-import ./syntax { Container, Entry, Expr, Keyword, Link, Statement }
+import ./steps { Computation, Op, Place, Step }
+import ./syntax { Alias, Container, Entry, Expr, Keyword, Link, Statement }
 
 // No source was found for the instruction at this offset.
 pub data Stuck { offset: Size }

@@ -56,3 +56,37 @@ test "calls that unpack" {
 test "f-strings" {
   expect_round_trip(each(`x = f'{a}'`, `x = f'{{{a!r:>{b}}}} and {c.d:03}'`, `x = f"{a['b']!a}"`))
 }
+
+test "assignments" {
+  expect_round_trip(
+    each(
+      "a.b = c[d] = e = f.g = x",
+      "a = b = c = x",
+      "a = b.c = x",
+      "a, b = (b, a)",
+      "a.b, c[1], d = (x, y, z)",
+      "a, (b, *c), d.e = x",
+      "a[1:] = x",
+      "del a\ndel b.c\ndel d[1]",
+    )
+  )
+}
+
+test "augmented assignments" {
+  expect_round_trip("{each("a", "a.b.c", "a[b]", "a[1:]")} {each(syntax.Operator.all).symbol}= x")
+}
+
+test "raising" {
+  expect_round_trip(each("raise", "raise a", "raise a(b) from None"))
+}
+
+test "imports" {
+  expect_round_trip(
+    each(
+      "import a\nimport b.c\nimport d as e",
+      "import a.b.c as d\nimport e.f as e",
+      "from a.b import c, d as e",
+      "from .. import a\nfrom .b import *",
+    )
+  )
+}

@@ -15,7 +15,133 @@ fn Reader.finish_statement(edit self, edit stack: Stack, at: Size) -> (Statement
   match op {
     :nop => (:bare(:pass), at + 1)
     :pop => (:evaluate(stack.pop()), at + 1)
-    :store(:variable(name)) => (:assign([:name(name)], stack.pop()), at + 1)
+    :return_value => (:return_value(stack.pop()), at + 1)
+    :delete(place) => (:delete(stack.pop_place(place)), at + 1)
+    :store(_) | :unpack(_, _) => @assignment(edit stack, at)
+    :duplicate => @chained_assignment(stack.pop(), at)
+    :import_module(name) => @import_statement(edit stack, name, at + 1)
+    :augment(operator) => {
+      value = stack.pop()
+      (:augment(stack.pop(), operator, value), at + 1)
+    }
+    :swap(count) => {
+      values = stack.pop_many(count)
+      (targets, end) = @targets(at + 1, count)
+      (:assign([:display(:tuple, targets)], :display(:tuple, values)), end)
+    }
+    :raise(count) => {
+      cause: Expr? = if count == 2 { stack.pop() } else { none }
+      error: Expr? = if count > 0 { stack.pop() } else { none }
+      (:raise(error, cause), at + 1)
+    }
     else => fail Misfit {}
   }
+}
+
+fn Stack.pop_place(edit self, place: Place) -> Expr {
+  match place {
+    :variable(name) => :name(name)
+    :attribute(name) => :attribute(@pop(), name)
+    :subscript => {
+      index = @pop()
+      :subscript(@pop(), index)
+    }
+  }
+}
+
+fn Reader.assignment(edit self, edit stack: Stack, at: Size) -> (Statement, Size) {
+  (target, end) = @finish_target(edit stack, at)
+  if stack.items.size == 1 { return (assign([target], stack.pop()), end) }
+
+  // For `a, b = x, y` with local variables, the compiler stores from right to left.
+  values = stack.pop_many(max(stack.items.size, 2))
+  (others, last_end) = @targets(end, values.size - 1)
+  (:assign([:display(:tuple, others.reversed() + [target])], :display(:tuple, values)), last_end)
+}
+
+fn Reader.chained_assignment(edit self, take value: Expr, start: Size) -> (Statement, Size) {
+  var targets = List<Expr>(), at = start
+  loop {
+    if @op(at) is some(:compute(:walrus(name))) {
+      targets.push(:name(name))
+      at += 1
+      continue
+    }
+
+    is_last = @op(at) is not some(:duplicate)
+    (target, end) = @target(if is_last { at } else { at + 1 })
+    targets.push(target)
+    if is_last { return (assign(targets, value), end) }
+    at = end
+  }
+}
+
+// `a = b = x` compiles just as `b = (a := x)` does, and is far more likely.
+fn assign(take targets: List<Expr>, take value: Expr) -> Statement {
+  match take value {
+    :walrus(name, inner) => assign([Expr.name(name)] + targets, inner)
+    other => :assign(targets, other)
+  }
+}
+
+// Reads what a value that's already on the stack is assigned to.
+fn Reader.target(edit self, start: Size) -> (Expr, Size) {
+  var run = @run(start)
+  found = @finish_target(edit run.stack, run.end) catch Misfit(_) { fail @stuck(run.end) }
+  if not run.stack.items.is_empty() { fail @stuck(run.end) }
+  found
+}
+
+fn Reader.targets(edit self, start: Size, count: Int) -> (List<Expr>, Size) {
+  var targets = List<Expr>(), at = start
+  for _ in 0..count {
+    (target, end) = @target(at)
+    targets.push(target)
+    at = end
+  }
+
+  (targets, at)
+}
+
+fn Reader.finish_target(edit self, edit stack: Stack, at: Size) -> (Expr, Size) {
+  match copy @op(at) {
+    some(:store(place)) => (stack.pop_place(place), at + 1)
+    some(:unpack(count, starred)) => {
+      (plain, end) = @targets(at + 1, count)
+      var items = plain
+      if starred is some(nth) { items[nth] = :starred(copy items[nth]) }
+      (:display(:tuple, items), end)
+    }
+    else => fail Misfit {}
+  }
+}
+
+fn Reader.import_statement(self, edit stack: Stack, module: Str, start: Size) -> (Statement, Size) {
+  [:constant(:integer(digits)), wanted] = stack.pop_many(2) else fail Misfit {}
+  if wanted is :constant(:nothing) { return @import_module(module, start) }
+
+  level = digits.parse_digits(16) else fail Misfit {}
+  from: Text? = if module.is_empty() { none } else { module }
+  if @op(start) is some(:import_star) {
+    return (:import_from(from, [Alias { name: "*" }], level), start + 1)
+  }
+
+  var aliases = List<Alias>(), at = start
+  while @op(at) is some(:import_name(name)) and @op(at + 1) is some(:store(:variable(bound))) {
+    aliases.push(Alias { name, bound_as: if bound == name { none } else { bound } })
+    at += 2
+  }
+
+  if @op(at) is not some(:pop) { fail Misfit {} }
+  (:import_from(from, aliases, level), at + 1)
+}
+
+// `import a.b` stores the package a, and `import a.b as c` goes down to the module b first.
+fn Reader.import_module(self, module: Str, start: Size) -> (Statement, Size) {
+  var at = start
+  while @op(at) is some(:import_name(_)) { at += 1 }
+  some(:store(:variable(bound))) = @op(at) else fail Misfit {}
+  is_plain = at == start and bound == module.cut('.').0
+  alias = Alias { name: module, bound_as: if is_plain { none } else { bound } }
+  (:import_modules([alias]), if at == start { at + 1 } else { at + 2 })
 }
