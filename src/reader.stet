@@ -1,10 +1,13 @@
 // Reads a code object's steps as Python statements, by following what they'd do to the stack.
 // What it returns is only a proposal, until it has been compiled and compared.
-part values, displays, statements
+part values, displays, statements, definitions
 
-import ./code { Code, Constant }
+import ./code { Code, Constant, children }
+import ./scopes
 import ./steps { Computation, Op, Place, Step }
-import ./syntax { Alias, Container, Entry, Expr, Keyword, Link, Statement }
+import ./syntax {
+  Alias, Container, Definition, Entry, Expr, Form, Keyword, Link, Parameter, Parameters, Statement,
+}
 
 // No source was found for the instruction at this offset.
 pub data Stuck { offset: Size }
@@ -18,20 +21,45 @@ pub fn read_body(codes: [Code], id: Size) -> List<Statement> {
     at = end
   }
 
-  statements
+  reader.completed(statements)
 }
 
-type Reader { codes: [Code], id: Size, steps: List<Step> }
+type Reader {
+  codes: [Code],
+  id: Size,
+  steps: List<Step>,
+  returns_values: Bool = false,
+  inline_bodies: Map<Size, Expr> = Map(),
+}
 
 fn Reader.new(codes: [Code], id: Size) -> Reader {
-  Reader { codes, id, steps: steps.decode(codes, id) }
+  var reader = Reader { codes, id, steps: steps.decode(codes, id) }
+  for at, step in reader.steps {
+    if step.op is :return_value
+        and reader.op(at - 1) is not some(:compute(:load(:constant(:nothing)))) {
+      reader.returns_values = true
+    }
+  }
+
+  for child in children(codes, id) {
+    if codes[child].kind() is not :lambda { continue }
+
+    // If this can't be read, the reader gets stuck where it's used.
+    var inner = Reader.new(codes, child)
+    body = inner.lambda_body() catch Stuck(_) { continue }
+    reader.inline_bodies[child] = body
+  }
+
+  reader
 }
+
+fn Reader.code(self) -> read Code { @codes[@id] }
 
 fn Reader.op(self, at: Int) -> read Op? { @steps.get(at)?.op }
 
 // After the last step there's only the ending, which the last instruction belongs to.
 fn Reader.stuck(self, at: Int) -> Stuck {
-  offset = @steps.get(at)?.offset else @codes[@id].instructions.last()?.offset
+  offset = @steps.get(at)?.offset else @code().instructions.last()?.offset
   Stuck { offset: offset else 0 }
 }
 

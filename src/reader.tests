@@ -90,3 +90,28 @@ test "imports" {
     )
   )
 }
+
+test "functions" {
+  expect_round_trip(
+    each(
+      "def f():\n    pass",
+      "def f(a, b=1, /, c=x, *d, e, g=2, **h):\n    return a",
+      "def f(a: int, *b: str, c: 'C'=None) -> list[int]:\n    return b",
+      "from __future__ import annotations\ndef f(a: list[T] | None) -> 'T':\n    return a",
+      "@a\n@b.c(1)\ndef f():\n    \"\"\"One.\n    Two.\"\"\"\n    g()",
+      "\"\"\"About.\"\"\"\nf = lambda a, *, b=1: lambda: a + b",
+      "def f(a, b, c):\n    a, b = (b, a)\n    a, b, c = (c, a, b + 1)",
+      "def f():\n    x = (yield)\n    yield (1, x)\n    yield from g()",
+      "async def f():\n    yield (await g())",
+    )
+  )
+}
+
+test "scopes" {
+  expect_round_trip(
+    each(
+      "a = 1\ndef f():\n    global a\n    a += 1",
+      "def f(a):\n    b = 1\n    def g():\n        nonlocal b\n        b = a\n    return g",
+    )
+  )
+}

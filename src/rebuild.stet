@@ -36,8 +36,11 @@ fn Draft.try_source(edit self, id: Size) {
   codes = @codes
   if not listing.unsupported_offsets(codes, id).is_empty() { fail Reason.unsupported }
 
-  @bodies[id].statements = reader.read_body(codes, id) catch e {
-    fail Reason.not_understood(e.offset)
+  for each, code in codes {
+    if code.is_inline() { continue }
+    @bodies[each].statements = reader.read_body(codes, each) catch e {
+      fail Reason.not_understood(e.offset)
+    }
   }
 
   recompiled = @compile() catch e { fail Reason.not_compilable(e.reason) }
@@ -45,7 +48,7 @@ fn Draft.try_source(edit self, id: Size) {
     fail Reason.differs(difference, first_different_offset(codes[id], recompiled[id]))
   }
 
-  @statuses[id] = :verified
+  @statuses.fill(:verified)
 }
 
 fn Draft.compile(self) -> List<Code> { python.compile_and_load(printer.print_module(@bodies)) }

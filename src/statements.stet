@@ -15,7 +15,7 @@ fn Reader.finish_statement(edit self, edit stack: Stack, at: Size) -> (Statement
   match op {
     :nop => (:bare(:pass), at + 1)
     :pop => (:evaluate(stack.pop()), at + 1)
-    :return_value => (:return_value(stack.pop()), at + 1)
+    :return_value => (@return_statement(stack.pop()), at + 1)
     :delete(place) => (:delete(stack.pop_place(place)), at + 1)
     :store(_) | :unpack(_, _) => @assignment(edit stack, at)
     :duplicate => @chained_assignment(stack.pop(), at)
@@ -38,6 +38,11 @@ fn Reader.finish_statement(edit self, edit stack: Stack, at: Size) -> (Statement
   }
 }
 
+// `return` and `return None` compile alike, so this follows the function's other returns.
+fn Reader.return_statement(self, take value: Expr) -> Statement {
+  :return_value(if @returns_values { value } else { unless_none(value) })
+}
+
 fn Stack.pop_place(edit self, place: Place) -> Expr {
   match place {
     :variable(name) => :name(name)
@@ -50,6 +55,11 @@ fn Stack.pop_place(edit self, place: Place) -> Expr {
 }
 
 fn Reader.assignment(edit self, edit stack: Stack, at: Size) -> (Statement, Size) {
+  if stack.items is [:definition(_)] and @op(at) is some(:store(:variable(_))) {
+    :definition(definition) = stack.pop_item() else fail Misfit {}
+    return (:define(definition), at + 1)
+  }
+
   (target, end) = @finish_target(edit stack, at)
   if stack.items.size == 1 { return (assign([target], stack.pop()), end) }
 

@@ -5,6 +5,7 @@ type Item =
   | value(Expr)
   | null
   | open_comparison(Expr, List<Link>)  // The `a < b` of `a < b < c`.
+  | definition(Definition)
 
 type Stack { items: List<Item> = [] }
 
@@ -93,6 +94,7 @@ fn Reader.compute(self, edit stack: Stack, computation: Computation) {
     :update => stack.update()
     :format(conversion, has_format) => stack.format(conversion, has_format)
     :join(count) => stack.join(count)
+    :make_function(id, flags) => @make_function(edit stack, id, flags)
     else => fail Misfit {}
   }
 }
@@ -111,6 +113,13 @@ fn Stack.pop_comparison(edit self, comparison: syntax.Comparison) -> (Expr, List
 }
 
 fn Reader.call(self, edit stack: Stack, count: Size, names: [Text]) {
+  // A decorator is called with no null below it.
+  if count == 0 and stack.items is [.., :value(_), :definition(_)] {
+    :definition(definition) = stack.pop_item() else fail Misfit {}
+    decorators = [stack.pop()] + definition.decorators
+    return stack.items.push(:definition(Definition { ..definition, decorators }))
+  }
+
   var keywords = List<Keyword>()
   for nth, value in stack.pop_many(names.size) {
     keywords.push(Keyword { name: names[nth], value })

@@ -1,0 +1,129 @@
+// Functions and lambdas. A function's defaults, annotations and decorators are worked out by the
+// code around it, so they're read there.
+part of reader
+
+// What can be told about a definition from its own code object.
+pub fn bare_definition(codes: [Code], id: Size) -> Definition {
+  code = codes[id]
+  form: Form = match code.kind() {
+    :class => :class([], [])
+    else => :function(bare_parameters(code), none, is_async(code))
+  }
+
+  Definition { id, name: code.name, form }
+}
+
+fn is_async(code: Code) -> Bool { code.has(:coroutine) or code.has(:async_generator) }
+
+// marshal has checked that there's a local name for each parameter.
+fn bare_parameters(code: Code) -> Parameters {
+  named = code.local_names.map(name => Parameter { name })
+  count = code.positional_count + code.keyword_only_count
+  has_extra = code.has(:extra_positional)
+  Parameters {
+    positional: named[..code.positional_count],
+    positional_only_count: code.positional_only_count,
+    keyword_only: named[code.positional_count..count],
+    extra_positional: if has_extra { named[count] } else { none },
+    extra_keywords: if code.has(:extra_keywords) {
+      named[if has_extra { count + 1 } else { count }]
+    } else {
+      none
+    },
+  }
+}
+
+fn Reader.make_function(self, edit stack: Stack, id: Size, flags: Size) {
+  code = @codes[id]
+  if (flags & 8) != 0 { _ = stack.pop() }  // The compiler works out the closure again.
+  annotations = if (flags & 4) != 0 { @annotations(stack.pop()) } else { Map<Text, Expr>() }
+  var parameters = bare_parameters(code)
+  if (flags & 2) != 0 {
+    set_keyword_defaults(edit parameters.keyword_only, stack.pop_entries())
+  }
+
+  if (flags & 1) != 0 { set_defaults(edit parameters.positional, stack.pop()) }
+  annotate(edit parameters, annotations)
+
+  match code.kind() {
+    :lambda => stack.push(:lambda(parameters, @inline_bodies.get(id) else fail Misfit {}))
+    :function => {
+      form = Form.function(parameters, annotations.get("return"), is_async(code))
+      stack.items.push(:definition(Definition { id, name: code.name, form }))
+    }
+    else => fail Misfit {}
+  }
+}
+
+fn set_defaults(edit parameters: [Parameter], packed: Expr) {
+  defaults = tuple_items(packed) else fail Misfit {}
+  first = Size.of(parameters.size - defaults.size) else fail Misfit {}
+  for nth, default in defaults { parameters[first + nth].default = default }
+}
+
+fn set_keyword_defaults(edit parameters: [Parameter], entries: [Entry]) {
+  for entry in entries {
+    name = keyword(entry).name else fail Misfit {}
+    edit parameter = parameters.first_where(each => each.name == name) else fail Misfit {}
+    parameter.default = entry.value
+  }
+}
+
+// Names and their annotations alternate in a tuple.
+fn Reader.annotations(self, packed: Expr) -> Map<Text, Expr> {
+  items = tuple_items(packed) else fail Misfit {}
+  var annotations = Map<Text, Expr>()
+  for pair in items.chunks(2) {
+    [:constant(key), value] = pair else fail Misfit {}
+    annotations[key.text() else fail Misfit {}] = @annotation(value)
+  }
+
+  annotations
+}
+
+fn Reader.annotation(self, value: Expr) -> Expr {
+  if @code().has(:future_annotations)
+      and value is :constant(constant)
+      and constant.text() is some(text) {
+    return :postponed(text)
+  }
+
+  value
+}
+
+fn annotate(edit parameters: Parameters, annotations: Map<Text, Expr>) {
+  for edit each in parameters.positional { each.annotation = annotations.get(each.name) }
+  for edit each in parameters.keyword_only { each.annotation = annotations.get(each.name) }
+  if edit parameters.extra_positional is some(extra) {
+    extra.annotation = annotations.get(extra.name)
+  }
+
+  if edit parameters.extra_keywords is some(extra) {
+    extra.annotation = annotations.get(extra.name)
+  }
+}
+
+fn Reader.lambda_body(edit self) -> Expr {
+  run = @run(0)
+  if run.stack.items is [:value(body)] and @op(run.end) is some(:return_value) { return body }
+  fail @stuck(run.end)
+}
+
+// Adds what a body has no statements for: its docstring, and its `global` and `nonlocal` lines.
+fn Reader.completed(self, take statements: List<Statement>) -> List<Statement> {
+  code = @code()
+  var docstring = List<Statement>()
+  if code.kind() is :function {
+    if code.constants.first() is some(:string(text)) {
+      docstring.push(:evaluate(:constant(:string(text))))
+    }
+  } else if statements is [:assign([:name("__doc__")], :constant(:string(text))), ..] {
+    docstring.push(:evaluate(:constant(:string(text))))
+    _ = statements.remove(0)
+  }
+
+  // Nothing but a docstring may come before `from __future__ import`.
+  futures = statements.count(each => each is :import_from(some("__future__"), _, 0))
+  rest = statements.split_off(futures)
+  docstring + statements + scopes.declarations(@codes, @id) + rest
+}
