@@ -1,5 +1,5 @@
-// Functions and lambdas. A function's defaults, annotations and decorators are worked out by the
-// code around it, so they're read there.
+// Functions, lambdas and classes. Their defaults, annotations, bases and decorators are worked out
+// by the code around them, so they're read there.
 part of reader
 
 // What can be told about a definition from its own code object.
@@ -47,6 +47,7 @@ fn Reader.make_function(self, edit stack: Stack, id: Size, flags: Size) {
 
   match code.kind() {
     :lambda => stack.push(:lambda(parameters, @inline_bodies.get(id) else fail Misfit {}))
+    :class => stack.items.push(:class_body(id))
     :function => {
       form = Form.function(parameters, annotations.get("return"), is_async(code))
       stack.items.push(:definition(Definition { id, name: code.name, form }))
@@ -103,6 +104,41 @@ fn annotate(edit parameters: Parameters, annotations: Map<Text, Expr>) {
   }
 }
 
+// A class statement calls a builtin with the body, the name, and then the bases and keywords.
+fn Reader.build_class(
+  self,
+  edit stack: Stack,
+  id: Size,
+  count: Size,
+  take keywords: List<Keyword>,
+) {
+  bases = stack.pop_many(count - 2)
+  _ = stack.pop()
+  stack.items.truncate(stack.items.size - 3)
+  stack.items.push(:definition(Definition {
+    id,
+    name: @codes[id].name,
+    form: :class(bases, keywords),
+  }))
+}
+
+// Outside a function, `a: T = x` is an assignment followed by an entry in `__annotations__`.
+fn Reader.add_statement(self, edit statements: List<Statement>, take statement: Statement) {
+  if @has_annotations
+      and statement is :assign([:subscript(:name("__annotations__"), :constant(key))], written)
+      and key.text() is some(name) {
+    var value: Expr? = none
+    if statements.last() is some(:assign([:name(target)], assigned)) and target == name {
+      value = assigned
+      _ = statements.pop()
+    }
+
+    return statements.push(:annotate(name, @annotation(written), value))
+  }
+
+  statements.push(statement)
+}
+
 fn Reader.lambda_body(edit self) -> Expr {
   run = @run(0)
   if run.stack.items is [:value(body)] and @op(run.end) is some(:return_value) { return body }
@@ -112,6 +148,12 @@ fn Reader.lambda_body(edit self) -> Expr {
 // Adds what a body has no statements for: its docstring, and its `global` and `nonlocal` lines.
 fn Reader.completed(self, take statements: List<Statement>) -> List<Statement> {
   code = @code()
+  if code.kind() is :class
+      and statements
+        is [:assign([:name("__module__")], _), :assign([:name("__qualname__")], _), ..] {
+    statements.remove_range(0, 2)  // The compiler starts every class with these.
+  }
+
   var docstring = List<Statement>()
   if code.kind() is :function {
     if code.constants.first() is some(:string(text)) {

@@ -17,7 +17,7 @@ pub fn read_body(codes: [Code], id: Size) -> List<Statement> {
   var statements = List<Statement>(), at = 0
   while at < reader.steps.size {
     (statement, end) = reader.simple_statement(reader.run(at))
-    statements.push(statement)
+    reader.add_statement(edit statements, statement)
     at = end
   }
 
@@ -28,12 +28,14 @@ type Reader {
   codes: [Code],
   id: Size,
   steps: List<Step>,
+  has_annotations: Bool,
   returns_values: Bool = false,
   inline_bodies: Map<Size, Expr> = Map(),
 }
 
 fn Reader.new(codes: [Code], id: Size) -> Reader {
-  var reader = Reader { codes, id, steps: steps.decode(codes, id) }
+  has_annotations = codes[id].instructions.any(each => each.name == "SETUP_ANNOTATIONS")
+  var reader = Reader { codes, id, steps: steps.decode(codes, id), has_annotations }
   for at, step in reader.steps {
     if step.op is :return_value
         and reader.op(at - 1) is not some(:compute(:load(:constant(:nothing)))) {

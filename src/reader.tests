@@ -1,4 +1,4 @@
-import ./helpers { expect_round_trip }
+import ./helpers { expect_rebuilt_as, expect_round_trip }
 
 test "operators" {
   expect_round_trip("x = a {each(syntax.Operator.all).symbol} b")
@@ -113,5 +113,29 @@ test "scopes" {
       "a = 1\ndef f():\n    global a\n    a += 1",
       "def f(a):\n    b = 1\n    def g():\n        nonlocal b\n        b = a\n    return g",
     )
+  )
+}
+
+test "classes" {
+  expect_round_trip(
+    each(
+      "@a\nclass B(C, d.E, metaclass=F):\n    \"\"\"About.\"\"\"\n    x = 1",
+      "class A:\n    def f(self):\n        return super().f()",
+      "def f(a):\n    class B:\n        c = a\n    return B",
+      "class A:\n    global b\n    b = 1",
+    )
+  )
+}
+
+test "a private name stays as the compiler mangled it" {
+  expect_rebuilt_as(
+    "class A:\n def __f(self): self.__x",
+    "class A:\n    def __f(self):\n        self._A__x",
+  )
+}
+
+test "annotated variables" {
+  expect_round_trip(
+    each("", "from __future__ import annotations\n") + "a: int = 1\nclass B:\n    c: list[str]"
   )
 }

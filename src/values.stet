@@ -6,6 +6,8 @@ type Item =
   | null
   | open_comparison(Expr, List<Link>)  // The `a < b` of `a < b < c`.
   | definition(Definition)
+  | class_builder
+  | class_body(id: Size)
 
 type Stack { items: List<Item> = [] }
 
@@ -49,6 +51,7 @@ fn operand_count(computation: Computation) -> Int {
 fn Reader.compute(self, edit stack: Stack, computation: Computation) {
   match computation {
     :load(value) => stack.push(value)
+    :load_build_class => stack.items.push(:class_builder)
     :push_null => stack.items.push(:null)
     :attribute(name) => stack.push(:attribute(stack.pop(), name))
     :unary(operator) => stack.push(:unary(operator, stack.pop()))
@@ -125,7 +128,13 @@ fn Reader.call(self, edit stack: Stack, count: Size, names: [Text]) {
     keywords.push(Keyword { name: names[nth], value })
   }
 
-  arguments = stack.pop_many(count - names.size)
+  positional_count = count - names.size
+  if stack.items.last_items(positional_count + 2)
+      is [:null, :class_builder, :class_body(id), _, ..] {
+    return @build_class(edit stack, id, positional_count, keywords)
+  }
+
+  arguments = stack.pop_many(positional_count)
   callee = stack.pop()
   :null = stack.pop_item() else fail Misfit {}
   stack.push(:call(callee, arguments, keywords))
