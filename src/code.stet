@@ -120,3 +120,18 @@ pub fn children(codes: [Code], id: Size) -> List<Size> {
 
 // Returns a code object and all of its descendants.
 pub fn family(codes: [Code], id: Size) -> [Code] { codes[id..id + 1 + codes[id].descendant_count] }
+
+// The children that have a `def` or `class` statement.
+pub fn defined_children(codes: [Code], id: Size) -> List<Size> {
+  children(codes, id).filter(child => not codes[child].is_inline())
+}
+
+// Returns the module, class or function that this is, or that it's written in.
+pub fn enclosing_definition(codes: [Code], id: Size) -> Size {
+  var candidate = id
+  while codes[candidate].is_inline() or candidate + codes[candidate].descendant_count < id {
+    candidate -= 1
+  }
+
+  candidate
+}

@@ -7,6 +7,7 @@ import system
 import ./header
 import ./python
 import ./rebuild
+import ./report
 
 // Rebuilds source from a file that Python 3.11 compiled, and lists what it can't recover.
 data Options { file: cli.File }
@@ -28,5 +29,6 @@ fn main() -> u8 {
   accepted = rebuild.rebuild(codes)
   io.write_stdout(accepted.source) catch e { return io.report(3, "rebuild: output was lost: {e}") }
 
-  if accepted.statuses.has(:listed) { 1 } else { 0 }
+  summary = system.unquoted_line(report.summary(codes, accepted.statuses))
+  io.report(if accepted.statuses.has(:listed) { 1 } else { 0 }, "rebuild: {summary}")
 }

@@ -1,54 +1,118 @@
-// Proposes source for a file's code objects, and keeps what compiles to the same code.
-import ./accept { Accepted, Status }
-import ./code { Code }
-import ./compare
+// Proposes source for each of a file's code objects, and keeps what compiles to the same code.
+import ./accept { Accepted, Overstated, Status }
+import ./code { Code, children, defined_children, family }
+import ./compare { Difference }
 import ./listing { Reason }
 import ./printer
 import ./python { Rejected }
 import ./reader
-import ./syntax { Body, Statement }
+import ./report { Outcome }
+import ./stubs
+import ./syntax { Body }
 
 pub fn rebuild(codes: [Code]) -> Accepted {
   claim result.is_true_of(codes)
 
-  var draft = Draft {
-    codes,
-    bodies: List.filled(codes.size, Body {}),
-    statuses: List.filled(codes.size, Status.listed),
-  }
+  // Each function is tried among stubs. It's rare for one to compile differently in the finished
+  // text, and then it's listed in the next round.
+  var rejected = Set<Size>()
+  loop {
+    var draft = Draft.new(codes, rejected)
+    draft.visit(0, 0)
+    source = report.print(codes, draft.bodies, draft.outcomes)
+    return accept.accept(codes, source, draft.outcomes.map(outcome => outcome.status())) catch e {
+      match e {
+        Overstated(overstated) => reject(edit rejected, codes, overstated.ids)
+        Rejected(error) => panic("the module compiled in its trial, but not now: {error.reason}")
+      }
 
-  draft.try_source(0) catch Reason(reason) {
-    draft.bodies[0].statements = [failure(codes[0])]
-    draft.bodies[0].comment = listing.list(codes, 0, reason)
-    for id in 1..codes.size {
-      draft.bodies[0].comment += listing.list(codes, id, :inside_listed)
+      continue
     }
   }
-
-  source = printer.print_module(draft.bodies) catch e { panic("can't print the draft: {e.reason}") }
-  accept.accept(codes, source, draft.statuses) catch _ { panic("the draft isn't accepted") }
 }
 
-type Draft { codes: [Code], bodies: List<Body>, statuses: List<Status> }
+fn reject(edit rejected: Set<Size>, codes: [Code], ids: [Size]) {
+  count = rejected.size
+  for id in ids { rejected.add(code.enclosing_definition(codes, id)) }
+  if rejected.size == count {
+    panic("a status was overstated again, after it had been rejected")
+  }
+}
 
-// Reads a code object's statements, and fails with the reason if they don't compile to it again.
-fn Draft.try_source(edit self, id: Size) {
+type Draft { codes: [Code], rejected: Set<Size>, bodies: List<Body>, outcomes: List<Outcome> }
+
+fn Draft.new(codes: [Code], take rejected: Set<Size>) -> Draft {
+  Draft {
+    codes,
+    rejected,
+    bodies: List.filled(codes.size, Body {}),
+    outcomes: List.filled(codes.size, Outcome.only_listed),
+  }
+}
+
+// Settles a body, after the definitions inside it. Meanwhile each of its `depth` ancestors is a
+// stub that defines only the next, so in a trial's recompiled code, this body's id is `depth`.
+fn Draft.visit(edit self, id: Size, depth: Size) {
+  codes = @codes
+  @bodies[id].statements = stubs.surroundings(codes, id)
+  for child in defined_children(codes, id) {
+    @bodies[id].statements.push(:define(reader.bare_definition(codes, child)))
+    @visit(child, depth + 1)
+    _ = @bodies[id].statements.pop()
+  }
+
+  @try_source(id, depth) catch Reason(reason) { @use_stub(id, reason) }
+}
+
+// Reads a body's statements, and fails with the reason if they don't compile to it again.
+fn Draft.try_source(edit self, id: Size, depth: Size) {
   codes = @codes
   if not listing.unsupported_offsets(codes, id).is_empty() { fail Reason.unsupported }
+  if @rejected.has(id) { fail Reason.differs_in_place }
 
-  for each, code in codes {
-    if code.is_inline() { continue }
-    @bodies[each].statements = reader.read_body(codes, each) catch e {
-      fail Reason.not_understood(e.offset)
-    }
+  incomplete = defined_children(codes, id).first_where(child => @outcomes[child] is not :verified)
+  if codes[id].kind() is :function and incomplete is some(child) {
+    fail Reason.holds_listed(codes[child].name)
+  }
+
+  @bodies[id].statements = reader.read_body(codes, id) catch e {
+    fail Reason.not_understood(e.offset)
   }
 
   recompiled = @compile() catch e { fail Reason.not_compilable(e.reason) }
-  if compare.family_difference(codes, recompiled) is some(difference) {
-    fail Reason.differs(difference, first_different_offset(codes[id], recompiled[id]))
+  twin = recompiled.get(depth) else fail Reason.differs(:constants, none)
+  if compare.difference(codes[id], twin) is some(difference) {
+    fail Reason.differs(difference, first_different_offset(codes[id], twin))
   }
 
-  @statuses.fill(:verified)
+  twins = children(recompiled, depth)
+  for nth, child in children(codes, id) {
+    if not codes[child].is_inline() { continue }
+    if compare.family_difference(family(codes, child), family(recompiled, twins[nth])) is not none {
+      fail Reason.holds_listed(codes[child].name)
+    }
+  }
+
+  @outcomes[id] = if incomplete is none { :verified } else { :own_code_matches }
+  for child in children(codes, id) {
+    if codes[child].is_inline() { @set_family(child, :verified) }
+  }
+}
+
+fn Draft.use_stub(edit self, id: Size, take reason: Reason) {
+  codes = @codes
+  @bodies[id].statements = stubs.with_definitions(codes, id)
+  _ = @compile() catch _ {
+    // Something here has a name that source can't spell, as in an obfuscated file.
+    @bodies[id].statements = [stubs.failure(codes[id])]
+    @set_family(id, :only_listed)
+  }
+
+  @outcomes[id] = :stubbed(reason)
+}
+
+fn Draft.set_family(edit self, id: Size, outcome: Outcome) {
+  for member in id..=id + @codes[id].descendant_count { @outcomes[member] = outcome }
 }
 
 fn Draft.compile(self) -> List<Code> { python.compile_and_load(printer.print_module(@bodies)) }
@@ -63,9 +127,4 @@ fn first_different_offset(original: Code, recompiled: Code) -> Size? {
   }
 
   none
-}
-
-fn failure(code: Code) -> Statement {
-  message = "{code.qualified_name} wasn't recovered"
-  :raise(:call(:name("NotImplementedError"), [:constant(:string(message.into_bytes()))], []), none)
 }

@@ -1,0 +1,69 @@
+import ./helpers { rebuilt, without_comments }
+import ./python { Python }
+
+// The first line of each label and listing, up to any comma or period after the name.
+fn labels(output: Str) -> List<Text> {
+  output.lines()
+    .map(line => line.trim().trim_prefix("# "))
+    .filter(line => {
+      ["VERIFIED: ", "PARTLY RECOVERED: ", "NOT RECOVERED: "].any(start => line.starts_with(start))
+    })
+    .map(line => Text(line.cut(',').0.cut_text(". ").0))
+}
+
+test "a method that can't be recovered doesn't spoil the others" {
+  output = rebuilt("class A:\n def f(self, a=1): return a\n def g(self):\n  with a: super().g()")
+  expect labels(output) == [
+    "PARTLY RECOVERED: module <module>",
+    "PARTLY RECOVERED: class A",
+    "VERIFIED: function A.f",
+    "NOT RECOVERED: function A.g",
+  ]
+  expect output.contains("# Functions: 1 verified, 1 not recovered.")
+  expect without_comments(output) == """
+    class A:
+        def f(self, a=1):
+            return a
+        def g(self):
+            nonlocal __class__
+            raise NotImplementedError("A.g wasn't recovered")
+    """
+}
+
+test "a closure is verified inside a function that isn't" {
+  output = rebuilt("def f(a):\n with a as b: g(lambda: 1)\n def h(): return a + b")
+  expect labels(output)[1..] == [
+    "NOT RECOVERED: function f",
+    "NOT RECOVERED: lambda f.<locals>.<lambda>",
+    "VERIFIED: function f.<locals>.h",
+  ]
+  expect output.contains("h\n    # Any decorators, defaults or annotations are unchecked")
+}
+
+test "a function isn't verified if one inside it isn't" {
+  output = rebuilt("def f():\n def g():\n  with a: pass")
+  expect labels(output)[1..]
+    == ["NOT RECOVERED: function f", "NOT RECOVERED: function f.<locals>.g"]
+  expect output.contains("Why: it contains g, which wasn't recovered.")
+}
+
+test "source that compiles to something else isn't shown" {
+  // The dead code leaves a name behind.
+  output = rebuilt("def f():\n return g()\n secret")
+  expect output.contains("Why: the source that was found compiles to other names.")
+  expect not output.contains("return g()")
+}
+
+test "a function that only matches in its trial is listed" {
+  output = rebuilt("def f():\n def g(): pass\n def h():\n  global g\n  return g")
+  expect labels(output).has("NOT RECOVERED: function f.<locals>.h")
+  expect labels(output).has("VERIFIED: function f.<locals>.g")
+}
+
+test "a name that source can't spell stays in comments" {
+  marshaled = Python.compile("def xxxxxxx(): pass").replace("xxxxxxx", "f():\nab")
+  output = rebuild(python.load_checked(marshaled)).source
+  expect without_comments(output) == `raise NotImplementedError("<module> wasn't recovered")`
+  expect labels(output)
+    == ["NOT RECOVERED: module <module>", "NOT RECOVERED: function f():\u{fffd}ab"]
+}

@@ -1,0 +1,81 @@
+// The finished text: a module in which a comment above each definition says how far to trust it.
+import ./accept { Status }
+import ./code { Code, children }
+import ./listing { Reason }
+import ./printer
+import ./syntax { Body }
+
+pub type Outcome =
+  | verified
+  | own_code_matches
+  | stubbed(Reason)
+  | only_listed  // It isn't in the source at all, so it's listed with the stub around it.
+
+pub fn Outcome.status(self) -> Status {
+  match self {
+    :verified => :verified
+    :own_code_matches => :own_code_matches
+    :stubbed(_) | :only_listed => :listed
+  }
+}
+
+pub fn print(codes: [Code], take bodies: List<Body>, outcomes: [Outcome]) -> Text {
+  // Python looks for an encoding in the first two lines, so they mustn't quote the compiled file.
+  bodies[0].comment = [
+    "Rebuilt from a compiled Python 3.11 file.",
+    summary(codes, outcomes.map(outcome => outcome.status())),
+    "",
+  ]
+  label(codes, edit bodies, outcomes, 0, is_in_stub: false)
+  printer.print_module(bodies) catch e {
+    panic("the module printed in its trial, but not now: {e.reason}")
+  }
+}
+
+pub fn summary(codes: [Code], statuses: [Status]) -> Text {
+  var total = 0, verified = 0
+  for id, code in codes {
+    if code.kind() is not :function { continue }
+    total += 1
+    if statuses[id] is :verified { verified += 1 }
+  }
+
+  others = statuses.count(status => status is :listed) - (total - verified)
+  "Functions: {verified} verified, {total - verified} not recovered. Other code objects not recovered: {others}."
+}
+
+fn label(codes: [Code], edit bodies: [Body], outcomes: [Outcome], id: Size, is_in_stub: Bool) {
+  title = "{codes[id].kind().noun} {codes[id].qualified_name}"
+  var comment: List<Text> = match outcomes[id] {
+    :verified => ["VERIFIED: {title}"]
+    :own_code_matches => [
+      "PARTLY RECOVERED: {title}. Its own statements match, but something inside it is listed.",
+    ]
+    :stubbed(reason) => listing.list(codes, id, reason)
+    :only_listed => panic("code that isn't in the source has no place for a label")
+  }
+
+  if is_in_stub { comment.insert(1, unchecked_header(codes[id])) }
+  for child in children(codes, id) {
+    if outcomes[child] is :only_listed {
+      for member in child..=child + codes[child].descendant_count {
+        comment.append([""] + listing.list(codes, member, :inside_listed))
+      }
+    } else if not codes[child].is_inline() {
+      label(codes, edit bodies, outcomes, child, is_in_stub: outcomes[id] is :stubbed(_))
+    }
+  }
+
+  bodies[id].comment.append(comment)
+}
+
+// These are worked out by the code around a definition, so they're only checked along with that.
+fn unchecked_header(code: Code) -> Text {
+  parts = if code.kind() is :class {
+    "decorators or bases"
+  } else {
+    "decorators, defaults or annotations"
+  }
+
+  "Any {parts} are unchecked, since the code around it wasn't recovered."
+}
