@@ -24,6 +24,22 @@ pub fn read_body(codes: [Code], id: Size) -> List<Statement> {
   reader.completed(statements)
 }
 
+// Returns the simple statements that can be read from a body, whatever lies between them.
+pub fn salvage(codes: [Code], id: Size) -> List<Statement> {
+  var reader = Reader.new(codes, id), statements = List<Statement>(), at = 0
+  while at < reader.steps.size {
+    (statement, end) = reader.simple_statement(reader.run(at)) catch Stuck(stuck) {
+      at = max(at + 1, reader.steps.partition_point(step => step.offset <= stuck.offset))
+      continue
+    }
+
+    statements.push(statement)
+    at = end
+  }
+
+  statements
+}
+
 type Reader {
   codes: [Code],
   id: Size,

@@ -54,7 +54,7 @@ fn Draft.new(codes: [Code], take rejected: Set<Size>) -> Draft {
 // stub that defines only the next, so in a trial's recompiled code, this body's id is `depth`.
 fn Draft.visit(edit self, id: Size, depth: Size) {
   codes = @codes
-  @bodies[id].statements = stubs.surroundings(codes, id)
+  @bodies[id].statements = stubs.surroundings(codes, id) + stubs.imports(codes, id)
   for child in defined_children(codes, id) {
     @bodies[id].statements.push(:define(reader.bare_definition(codes, child)))
     @visit(child, depth + 1)
@@ -101,14 +101,16 @@ fn Draft.try_source(edit self, id: Size, depth: Size) {
 
 fn Draft.use_stub(edit self, id: Size, take reason: Reason) {
   codes = @codes
-  @bodies[id].statements = stubs.with_definitions(codes, id)
-  _ = @compile() catch _ {
-    // Something here has a name that source can't spell, as in an obfuscated file.
-    @bodies[id].statements = [stubs.failure(codes[id])]
-    @set_family(id, :only_listed)
+  @outcomes[id] = :stubbed(reason)
+  for stub in take stubs.candidates(codes, id) {
+    @bodies[id].statements = stub
+    _ = @compile() catch _ { continue }
+    return
   }
 
-  @outcomes[id] = :stubbed(reason)
+  // Something here has a name that source can't spell, as in an obfuscated file.
+  @bodies[id].statements = [stubs.failure(codes[id])]
+  for child in children(codes, id) { @set_family(child, :only_listed) }
 }
 
 fn Draft.set_family(edit self, id: Size, outcome: Outcome) {

@@ -67,3 +67,15 @@ test "a name that source can't spell stays in comments" {
   expect labels(output)
     == ["NOT RECOVERED: module <module>", "NOT RECOVERED: function f():\u{fffd}ab"]
 }
+
+test "a module's imports and definitions are kept when its top level isn't recovered" {
+  output = rebuilt("try: import os\nexcept: pass\n@cache\ndef f(a=1): return os.getcwd()")
+  expect labels(output) == ["NOT RECOVERED: module <module>", "VERIFIED: function f"]
+  expect without_comments(output) == """
+    import os
+    @cache
+    def f(a=1):
+        return os.getcwd()
+    raise NotImplementedError("<module> wasn't recovered")
+    """
+}

@@ -3,7 +3,7 @@
 import ./code { Code, defined_children }
 import ./reader
 import ./scopes
-import ./syntax { Alias, Expr, Statement }
+import ./syntax { Alias, Definition, Expr, Statement }
 
 // The statements that make names mean what they did, for the code that's defined in this body.
 pub fn surroundings(codes: [Code], id: Size) -> List<Statement> {
@@ -25,10 +25,44 @@ pub fn surroundings(codes: [Code], id: Size) -> List<Statement> {
   statements
 }
 
-pub fn with_definitions(codes: [Code], id: Size) -> List<Statement> {
-  definitions =
-    defined_children(codes, id).map(child => Statement.define(reader.bare_definition(codes, child)))
-  surroundings(codes, id) + definitions + [failure(codes[id])]
+// Python compiles `a.f()` differently if the module imports the name a anywhere.
+pub fn imports(codes: [Code], id: Size) -> List<Statement> {
+  if codes[id].kind() is not :module { return [] }
+  reader.salvage(codes, id).filter(is_ordinary_import)
+}
+
+fn is_ordinary_import(statement: Statement) -> Bool {
+  match statement {
+    :import_modules(_) => true
+    :import_from(module, _, _) => module != "__future__"
+    else => false
+  }
+}
+
+// Returns stubs from the most informative to the least, since any of them may fail to compile.
+pub fn candidates(codes: [Code], id: Size) -> List<List<Statement>> {
+  bare = defined_children(codes, id).map(child => reader.bare_definition(codes, child))
+  var salvaged = Map<Size, Definition>()
+  for statement in reader.salvage(codes, id) {
+    if statement is :define(definition) { salvaged[definition.id] = definition }
+  }
+
+  full = bare.map(definition => salvaged.get(definition.id) else definition)
+  [
+    stub(codes, id, imports(codes, id), full),
+    stub(codes, id, imports(codes, id), bare),
+    stub(codes, id, [], bare),
+  ]
+}
+
+fn stub(
+  codes: [Code],
+  id: Size,
+  imports: [Statement],
+  definitions: [Definition],
+) -> List<Statement> {
+  defined = definitions.map(definition => Statement.define(definition))
+  surroundings(codes, id) + imports + defined + [failure(codes[id])]
 }
 
 pub fn failure(code: Code) -> Statement {
