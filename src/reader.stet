@@ -1,12 +1,14 @@
 // Reads a code object's steps as Python statements, by following what they'd do to the stack.
 // What it returns is only a proposal, until it has been compiled and compared.
-part values, displays, statements, definitions
+part values, displays, branches, statements, definitions
 
 import ./code { Code, Constant, children }
+import ./condition { Condition }
 import ./scopes
 import ./steps { Computation, Op, Place, Step }
 import ./syntax {
-  Alias, Container, Definition, Entry, Expr, Form, Keyword, Link, Parameter, Parameters, Statement,
+  Alias, Container, Definition, Entry, Expr, Form, Keyword, Link, Logic, Parameter, Parameters,
+  Statement,
 }
 
 // No source was found for the instruction at this offset.
@@ -47,12 +49,15 @@ type Reader {
   has_annotations: Bool,
   returns_values: Bool = false,
   inline_bodies: Map<Size, Expr> = Map(),
+  sources: Map<Size, List<Size>> = Map(),  // The steps that jump to each step, in order.
+  branching_values: Map<Size, Value?> = Map(),
 }
 
 fn Reader.new(codes: [Code], id: Size) -> Reader {
   has_annotations = codes[id].instructions.any(each => each.name == "SETUP_ANNOTATIONS")
   var reader = Reader { codes, id, steps: steps.decode(codes, id), has_annotations }
   for at, step in reader.steps {
+    if step.op.target() is some(target) { reader.sources.get_or_insert(target, []).push(at) }
     if step.op is :return_value
         and reader.op(at - 1) is not some(:compute(:load(:constant(:nothing)))) {
       reader.returns_values = true
@@ -87,9 +92,23 @@ data Run { stack: Stack, end: Size }
 // Starts with an empty stack, and takes steps for as long as they only compute values.
 fn Reader.run(edit self, start: Size) -> Run {
   var stack = Stack {}, at = start
-  while @op(at) is some(:compute(computation)) and operand_count(computation) <= stack.items.size {
-    @compute(edit stack, computation) catch Misfit(_) { fail @stuck(at) }
-    at += 1
+
+  // Where an earlier step jumps in, the values so far are one arm of a larger expression.
+  while at == start or not @is_entered(at, start) {
+    match copy @op(at) {
+      some(:compute(computation)) if operand_count(computation) <= stack.items.size => {
+        @compute(edit stack, computation) catch Misfit(_) { fail @stuck(at) }
+        at += 1
+      }
+      some(:branch(_, _, _)) => {
+        some(:value(first)) = stack.items.last() else break
+        value = @branching_value(first, at) else break
+        _ = stack.items.pop()
+        stack.push(value.expr)
+        at = value.end
+      }
+      else => break
+    }
   }
 
   Run { stack, end: at }

@@ -139,3 +139,29 @@ test "annotated variables" {
     each("", "from __future__ import annotations\n") + "a: int = 1\nclass B:\n    c: list[str]"
   )
 }
+
+test "and, or and conditional expressions" {
+  expect_round_trip(
+    "x = " + each(
+      "a and b and c",
+      "a and b or c",
+      "(a or b) and c or d",
+      "a and (b or c) or (d and e)",
+      "not a and f(b or c, d)",
+      "a is None or a < b < c",
+      "a if b else c if d else e",
+      "(a if b else c) if d and (not e) else f or g",
+      "a if not (b in c and d) else e",
+      "(a if b is not None else c).d",
+      "lambda: a or None",
+    )
+  )
+}
+
+test "a long or deep expression doesn't take long" {
+  expect_round_trip("x = a if " + List.filled_by(300, n => "b{n}").join(" or ") + " else c")
+
+  var nested = "a"
+  for _ in 0..40 { nested = "f({nested}) if b and c else d" }
+  expect_round_trip("x = {nested}")
+}
