@@ -1,6 +1,6 @@
 // Reads a code object's steps as Python statements, by following what they'd do to the stack.
 // What it returns is only a proposal, until it has been compiled and compared.
-part values, displays, branches, statements, definitions
+part values, displays, branches, statements, blocks, definitions
 
 import ./code { Code, Constant, children }
 import ./condition { Condition }
@@ -16,13 +16,7 @@ pub data Stuck { offset: Size }
 
 pub fn read_body(codes: [Code], id: Size) -> List<Statement> {
   var reader = Reader.new(codes, id)
-  var statements = List<Statement>(), at = 0
-  while at < reader.steps.size {
-    (statement, end) = reader.simple_statement(reader.run(at))
-    reader.add_statement(edit statements, statement)
-    at = end
-  }
-
+  statements = reader.block(0, reader.whole_body())
   reader.completed(statements)
 }
 

@@ -165,3 +165,47 @@ test "a long or deep expression doesn't take long" {
   for _ in 0..40 { nested = "f({nested}) if b and c else d" }
   expect_round_trip("x = {nested}")
 }
+
+// Tries a block at the end of a function, where the compiler copies the ending into each branch,
+// and with a statement after it.
+fn expect_block(block: Str) {
+  indented = block.lines().map(line => "    {line}").join("\n")
+  expect_round_trip("def f(a, b):\n{indented}" + each("", "\n    done()"))
+}
+
+test "branches" {
+  expect_block(
+    each(
+      "if a:\n    g()",
+      "if a and b or c:\n    g()\nelse:\n    h()",
+      "if a is None:\n    g()\nelif 0 < b < 9:\n    h()\nelif a not in b:\n    j()\nelse:\n    i()",
+      "if a:\n    if b:\n        g()\nelse:\n    h()",
+      "if a:\n    if b:\n        g()\n    else:\n        return 1\nelse:\n    h()",
+      "if not a:\n    return\nif b:\n    g()\n    return\nh()",
+      "if (c := g(a or b)) and (not b):\n    h()",
+    )
+  )
+}
+
+test "assertions" {
+  expect_block(each("assert a", "assert a in b and c, 'why'", "assert 0 < a < 9", "assert not a"))
+}
+
+test "a module and a class can branch" {
+  expect_round_trip(
+    "if a:\n    class B:\n        if c:\n            d = 1\nelse:\n    def e():\n        pass"
+  )
+}
+
+test "a pass at the end of a function can't be told from a return" {
+  source = "def f(a):\n    if a:\n        pass\n    else:\n        g()"
+  expect_round_trip(source + "\n    h()")
+  expect_rebuilt_as(source, "def f(a):\n    if a:\n        return\n    g()")
+}
+
+test "an else after a return is flattened" {
+  expect_rebuilt_as(
+    "def f(a):\n if a:\n  return 1\n else:\n  return 2",
+    "def f(a):\n    if a:\n        return 1\n    return 2",
+  )
+}

@@ -29,6 +29,11 @@ fn Reader.finish_statement(edit self, edit stack: Stack, at: Size) -> (Statement
       (targets, end) = @targets(at + 1, count)
       (:assign([:display(:tuple, targets)], :display(:tuple, values)), end)
     }
+    // This is `assert False`, unless the `if` around it supplies a test.
+    :raise(1) if stack.items is [:assertion_error(_)] => {
+      :assertion_error(message) = stack.pop_item() else fail Misfit {}
+      (:assertion(:constant(:boolean(false)), message), at + 1)
+    }
     :raise(count) => {
       cause: Expr? = if count == 2 { stack.pop() } else { none }
       error: Expr? = if count > 0 { stack.pop() } else { none }

@@ -6,6 +6,7 @@ type Item =
   | null
   | open_comparison(Expr, List<Link>)  // The `a < b` of `a < b < c`.
   | definition(Definition)
+  | assertion_error(message: Expr?)
   | class_builder
   | class_body(id: Size)
 
@@ -52,6 +53,7 @@ fn Reader.compute(self, edit stack: Stack, computation: Computation) {
   match computation {
     :load(value) => stack.push(value)
     :load_build_class => stack.items.push(:class_builder)
+    :load_assertion_error => stack.items.push(:assertion_error(none))
     :push_null => stack.items.push(:null)
     :attribute(name) => stack.push(:attribute(stack.pop(), name))
     :unary(operator) => stack.push(:unary(operator, stack.pop()))
@@ -98,7 +100,6 @@ fn Reader.compute(self, edit stack: Stack, computation: Computation) {
     :format(conversion, has_format) => stack.format(conversion, has_format)
     :join(count) => stack.join(count)
     :make_function(id, flags) => @make_function(edit stack, id, flags)
-    else => fail Misfit {}
   }
 }
 
@@ -116,7 +117,13 @@ fn Stack.pop_comparison(edit self, comparison: syntax.Comparison) -> (Expr, List
 }
 
 fn Reader.call(self, edit stack: Stack, count: Size, names: [Text]) {
-  // A decorator is called with no null below it.
+  // The calls that the compiler adds have no null below them.
+  if count == 0 and stack.items is [.., :assertion_error(none), :value(_)] {
+    message = stack.pop()
+    _ = stack.pop_item()
+    return stack.items.push(:assertion_error(message))
+  }
+
   if count == 0 and stack.items is [.., :value(_), :definition(_)] {
     :definition(definition) = stack.pop_item() else fail Misfit {}
     decorators = [stack.pop()] + definition.decorators

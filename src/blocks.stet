@@ -1,0 +1,99 @@
+// Sequences of statements, and the `if` and `assert` statements among them.
+part of reader
+
+// The steps before `end` that make up a block. `follow` is where control goes once it's done, which
+// differs from `end` if there's an `else` to jump over.
+data Region { end: Size, follow: Size }
+
+fn Reader.whole_body(self) -> Region { Region { end: @steps.size, follow: @steps.size } }
+
+// The part of a region that ends at `end`.
+fn Reader.up_to(self, end: Size, region: Region) -> Region {
+  if end == region.end { region } else { Region { ..region, end, follow: @destination(end) } }
+}
+
+// Returns where in the region a jump lands. One that goes straight to what follows the region,
+// without passing through its end, counts as landing there.
+fn Reader.landing(self, target: Size, start: Size, region: Region) -> Size? {
+  if start <= target <= region.end { return target }
+  if @destination(target) == region.follow { region.end } else { none }
+}
+
+fn Reader.block(edit self, start: Size, region: Region) -> List<Statement> {
+  var statements = List<Statement>(), at = start
+  while at < region.end {
+    (found, end) = @statement(at, region)
+    if end > region.end { fail @stuck(at) }
+    if found is some(statement) { @add_statement(edit statements, statement) }
+    at = end
+  }
+
+  statements
+}
+
+// Returns no statement for steps that the compiler added.
+fn Reader.statement(edit self, start: Size, region: Region) -> (Statement?, Size) {
+  run = @run(start)
+  match (copy @op(run.end), run.stack.items) {
+    (some(:branch(_, _, _)), [:value(first)]) => @branching_statement(first, run.end, region)
+    (some(:jump(target, is_written)), []) =>
+      (@jump_statement(start, target, is_written, region), start + 1)
+    else => @simple_statement(run)
+  }
+}
+
+fn Reader.jump_statement(
+  self,
+  at: Size,
+  target: Size,
+  is_written: Bool,
+  region: Region,
+) -> Statement? {
+  // A `pass` at the end of a block leaves no NOP, but gives its position to the jump.
+  if at + 1 == region.end and @destination(target) == region.follow {
+    return if is_written { :bare(:pass) } else { none }
+  }
+
+  if target == @steps.size { return :return_value(none) }
+  fail @stuck(at)
+}
+
+// `if a: if b:` compiles just as `if a and b:` does, so the longest test is taken.
+fn Reader.branching_statement(
+  edit self,
+  first: Expr,
+  at: Size,
+  region: Region,
+) -> (Statement, Size) {
+  for test in reverse @tests(first, at) {
+    if test.kept is not none or test.end > region.end { continue }
+    if @landing(test.target, test.end, region) is some(then_end) {
+      return @if_statement(test, then_end, region)
+    }
+  }
+
+  fail @stuck(at)
+}
+
+fn Reader.if_statement(edit self, test: Test, then_end: Size, region: Region) -> (Statement, Size) {
+  end = @else_end(test.end, then_end, region)
+  whole = @up_to(end, region)
+  then = @block(test.end, Region { ..whole, end: then_end })
+  if then is [:assertion(:constant(:boolean(false)), message)] and end == then_end {
+    return (:assertion(test.jumps_if.written(true), message), end)
+  }
+
+  (:branch(test.jumps_if.written(false), then, @block(then_end, whole)), end)
+}
+
+// An `else` reaches as far as the block before it jumps. If that block never gets to its own end,
+// as when it returns, the `else` is empty and its statements follow the `if`.
+fn Reader.else_end(self, start: Size, then_end: Size, region: Region) -> Size {
+  var end = then_end
+  for step in @steps[start..then_end] {
+    :jump(target, _) = step.op else continue
+    if @landing(target, start, region) is some(landed) { end = max(end, landed) }
+  }
+
+  end
+}
