@@ -3,7 +3,7 @@ part of reader
 
 // The steps before `end` that make up a block. `follow` is where control goes once it's done, which
 // differs from `end` if there's an `else` to jump over.
-data Region { end: Size, follow: Size }
+data Region { end: Size, follow: Size, inside: Loop? = none }
 
 fn Reader.whole_body(self) -> Region { Region { end: @steps.size, follow: @steps.size } }
 
@@ -33,11 +33,18 @@ fn Reader.block(edit self, start: Size, region: Region) -> List<Statement> {
 
 // Returns no statement for steps that the compiler added.
 fn Reader.statement(edit self, start: Size, region: Region) -> (Statement?, Size) {
+  if @op(start) is some(:nop) and @endless_loop(start, region) is some(found) { return found }
+
   run = @run(start)
   match (copy @op(run.end), run.stack.items) {
-    (some(:branch(_, _, _)), [:value(first)]) => @branching_statement(first, run.end, region)
+    (some(:branch(_, _, _)), [:value(first)]) => @branching_statement(first, start, run.end, region)
+    (some(:next_item(after)), [:value(source)]) => @for_loop(source, run.end, after, region)
     (some(:jump(target, is_written)), []) =>
       (@jump_statement(start, target, is_written, region), start + 1)
+
+    // This drops a `for` loop's iterator. A `break` at the end of the body needs no jump after it.
+    (some(:pop), []) =>
+      (if region.is_break(start + 1) { :bare(:break_loop) } else { none }, start + 1)
     else => @simple_statement(run)
   }
 }
@@ -49,11 +56,13 @@ fn Reader.jump_statement(
   is_written: Bool,
   region: Region,
 ) -> Statement? {
-  // A `pass` at the end of a block leaves no NOP, but gives its position to the jump.
-  if at + 1 == region.end and @destination(target) == region.follow {
-    return if is_written { :bare(:pass) } else { none }
-  }
+  is_to_follow = at + 1 == region.end and @destination(target) == region.follow
+  if region.is_break(target) { return :bare(:break_loop) }
+  if is_to_follow and not is_written { return none }
+  if region.inside?.head == target { return :bare(:continue_loop) }
 
+  // A `pass` at the end of a block leaves no NOP, but gives its position to the jump.
+  if is_to_follow { return :bare(:pass) }
   if target == @steps.size { return :return_value(none) }
   fail @stuck(at)
 }
@@ -62,11 +71,16 @@ fn Reader.jump_statement(
 fn Reader.branching_statement(
   edit self,
   first: Expr,
+  start: Size,
   at: Size,
   region: Region,
 ) -> (Statement, Size) {
   for test in reverse @tests(first, at) {
     if test.kept is not none or test.end > region.end { continue }
+    if @while_loop(test, start, region) is some(found) { return found }
+
+    // In `if a: while b:`, the longest test has swallowed the loop's.
+    if @is_repeated_test_target(test.end, region) { continue }
     if @landing(test.target, test.end, region) is some(then_end) {
       return @if_statement(test, then_end, region)
     }
@@ -91,7 +105,9 @@ fn Reader.if_statement(edit self, test: Test, then_end: Size, region: Region) ->
 fn Reader.else_end(self, start: Size, then_end: Size, region: Region) -> Size {
   var end = then_end
   for step in @steps[start..then_end] {
-    :jump(target, _) = step.op else continue
+    :jump(target, is_written) = step.op else continue
+    is_continue = is_written and region.inside?.head == target
+    if is_continue or region.is_break(target) { continue }
     if @landing(target, start, region) is some(landed) { end = max(end, landed) }
   }
 

@@ -209,3 +209,31 @@ test "an else after a return is flattened" {
     "def f(a):\n    if a:\n        return 1\n    return 2",
   )
 }
+
+test "for loops" {
+  expect_block(
+    each(
+      "for x in a:\n    pass",
+      "for x, y.z in a or b:\n    for z in x:\n        g(z)",
+      "for x in a:\n    if x:\n        g()\n    elif b:\n        h()\n    else:\n        i()",
+      "for x in a:\n    if x:\n        continue\n    if b:\n        break\n    g()",
+      "for x in a:\n    if x:\n        break\nelse:\n    g()",
+      "for x in a:\n    for y in x:\n        if y:\n            return y\n        if b:\n            return 1",
+      "for x in a:\n    g()\n    break",
+    )
+  )
+}
+
+test "while loops" {
+  expect_block(
+    each(
+      "while a:\n    g()",
+      "while a and 0 < b < 9 or c:\n    if d:\n        continue\n    if e:\n        break\n    g()",
+      "while (x := g()) is not None:\n    if x:\n        break\nelse:\n    h()",
+      "if a:\n    while b:\n        while c:\n            g()",
+      "while a:\n    if b:\n        continue\n    return 2",
+      "while True:\n    if a:\n        break\n    if b:\n        continue\n    g()",
+      "while 1:\n    while a:\n        g(True)\n    if b:\n        break",
+    )
+  )
+}
