@@ -47,12 +47,13 @@ fn Reader.make_function(self, edit stack: Stack, id: Size, flags: Size) {
 
   match code.kind() {
     :lambda => stack.push(:lambda(parameters, @inline_bodies.get(id) else fail Misfit {}))
+    :comprehension => stack.items.push(:comprehension(@inline_bodies.get(id) else fail Misfit {}))
     :class => stack.items.push(:class_body(id))
     :function => {
       form = Form.function(parameters, annotations.get("return"), is_async(code))
       stack.items.push(:definition(Definition { id, name: code.name, form }))
     }
-    else => fail Misfit {}
+    :module => fail Misfit {}
   }
 }
 

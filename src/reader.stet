@@ -1,14 +1,14 @@
 // Reads a code object's steps as Python statements, by following what they'd do to the stack.
 // What it returns is only a proposal, until it has been compiled and compared.
-part values, displays, branches, statements, blocks, loops, definitions
+part values, displays, branches, statements, blocks, loops, comprehensions, definitions
 
 import ./code { Code, Constant, children }
 import ./condition { Condition }
 import ./scopes
 import ./steps { Computation, Op, Place, Step }
 import ./syntax {
-  Alias, Container, Definition, Entry, Expr, Form, Keyword, Link, Logic, Parameter, Parameters,
-  Statement,
+  Alias, Clause, Comprehension, Container, Definition, Entry, Expr, Form, Keyword, Link, Logic,
+  Parameter, Parameters, Statement,
 }
 
 // No source was found for the instruction at this offset.
@@ -50,6 +50,7 @@ type Reader {
 fn Reader.new(codes: [Code], id: Size) -> Reader {
   has_annotations = codes[id].instructions.any(each => each.name == "SETUP_ANNOTATIONS")
   var reader = Reader { codes, id, steps: steps.decode(codes, id), has_annotations }
+  if codes[id].kind() is :comprehension { reader.steps = with_filters_forward(reader.steps) }
   for at, step in reader.steps {
     if step.op.target() is some(target) { reader.sources.get_or_insert(target, []).push(at) }
     if step.op is :return_value
@@ -59,15 +60,19 @@ fn Reader.new(codes: [Code], id: Size) -> Reader {
   }
 
   for child in children(codes, id) {
-    if codes[child].kind() is not :lambda { continue }
+    if not codes[child].is_inline() { continue }
 
     // If this can't be read, the reader gets stuck where it's used.
     var inner = Reader.new(codes, child)
-    body = inner.lambda_body() catch Stuck(_) { continue }
+    body = inner.inline_body() catch Stuck(_) { continue }
     reader.inline_bodies[child] = body
   }
 
   reader
+}
+
+fn Reader.inline_body(edit self) -> Expr {
+  if @code().kind() is :lambda { @lambda_body() } else { @comprehension_body() }
 }
 
 fn Reader.code(self) -> read Code { @codes[@id] }

@@ -237,3 +237,16 @@ test "while loops" {
     )
   )
 }
+
+test "comprehensions" {
+  expect_block(
+    "x = " + each(
+      "[i * a for i in b]",
+      `{i for i in a or b if i and (not c)}`,
+      `{k: v if v else b for k, v in a if k is not None for j in k or b if j in a or 0 < j < 9}`,
+      "sum((None for i in a))",
+      "[[lambda: i + j for j in i] for i in a]",
+      "[(last := i) for i in a]",
+    )
+  )
+}

@@ -7,6 +7,7 @@ type Item =
   | open_comparison(Expr, List<Link>)  // The `a < b` of `a < b < c`.
   | definition(Definition)
   | assertion_error(message: Expr?)
+  | comprehension(Expr)  // It still lacks its first iterable.
   | class_builder
   | class_body(id: Size)
 
@@ -118,6 +119,10 @@ fn Stack.pop_comparison(edit self, comparison: syntax.Comparison) -> (Expr, List
 
 fn Reader.call(self, edit stack: Stack, count: Size, names: [Text]) {
   // The calls that the compiler adds have no null below them.
+  if count == 0 and stack.items is [.., :comprehension(_), :value(_)] {
+    return stack.call_comprehension()
+  }
+
   if count == 0 and stack.items is [.., :assertion_error(none), :value(_)] {
     message = stack.pop()
     _ = stack.pop_item()
