@@ -75,18 +75,31 @@ fn Reader.branching_statement(
   at: Size,
   region: Region,
 ) -> (Statement, Size) {
+  var repeat_distance: Int? = none
   for test in reverse @tests(first, at) {
     if test.kept is not none or test.end > region.end { continue }
     if @while_loop(test, start, region) is some(found) { return found }
 
-    // In `if a: while b:`, the longest test has swallowed the loop's.
-    if @is_repeated_test_target(test.end, region) { continue }
+    // In `if a: while b and c:`, the `if` gets only the branches that the loop doesn't repeat.
+    if @repeat_distance(test, region) is some(distance) {
+      repeat_distance = distance
+      continue
+    }
+
+    if repeat_distance is some(distance) and @is_forward_branch(test.end - 1 + distance) {
+      continue
+    }
+
     if @landing(test.target, test.end, region) is some(then_end) {
       return @if_statement(test, then_end, region)
     }
   }
 
   fail @stuck(at)
+}
+
+fn Reader.is_forward_branch(self, at: Int) -> Bool {
+  @op(at) is some(:branch(target, _, _)) and target > at
 }
 
 fn Reader.if_statement(edit self, test: Test, then_end: Size, region: Region) -> (Statement, Size) {

@@ -14,16 +14,10 @@ fn Reader.last_return_to(self, head: Size, region: Region, is_wanted: fn(Op) -> 
   (try @sources.get(head)).last_where(at => head <= at < region.end and is_wanted(@steps[at].op))
 }
 
-// Reads a loop's body, and its `else`, which is whatever a `break` jumps over.
-fn Reader.loop_blocks(
-  edit self,
-  start: Size,
-  body: Region,
-  exit: Size,
-  region: Region,
-) -> (List<Statement>, List<Statement>, Size) {
+// A loop's `else` is whatever a `break` jumps over.
+fn Reader.loop_else(edit self, start: Size, exit: Size, region: Region) -> (List<Statement>, Size) {
   end = @else_end(start, exit, region)
-  (@block(start, body), @block(exit, @up_to(end, region)), end)
+  (@block(exit, @up_to(end, region)), end)
 }
 
 fn Reader.for_loop(
@@ -35,8 +29,8 @@ fn Reader.for_loop(
 ) -> (Statement, Size) {
   (target, start) = @target(head + 1)
   exit = @landing(after, start, region) else fail @stuck(head)
-  inside = Region { end: exit, follow: head, inside: Loop { head, exit } }
-  (body, otherwise, end) = @loop_blocks(start, inside, exit, region)
+  body = @block(start, Region { end: exit, follow: head, inside: Loop { head, exit } })
+  (otherwise, end) = @loop_else(start, exit, region)
 
   // A body that's only `pass` compiles as `continue` does.
   is_empty = body is [:bare(:continue_loop)]
@@ -48,20 +42,21 @@ fn Reader.for_loop(
 fn Reader.while_loop(edit self, test: Test, head: Size, region: Region) -> (Statement, Size)? {
   var body_end = try @landing(test.target, test.end, region)
   exit = body_end
-  if @is_repeated_test_target(test.end, region) {
+  if @repeat_distance(test, region) is not none {
     body_end = try Size.of(exit - (test.end - head))
     if body_end < test.end or not @is_copy(head, test.end, body_end) { return none }
   } else if @last_return_to(head, Region { ..region, end: exit }, op => op is :jump(_, _)) is none {
     return none
   }
 
-  inside = Region { end: body_end, follow: body_end, inside: Loop { head, exit } }
-  (body, otherwise, end) = @loop_blocks(test.end, inside, exit, region)
+  body = @while_body(test.end, body_end, Loop { head, exit })
+  (otherwise, end) = @loop_else(test.end, exit, region)
   (:while_loop(test.jumps_if.written(false), body, otherwise), end)
 }
 
-fn Reader.is_repeated_test_target(self, at: Size, region: Region) -> Bool {
-  @last_return_to(at, region, op => op is :branch(_, _, _)) is not none
+// If a `while` loop's body follows this test, returns how much later the test's last branch recurs.
+fn Reader.repeat_distance(self, test: Test, region: Region) -> Int? {
+  (try @last_return_to(test.end, region, op => op is :branch(_, _, _))) + 1 - test.end
 }
 
 // Says whether the steps at `other` compute the same values as those from `start` to `end`.
@@ -76,32 +71,31 @@ fn Reader.is_copy(self, start: Size, end: Size, other: Size) -> Bool {
 
 // `while True` is a NOP. A `continue` jumps back to that, and the end of the body to the next step.
 fn Reader.endless_loop(edit self, head: Size, region: Region) -> (Statement, Size)? {
-  var body_end = region.end, exit = region.end
-  if @last_return_to(head + 1, region, op => op is :jump(_, _)) is some(last) {
-    body_end = last
-    exit = last + 1
-  } else {
-    // The body never gets to its end, so only a `break` can show where that is.
-    last = try @last_return_to(head, region, op => op is :jump(_, _))
-    exit = @steps[head..last]
-        .filter_map(step => {
-          :jump(target, true) = step.op else return none
-          if last < target <= region.end { target } else { none }
-        })
-        .max()
-      else region.end
-    body_end = exit
+  closing = @last_return_to(head + 1, region, op => op is :jump(_, _))
+  exit = if closing is some(last) { last + 1 } else { try @exit_of_unclosed_loop(head, region) }
+  body = @while_body(head + 1, closing else exit, Loop { head, exit })
+  (:while_loop(:constant(@endless_test(head)), body, []), exit)
+}
+
+// If a body never gets to its end, only a `break` can show where that is.
+fn Reader.exit_of_unclosed_loop(self, head: Size, region: Region) -> Size? {
+  last = try @last_return_to(head, region, op => op is :jump(_, _))
+  for step in @steps[head..last] {
+    if step.op is :jump(target, true) and last < target <= region.end { return target }
   }
 
-  var body =
-    @block(head + 1, Region { end: body_end, follow: body_end, inside: Loop { head, exit } })
+  if last + 1 < region.end and @op(last + 1) is some(:nop) { last + 2 } else { region.end }
+}
+
+fn Reader.while_body(edit self, start: Size, end: Size, current: Loop) -> List<Statement> {
+  var body = @block(start, Region { end, follow: end, inside: current })
 
   // A `break` that would only jump to the next step is a NOP.
-  if body_end == exit and body.last() is some(:bare(:pass)) {
+  if end == current.exit and body.last() is some(:bare(:pass)) {
     body[body.size - 1] = :bare(:break_loop)
   }
 
-  (:while_loop(:constant(@endless_test(head)), body, []), exit)
+  body
 }
 
 // No instruction loads the `1` of `while 1`, but it takes its turn among the constants.

@@ -250,3 +250,13 @@ test "comprehensions" {
     )
   )
 }
+
+test "an if doesn't take part of the test of the loop inside it" {
+  expect_block("if a:\n    while b and c:\n        g()")
+}
+
+test "a loop that ends with a break" {
+  body =
+    "while {each("a", "True")}:\n        g()\n        if b:\n            continue\n        break"
+  expect_round_trip("def f(a, b):\n    {body}\n    done()")
+}
