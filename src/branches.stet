@@ -38,7 +38,8 @@ fn Reader.value(edit self, start: Size) -> Value? {
 
 fn Reader.single_test(self, start: Size, take value: Value) -> Test? {
   some(:branch(target, when, keeps_value)) = @op(value.end) else return none
-  holds = Condition.holds(value.expr)
+  holds =
+    Condition.holds(if @line_break == value.end { :on_new_line(value.expr) } else { value.expr })
   Test {
     start,
     end: value.end + 1,
@@ -105,7 +106,11 @@ fn Reader.short_circuit(edit self, test: Test, kept: Bool) -> Value? {
   rest = try @value(test.end)
   if @destination(rest.end) != @destination(test.target) { return none }
   logic: Logic = if kept { :either } else { :both }
-  Value { expr: condition.chain(logic, test.jumps_if.written(kept), rest.expr), end: rest.end }
+  expr = condition.chain(logic, test.jumps_if.written(kept), rest.expr)
+
+  // The compiler would have skipped the branch that this lands on, had they been on the same line.
+  is_apart = @op(test.target) is some(:branch(_, _, true))
+  Value { expr: if is_apart { :on_new_line(expr) } else { expr }, end: rest.end }
 }
 
 fn Reader.conditional(edit self, test: Test) -> Value? {

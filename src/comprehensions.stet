@@ -32,8 +32,25 @@ fn Reader.comprehension_body(edit self) -> Expr {
   :comprehension(kind, elements, clauses)
 }
 
-// A filter may jump straight back to its loop's head, or to the jump that closes the loop. This
-// makes them all do the latter.
+// A filter jumps straight back to its loop's head if it's on the line of the last comparison, and
+// otherwise to the jump that closes the loop. So a comparison after one of those starts a line.
+fn filter_on_new_line(steps: [Step]) -> Size? {
+  last = try steps.find_last_where(step => {
+    step.op is :branch(target, _, false)
+      and steps.get(target)?.op is some(:jump(head, _))
+      and head < target
+  })
+
+  for at in last + 1..steps.size {
+    if steps[at - 1].op is :compute(:compare(_)) and steps[at].op is :branch(_, _, false) {
+      return at
+    }
+  }
+
+  none
+}
+
+// Sends every filter to the jump that closes its loop, so that they can be read as one test.
 fn with_filters_forward(steps: [Step]) -> List<Step> {
   steps.map(step => {
     :branch(head, when, keeps_value) = step.op else return step

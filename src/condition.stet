@@ -46,6 +46,7 @@ table dual(logic: Logic) -> Logic {
 }
 
 fn negation(value: Expr) -> Expr {
+  if value is :on_new_line(inner) { return :on_new_line(negation(inner)) }
   if value is :compare(left, [Link { comparison: :same, operand: :constant(:nothing) }]) {
     return :compare(left, [Link { comparison: :not_same, operand: :constant(:nothing) }])
   }
@@ -87,6 +88,7 @@ fn Condition.costs(self) -> Costs {
 }
 
 fn negation_cost(value: Expr) -> Int {
+  if value is :on_new_line(inner) { return negation_cost(inner) }
   :compare(_, [link]) = value else return 1
   match link.comparison {
     :same if link.operand is :constant(:nothing) => 0

@@ -60,7 +60,11 @@ fn Reader.make_function(self, edit stack: Stack, id: Size, flags: Size) {
 fn set_defaults(edit parameters: [Parameter], packed: Expr) {
   defaults = tuple_items(packed) else fail Misfit {}
   first = Size.of(parameters.size - defaults.size) else fail Misfit {}
-  for nth, default in defaults { parameters[first + nth].default = default }
+  for nth, default in defaults {
+    edit parameter = parameters[first + nth]
+    parameter.starts_line = default is :on_new_line(_)
+    parameter.default = if default is :on_new_line(inner) { inner } else { default }
+  }
 }
 
 fn set_keyword_defaults(edit parameters: [Parameter], entries: [Entry]) {

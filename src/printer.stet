@@ -44,6 +44,10 @@ fn Writer.expr(edit self, value: Expr) {
   match value {
     :constant(constant) => @tokens.push(:literal(constant))
     :postponed(text) => @tokens.push(:annotation(text))
+    :on_new_line(inner) => {
+      @expr(inner)
+      @tokens.push(:line_break)
+    }
     :name(name) => {
       @name(name)
       @node("Name", 1)
@@ -169,6 +173,7 @@ fn Writer.keywords(edit self, keywords: [Keyword]) {
 fn Writer.parameter(edit self, parameter: read Parameter?) {
   present = parameter else return @tokens.push(:absent)
   @name(present.name)
+  if present.starts_line { @tokens.push(:line_break) }
   @optional(present.annotation)
   @node("arg", 2)
 }

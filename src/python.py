@@ -28,6 +28,7 @@ MAX_DECIMAL_BITS = 14_000
 
 # ast.unparse escapes this character wherever the source has it, so it can mark our own additions.
 MARK = "\0"
+LINE_BREAK = MARK + "|"
 
 # Stet doesn't accept a result that nests much deeper than this.
 MAX_CONSTANT_DEPTH = 100
@@ -50,7 +51,8 @@ def load(marshaled):
 
 def unparse(tokens):
     try:
-        return ast.unparse(build_tree(tokens)).replace("@" + MARK, "")
+        source = ast.unparse(build_tree(tokens)).replace("@" + MARK + "#", "#")
+        return "\n".join(map(break_line, source.split("\n")))
     except (SyntaxError, ValueError, RecursionError, MemoryError) as error:
         raise rejected(error)
 
@@ -187,9 +189,21 @@ def build_tree(tokens):
                 stack.append(ast.parse(source, mode="eval").body)
             case Token.comment(line):
                 stack.append(ast.Name(MARK + line))
+            case Token.line_break:
+                top = stack.pop()
+                stack.append(LINE_BREAK + top if isinstance(top, str) else ast.Call(ast.Name(LINE_BREAK), [top], []))
 
     (tree,) = stack
     return tree
+
+
+def break_line(line):
+    """Breaks a line before each marked parameter, and inside the parentheses of each marked expression."""
+    if LINE_BREAK not in line:
+        return line
+    indent = " " * (len(line) - len(line.lstrip()) + 8)
+    pieces = line.replace(LINE_BREAK + "(", "(" + LINE_BREAK).split(LINE_BREAK)
+    return f"\n{indent}".join(piece.rstrip() for piece in pieces)
 
 
 def float_of(bits):

@@ -13,6 +13,7 @@ pub type Token =
   | literal(Constant)
   | annotation(source: Text)
   | comment(line: Text)
+  | line_break  // It goes before the expression or the name that's on top of the stack.
 
 pub port Python {
   // Unmarshals a module and lists its code objects, without running any of them.

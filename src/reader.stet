@@ -44,13 +44,18 @@ type Reader {
   returns_values: Bool = false,
   inline_bodies: Map<Size, Expr> = Map(),
   sources: Map<Size, List<Size>> = Map(),  // The steps that jump to each step, in order.
+  line_break: Size? = none,                // The branch whose operand has to start a line.
   branching_values: Map<Size, Value?> = Map(),
 }
 
 fn Reader.new(codes: [Code], id: Size) -> Reader {
   has_annotations = codes[id].instructions.any(each => each.name == "SETUP_ANNOTATIONS")
   var reader = Reader { codes, id, steps: steps.decode(codes, id), has_annotations }
-  if codes[id].kind() is :comprehension { reader.steps = with_filters_forward(reader.steps) }
+  if codes[id].kind() is :comprehension {
+    reader.line_break = filter_on_new_line(reader.steps)
+    reader.steps = with_filters_forward(reader.steps)
+  }
+
   for at, step in reader.steps {
     if step.op.target() is some(target) { reader.sources.get_or_insert(target, []).push(at) }
     if step.op is :return_value

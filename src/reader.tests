@@ -260,3 +260,15 @@ test "a loop that ends with a break" {
     "while {each("a", "True")}:\n        g()\n        if b:\n            continue\n        break"
   expect_round_trip("def f(a, b):\n    {body}\n    done()")
 }
+
+test "lines are broken where that changes the instructions" {
+  expect_round_trip(
+    each(
+      "@c\ndef f(a,\n        b=1,\n        c=None, d=2):\n    pass",
+      "pass\ndef f(a=1):\n    pass",
+      "f((\n        1), **a)",
+      "x = a or (\n        b and c) or d",
+      "x = [i for i in a if i and (\n        i not in b) and c]",
+    )
+  )
+}

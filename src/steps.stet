@@ -173,6 +173,7 @@ fn Decoder.decode_next(edit self) -> Size {
       when = not first.name.ends_with("NOT_NONE")
       @add(offset_of_target(first).map(target => Op.branch(target, when, false)))
     }
+    ["NOP", ..] if @spread_tuple() is some((tuple, count)) => @compute(:load(tuple), count)
     ["LOAD_GLOBAL", ..] => {
       if first.meaning.starts_with("NULL + ") { _ = @compute(:push_null) }
       @compute(:load(:name(first.meaning.trim_prefix("NULL + "))))
@@ -295,6 +296,26 @@ fn Decoder.constant(self, instruction: Instruction) -> Constant? {
 fn Decoder.function(self, load: Instruction, make: Instruction) -> Computation? {
   :child(nth) = try @constant(load) else return none
   :make_function(@children[nth], try Size.of(try make.argument))
+}
+
+// When constant defaults or arguments are folded into a tuple, each line of them leaves a NOP. A
+// `pass` would be on an earlier line than the tuple. Returns the tuple and its instruction count.
+fn Decoder.spread_tuple(self) -> (Expr, Size)? {
+  count = try @shapes[@at..].find_where(shape => shape != "NOP")
+  load = @instructions[@at + count]
+  if load.name != "LOAD_CONST"
+      or (try @instructions[@at].position).line < (try load.position).line {
+    return none
+  }
+
+  :tuple(constants) = try @constant(load) else return none
+  if constants.size < count { return none }
+  var items = List<Expr>()
+  for nth, constant in constants {
+    items.push(if nth < count { :on_new_line(:constant(constant)) } else { :constant(constant) })
+  }
+
+  (:display(:tuple, items), count + 1)
 }
 
 // Says whether the LOAD_CONST and RETURN_VALUE that come next stand for reaching the end of the

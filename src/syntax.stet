@@ -23,6 +23,7 @@ pub type Expr =
   | lambda(Parameters, body: Expr)
   | comprehension(Comprehension, elements: List<Expr>, List<Clause>)
   | postponed(annotation: Text)  // Kept as text, under `from __future__ import annotations`.
+  | on_new_line(Expr)  // Where lines break changes some of the instructions that Python emits.
 
 pub data Link { comparison: Comparison, operand: Expr }
 
@@ -32,7 +33,12 @@ pub data Entry { key: Expr?, value: Expr }
 
 pub data Clause { target: Expr, source: Expr, filter: Expr? }
 
-pub data Parameter { name: Text, annotation: Expr? = none, default: Expr? = none }
+pub data Parameter {
+  name: Text,
+  annotation: Expr? = none,
+  default: Expr? = none,
+  starts_line: Bool = false,
+}
 
 pub data Parameters {
   positional: List<Parameter> = [],
