@@ -57,10 +57,7 @@ fn Reader.tests(edit self, first: Expr, at: Size) -> List<Test> {
   loop {
     start = pending[pending.size - 1].end
     if @is_loop_head(start) or @is_entered(start, at) { return whole }
-    value = @value(start) else return whole
-    if @is_entered(value.end, start) { return whole }
-
-    var test = @single_test(start, value) else return whole
+    var test = @next_test(edit pending, start) else return whole
     while pending.last() is some(earlier) and @merged(earlier, test) is some(both) {
       test = both
       _ = pending.pop()
@@ -69,6 +66,30 @@ fn Reader.tests(edit self, first: Expr, at: Size) -> List<Test> {
     if pending.is_empty() { whole.push(test) }
     pending.push(test)
   }
+}
+
+fn Reader.next_test(edit self, edit pending: List<Test>, start: Size) -> Test? {
+  if @op(start) is some(:jump(after, _)) { return @conditional_test(edit pending, after) }
+
+  value = try @value(start)
+  if @is_entered(value.end, start) { none } else { @single_test(start, value) }
+}
+
+// In `if (a if c else b):`, the tests of c and a are followed by a jump over the test of b.
+fn Reader.conditional_test(edit self, edit pending: List<Test>, after: Size) -> Test? {
+  then = try pending.pop()
+  chooser = try pending.pop()
+  if chooser.target != then.end + 1 or chooser.kept is not none or then.kept is not none {
+    return none
+  }
+
+  value = try @value(chooser.target)
+  otherwise = try @tests(value.expr, value.end).first_where(test => {
+    test.target == then.target and @destination(test.end) == @destination(after)
+  })
+
+  jumps_if = condition.choose(chooser.jumps_if.negated(), then.jumps_if, otherwise.jumps_if)
+  Test { ..otherwise, start: chooser.start, jumps_if }
 }
 
 fn Reader.merged(self, first: Test, second: Test) -> Test? {

@@ -8,6 +8,7 @@ pub type Condition =
   | holds(Expr)
   | opposite(Frozen<Condition>)
   | joined(Logic, Frozen<Condition>, Frozen<Condition>)
+  | chosen(test: Frozen<Condition>, then: Frozen<Condition>, otherwise: Frozen<Condition>)
 
 pub fn Condition.negated(take self) -> Condition { :opposite(Frozen.of(self)) }
 
@@ -15,11 +16,17 @@ pub fn join(logic: Logic, take first: Condition, take second: Condition) -> Cond
   :joined(logic, Frozen.of(first), Frozen.of(second))
 }
 
+pub fn choose(take test: Condition, take then: Condition, take otherwise: Condition) -> Condition {
+  :chosen(Frozen.of(test), Frozen.of(then), Frozen.of(otherwise))
+}
+
 // Returns an expression that's true when the condition is `wanted`.
 pub fn Condition.written(self, wanted: Bool) -> Expr {
   match self {
     :holds(value) => if wanted { value } else { negation(value) }
     :opposite(inner) => inner.written(not wanted)
+    :chosen(test, then, otherwise) =>
+      :conditional(test.written(true), then.written(wanted), otherwise.written(wanted))
     :joined(logic, first, second) => {
       costs = first.costs().plus(second.costs())
       is_direct = costs.of(wanted) <= costs.of(not wanted) + group_cost
@@ -77,6 +84,7 @@ fn Condition.costs(self) -> Costs {
       costs = inner.costs()
       Costs { if_true: costs.if_false, if_false: costs.if_true }
     }
+    :chosen(_, then, otherwise) => then.costs().plus(otherwise.costs())
     :joined(_, first, second) => {
       sum = first.costs().plus(second.costs())
       Costs {

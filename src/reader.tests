@@ -272,3 +272,14 @@ test "lines are broken where that changes the instructions" {
     )
   )
 }
+
+test "a conditional expression as a test" {
+  expect_block(
+    each(
+      "if a if c else b:\n    g()",
+      "if d and (a in b if c and e else not b):\n    g()",
+      "while a if c else b:\n    g()",
+      "if a:\n    if b:\n        return 1\nelif c:\n    g()",
+    )
+  )
+}
