@@ -90,6 +90,9 @@ fn Reader.branching_statement(
       continue
     }
 
+    // `if a in b: assert c` can't be joined into one assertion.
+    is_assertion = @op(test.end) is some(:compute(:load_assertion_error))
+    if not test.jumps_if.can_be_written(is_assertion) { continue }
     if @landing(test.target, test.end, region) is some(then_end) {
       return @if_statement(test, then_end, region)
     }

@@ -67,6 +67,7 @@ pub table Flag       | bit: u32 {
   optimized          | 0x1
   extra_positional   | 0x4
   extra_keywords     | 0x8
+  generator          | 0x20
   coroutine          | 0x80
   async_generator    | 0x200
   future_annotations | 0x100_0000

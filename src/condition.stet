@@ -38,6 +38,11 @@ pub fn Condition.written(self, wanted: Bool) -> Expr {
   }
 }
 
+// Says whether `written(wanted)` compiles to the branches that the condition was read from.
+pub fn Condition.can_be_written(self, wanted: Bool) -> Bool {
+  @costs().of(wanted) < changed_code_cost
+}
+
 // Joins two operands, and leaves out parentheses that would change nothing.
 pub fn chain(logic: Logic, take first: Expr, take second: Expr) -> Expr {
   :logic(logic, operands(logic, first) + operands(logic, second))

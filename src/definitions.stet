@@ -159,6 +159,16 @@ fn Reader.completed(self, take statements: List<Statement>) -> List<Statement> {
     statements.remove_range(0, 2)  // The compiler starts every class with these.
   }
 
+  // A `yield` that's never reached has no instructions, but still makes the function a generator.
+  is_generator = code.has(:generator) or code.has(:async_generator)
+  if is_generator and not @steps.any(step => step.op is :compute(:suspend(:give | :delegate))) {
+    if statements.last() is not some(:return_value(_) | :raise(_, _)) {
+      statements.push(:return_value(none))
+    }
+
+    statements.push(:evaluate(:suspend(:give, none)))
+  }
+
   var docstring = List<Statement>()
   if code.kind() is :function {
     if code.constants.first() is some(:string(text)) {

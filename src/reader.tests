@@ -283,3 +283,10 @@ test "a conditional expression as a test" {
     )
   )
 }
+
+test "statements that the compiler rearranges" {
+  expect_block(
+    each("a and g()", "if b:\n    a or b or g()\nelse:\n    h()", "if a in b:\n    assert c in b")
+  )
+  expect_round_trip("def f():\n    return\n    yield")
+}

@@ -370,16 +370,30 @@ fn without_cleanups(steps: [Step], cleanups: [Cleanup]) -> List<Step> {
   kept
 }
 
-// Each branch that goes to the end of the body gets a copy of the ending. Keeps one of each run of
-// copies, and none of the last.
+// Each branch that goes to the end of the body gets a copy of the ending, along with a pop if it
+// keeps a value, as in a final `a and b()`. Keeps one of each run of copies, and none of the last.
 fn without_copied_endings(steps: [Step], end: Size) -> List<Step> {
   ending = Op.jump(end, false)
+  joins = Set.of(steps.filter_map(step => if step.op is :branch(target, _, true) {
+    target
+  } else {
+    none
+  }))
+
   var kept = List<Step>()
-  for index, step in steps {
-    is_copy = step.op == ending and (index + 1 == steps.size or steps[index + 1].op == ending)
-    if not is_copy { kept.push(step) }
+  for step in steps {
+    if step.op is :pop
+        and joins.has(step.offset)
+        and kept is [.., Step { op: :pop, .. }, last]
+        and last.op == ending {
+      kept.truncate(kept.size - 2)
+    }
+
+    if step.op == ending and kept.last()?.op == ending { _ = kept.pop() }
+    kept.push(step)
   }
 
+  if kept.last()?.op == ending { _ = kept.pop() }
   kept
 }
 
