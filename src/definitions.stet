@@ -63,7 +63,7 @@ fn set_defaults(edit parameters: [Parameter], packed: Expr) {
   for nth, default in defaults {
     edit parameter = parameters[first + nth]
     parameter.starts_line = default is :on_new_line(_)
-    parameter.default = if default is :on_new_line(inner) { inner } else { default }
+    parameter.default = on_any_line(default)
   }
 }
 
@@ -75,16 +75,28 @@ fn set_keyword_defaults(edit parameters: [Parameter], entries: [Entry]) {
   }
 }
 
-// Names and their annotations alternate in a tuple.
+// Names and their annotations alternate in a tuple. The names count as being on the line of the
+// `def`, so in a folded tuple, each annotation below that line seems to start two lines.
 fn Reader.annotations(self, packed: Expr) -> Map<Text, Expr> {
   items = tuple_items(packed) else fail Misfit {}
+  first_below = items.size / 2 - items.count(item => item is :on_new_line(_)).ceil_div(2)
   var annotations = Map<Text, Expr>()
-  for pair in items.chunks(2) {
+  for pair in items.map(on_any_line).chunks(2) {
     [:constant(key), value] = pair else fail Misfit {}
-    annotations[key.text() else fail Misfit {}] = @annotation(value)
+    annotation = @annotation(value)
+    starts_line = annotations.size == first_below
+    annotations[key.text() else fail Misfit {}] = if starts_line {
+      :on_new_line(annotation)
+    } else {
+      annotation
+    }
   }
 
   annotations
+}
+
+fn on_any_line(value: Expr) -> Expr {
+  if value is :on_new_line(inner) { inner } else { value }
 }
 
 fn Reader.annotation(self, value: Expr) -> Expr {

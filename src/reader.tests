@@ -265,6 +265,7 @@ test "lines are broken where that changes the instructions" {
   expect_round_trip(
     each(
       "@c\ndef f(a,\n        b=1,\n        c=None, d=2):\n    pass",
+      "def f(a: 'A', b: (\n        'B')) -> None:\n    pass",
       "pass\ndef f(a=1):\n    pass",
       "f((\n        1), **a)",
       "x = a or (\n        b and c) or d",
