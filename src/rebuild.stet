@@ -54,11 +54,11 @@ fn Draft.new(codes: [Code], take rejected: Set<Size>) -> Draft {
 // stub that defines only the next, so in a trial's recompiled code, this body's id is `depth`.
 fn Draft.visit(edit self, id: Size, depth: Size) {
   codes = @codes
-  @bodies[id].statements = stubs.surroundings(codes, id) + stubs.imports(codes, id)
+  surroundings = stubs.surroundings(codes, id)
+  imported = stubs.imported_names(codes, id)
   for child in defined_children(codes, id) {
-    @bodies[id].statements.push(:define(reader.bare_definition(codes, child)))
+    @bodies[id].statements = surroundings + stubs.for_trial(codes, child, imported)
     @visit(child, depth + 1)
-    _ = @bodies[id].statements.pop()
   }
 
   @try_source(id, depth) catch Reason(reason) { @use_stub(id, reason) }

@@ -1,4 +1,4 @@
-import ./helpers { rebuilt, without_comments }
+import ./helpers { expect_round_trip, rebuilt, without_comments }
 import ./python { Python }
 
 // The first line of each label and listing, up to any comma or period after the name.
@@ -78,4 +78,11 @@ test "a module's imports and definitions are kept when its top level isn't recov
         return os.getcwd()
     raise NotImplementedError("<module> wasn't recovered")
     """
+}
+
+test "a method call on an imported name is verified, however the name was imported" {
+  expect_round_trip(
+    each("import a.b", "import b as a", "from b import a", "from b import c as a")
+      + "\nclass C:\n    def f():\n        return a.g()"
+  )
 }

@@ -1,6 +1,6 @@
 // What stands in for a body that wasn't recovered. A stub gives the functions inside it the
 // surroundings that they need to compile as they did, and then raises an error.
-import ./code { Code, defined_children }
+import ./code { Code, defined_children, family }
 import ./reader
 import ./scopes
 import ./syntax { Alias, Definition, Expr, Statement }
@@ -26,9 +26,27 @@ pub fn surroundings(codes: [Code], id: Size) -> List<Statement> {
 }
 
 // Python compiles `a.f()` differently if the module imports the name a anywhere.
-pub fn imports(codes: [Code], id: Size) -> List<Statement> {
+fn imports(codes: [Code], id: Size) -> List<Statement> {
   if codes[id].kind() is not :module { return [] }
   reader.salvage(codes, id).filter(is_ordinary_import)
+}
+
+pub fn imported_names(codes: [Code], id: Size) -> Set<Text> {
+  var names = Set<Text>()
+  for statement in imports(codes, id) {
+    (:import_modules(aliases) | :import_from(_, aliases, _)) = statement else continue
+    for alias in aliases { names.add(alias.bound_as else alias.name.cut('.').0) }
+  }
+
+  names
+}
+
+// What a trial of one definition needs, beyond the surroundings. A module may have thousands of
+// imports and definitions, so it gets only the imports that it uses.
+pub fn for_trial(codes: [Code], id: Size, imported: Set<Text>) -> List<Statement> {
+  used = Set.of(family(codes, id).flat_map(code => code.names)).filter(name => imported.has(name))
+  used.map(name => Statement.import_modules([Alias { name }]))
+    + [:define(reader.bare_definition(codes, id))]
 }
 
 fn is_ordinary_import(statement: Statement) -> Bool {
