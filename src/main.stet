@@ -23,7 +23,7 @@ fn main() -> u8 {
   file = io.read(options.file.path()) catch e { return io.report(2, "rebuild: {e}") }
   marshaled = header.strip(file) catch e { return refuse(options.file, "{e}") }
   codes = python.load_checked(marshaled) catch e {
-    return refuse(options.file, "it's damaged: {e.reason}")
+    return refuse(options.file, "it can't be loaded: {e.reason}")
   }
 
   accepted = rebuild.rebuild(codes)

@@ -29,7 +29,7 @@ test "a damaged file is refused" with scenarios {
   with_tool(() => {
     write_file("lost.pyc", concat([[0xa7, 0x0d], "\r\n", [u8(0); 12]]))
     expect run_command("lost.pyc")
-      == refusal("it's damaged: EOFError: EOF read where object expected")
+      == refusal("it can't be loaded: EOFError: EOF read where object expected")
   })
 }
 

@@ -4,6 +4,7 @@ import builtins
 import dis
 import marshal
 import math
+import resource
 import struct
 import sys
 import types
@@ -39,9 +40,22 @@ def rejected(error):
     return Rejected(message.encode("utf-8", "backslashreplace").decode())
 
 
+def unmarshal(marshaled):
+    """marshal believes the sizes that it reads, so five damaged bytes could make it fill 16 GB."""
+    soft, hard = resource.getrlimit(resource.RLIMIT_DATA)
+    ample = 2**30 + 200 * len(marshaled)  # No object takes 200 times its marshaled size.
+    resource.setrlimit(resource.RLIMIT_DATA, (ample if soft == resource.RLIM_INFINITY else min(soft, ample), hard))
+    try:
+        return marshal.loads(marshaled)
+    except MemoryError:
+        raise ValueError("a size is larger than the file could hold") from None
+    finally:
+        resource.setrlimit(resource.RLIMIT_DATA, (soft, hard))
+
+
 def load(marshaled):
     try:
-        module = marshal.loads(marshaled)
+        module = unmarshal(marshaled)
         if not isinstance(module, types.CodeType):
             raise ValueError("there's no code object")
         return describe_family(module)

@@ -1,4 +1,5 @@
 // What this program asks of Python 3.11. python.py answers the port, inside a sandbox.
+import tasks
 import ./code { Code, Constant }
 
 pub data Rejected { reason: Text }
@@ -28,7 +29,11 @@ pub port Python {
 
 // Loads a module that may have been damaged or tampered with.
 pub fn load_checked(marshaled: [u8]) -> List<Code> {
-  codes = Python.load(marshaled)
+  // Some damage makes marshal crash its process.
+  codes = tasks.isolated(() => Python.load(marshaled)) catch tasks.StopReport(_) {
+    fail Rejected { reason: "Python crashed while reading it" }
+  }
+
   if codes[0].kind() is not :module { fail Rejected { reason: "its code isn't a module's" } }
   for id, code in codes {
     if id > 0 and code.kind() is :module { fail Rejected { reason: "it has a module inside it" } }

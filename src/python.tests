@@ -48,3 +48,9 @@ test "an unknown opcode is listed, and one that's hidden in a cache is rejected"
 }
 
 expect Python.compile("def") fails Rejected { .. }
+
+test "a damaged size doesn't fill the memory" {
+  expect load_checked(['(', 0xff, 0xff, 0xff, 0x7f]) fails Rejected {
+    reason: "ValueError: a size is larger than the file could hold",
+  }
+}
