@@ -4,6 +4,7 @@
 import cli
 import io
 import system
+import ./accept
 import ./header
 import ./python
 import ./rebuild
@@ -19,6 +20,22 @@ fn refuse(file: cli.File, reason: Str) -> u8 {
 }
 
 fn main() -> u8 {
+  // Only what follows a Python 3.11 header is loaded.
+  claim before python.load_checked(loaded) {
+    any header.strip(_) returned rest { rest == loaded }
+  }
+
+  // The text that's printed is the one that was recompiled and compared with the loaded code.
+  claim before io.write_stdout(text) {
+    any python.load_checked(_) returned codes {
+      any accept.accept(original, _, _) returned accepted {
+        original == codes and text == accepted.source.bytes
+      }
+    }
+  }
+
+  claim never uses files except [files.read]
+
   options = cli.read<Options>("rebuild") catch e { return cli.report(e) }
   file = io.read(options.file.path()) catch e { return io.report(2, "rebuild: {e}") }
   marshaled = header.strip(file) catch e { return refuse(options.file, "{e}") }
