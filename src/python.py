@@ -90,6 +90,7 @@ def describe_family(code):
 
     # co_code would turn an unknown opcode into a cache, so both of these read the bytes as they are.
     bytecode = code._co_code_adaptive
+    check_last_cache(bytecode)
     listing = dis.Bytecode(code, adaptive=True)
     described = Code(
         name=valid_text(code.co_name),
@@ -111,6 +112,15 @@ def describe_family(code):
         descendant_count=len(descendants),
     )
     return [described, *descendants]
+
+
+def check_last_cache(bytecode):
+    """dis reads co_code, and Python then clears each instruction's cache, even past the end of its buffer."""
+    end = 0
+    while end < len(bytecode):
+        end += 2 + 2 * dis._inline_cache_entries[dis._deoptop(bytecode[end])]
+    if end > len(bytecode):
+        raise ValueError("the bytecode ends in the middle of an instruction")
 
 
 def valid_text(name):

@@ -54,3 +54,10 @@ test "a damaged size doesn't fill the memory" {
     reason: "ValueError: a size is larger than the file could hold",
   }
 }
+
+test "an instruction whose cache would lie past the end is rejected" {
+  (return_value, load_method): ([u8], [u8]) = ([100, 0, 83, 0], [100, 0, 160, 0])
+  expect load_checked(Python.compile("a").replace(return_value, load_method)) fails Rejected {
+    reason: "ValueError: the bytecode ends in the middle of an instruction",
+  }
+}

@@ -1,0 +1,88 @@
+// Tests on programs that nobody wrote.
+import random { Rng }
+import ./helpers
+import ./python { Python }
+import ./rebuild
+
+fn expression(edit rng: Rng, depth: Int) -> Text {
+  if depth == 0 or rng.below(3) == 0 { return ["a", "b", "c", "x"][rng.below(4)] }
+
+  (first, second) = (expression(edit rng, depth - 1), expression(edit rng, depth - 1))
+  match rng.below(9) {
+    0 => "({first} and {second})"
+    1 => "({first} or {second})"
+    2 => "(not {first})"
+    3 => "({first} if {expression(edit rng, depth - 1)} else {second})"
+    4 => "({first} < {second})"
+    5 => "({first} in {second})"
+    6 => "({first} is None)"
+    7 => "[i for i in {first} if {second}]"
+    else => "g({first}, k={second})"
+  }
+}
+
+// Only an `if` with no `else` leaves early, so there's no dead code, which can't be recovered.
+fn block(edit rng: Rng, depth: Int, indent: Str, is_in_loop: Bool) -> Text {
+  var text = ""
+  inner = "{indent} "
+  for _ in 0..=rng.below(2) {
+    value = expression(edit rng, 2)
+    match rng.below(if depth == 0 { 2 } else { 6 }) {
+      0 => text.add("{indent}x = {value}\n")
+      1 => text.add("{indent}g()\n")
+      2 => {
+        exits = ["g()", "return", "return x", "break", "continue"]
+        text.add("{indent}if {value}:\n{block(edit rng, depth - 1, inner, is_in_loop)}")
+        text.add("{inner}{exits[rng.below(if is_in_loop { 5 } else { 3 })]}\n")
+      }
+      3 => {
+        text.add("{indent}if {value}:\n{block(edit rng, depth - 1, inner, is_in_loop)}")
+        text.add("{indent}else:\n{block(edit rng, depth - 1, inner, is_in_loop)}")
+      }
+      4 => text.add("{indent}while {value}:\n{block(edit rng, depth - 1, inner, true)}")
+      else => text.add("{indent}for x in {value}:\n{block(edit rng, depth - 1, inner, true)}")
+    }
+  }
+
+  text
+}
+
+test "any mix of expressions, branches and loops is verified" (seed: u32) {
+  var rng = random.new(seed)
+  output = helpers.rebuilt("def f(a, b, c):\n{block(edit rng, 3, " ", false)}")
+  expect output.contains("# VERIFIED: module")
+}
+
+const sample = """
+  def f(a, b=1):
+      while a and 0 < b < 9:
+          for x, *y in a:
+              if x is None or y:
+                  break
+              b += [i for i in y if i][0] if x else g(*a, k=b)
+      assert a, b
+      return b
+  """
+
+type Changes = List<(u16, u8)> where 1 <= it.size <= 3
+
+test "a function whose bytecode was changed is refused, listed in full or rebuilt exactly" (
+  changes: Changes,
+) {
+  var marshaled = Python.compile(sample)
+  original = Python.load(marshaled)[1]
+  start = marshaled.find_bytes(original.bytecode) else panic("marshal keeps bytecode as it is")
+  for (place, byte) in changes {
+    offset = original.instructions[Int(place) / 2 % original.instructions.size].offset
+    marshaled[start + offset + Int(place) % 2] = byte
+  }
+
+  codes = python.load_checked(marshaled) catch _ { return }
+  output = rebuild.rebuild(codes).source
+  if output.contains("# VERIFIED: function f\n") {
+    expect python.compile_and_load(output)[1].bytecode == codes[1].bytecode
+  } else {
+    expect output.count("# NOT RECOVERED: ") == 2
+    expect codes[1].instructions.all(each => output.contains(" {each.offset}  {each.name}"))
+  }
+}
