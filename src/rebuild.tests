@@ -71,6 +71,7 @@ test "a name that source can't spell stays in comments" {
 test "a module's imports and definitions are kept when its top level isn't recovered" {
   output = rebuilt("try: import os\nexcept: pass\n@cache\ndef f(a=1): return os.getcwd()")
   expect labels(output) == ["NOT RECOVERED: module <module>", "VERIFIED: function f"]
+  expect output.contains("but not the conditions around them.\n\nimport os\n")
   expect without_comments(output) == """
     import os
     @cache

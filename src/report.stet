@@ -19,6 +19,9 @@ pub fn Outcome.status(self) -> Status {
   }
 }
 
+const stub_warning =
+  "Below is only a stub. It keeps imports and definitions, but not the conditions around them."
+
 pub fn print(codes: [Code], take bodies: List<Body>, outcomes: [Outcome]) -> Text {
   // Python looks for an encoding in the first two lines, so they mustn't quote the compiled file.
   bodies[0].comment = [
@@ -51,7 +54,7 @@ fn label(codes: [Code], edit bodies: [Body], outcomes: [Outcome], id: Size, is_i
     :own_code_matches => [
       "PARTLY RECOVERED: {title}. Its own statements match, but something inside it is listed.",
     ]
-    :stubbed(reason) => listing.list(codes, id, reason)
+    :stubbed(reason) => listing.list(codes, id, reason) + [stub_warning]
     :only_listed => panic("code that isn't in the source has no place for a label")
   }
 
