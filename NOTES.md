@@ -16,3 +16,18 @@
 4. A file from another version of Python is refused, before any of it is loaded.
 5. Nothing in a compiled file is ever run, and no file of mine is changed.
 6. What wasn't recovered can't pass for working code: it's a comment, or it raises an error.
+
+## Other rules
+- A function with a listed function inside it is listed too, since one of its constants differs.
+- Defaults, annotations, decorators and bases belong to the code around a definition. If that's
+  listed, they're printed where they can be read, and the label says that they're unchecked.
+- A listed module or class raises at the end of its stub, so the output can't be imported until
+  someone rewrites that part.
+- A lambda or a comprehension has no label of its own, unless the code around it is listed.
+- Where two spellings compile alike, either may be printed: `if a: if b:` becomes `if a and b:`, an
+  `else` after a `return` is flattened, and `self.__x` stays mangled as `self._A__x`.
+- A line is broken inside an expression or a parameter list only where the bytecode depends on it.
+- A file that no compiler could have written may be refused whole: one with an index out of range,
+  bytes hidden in an instruction's cache, or a constant such as a list. So is one with a constant
+  that nests more than 100 deep, which can't be passed from Python to Stet.
+- Control characters in a comment are printed as U+FFFD.
