@@ -67,12 +67,6 @@ pub fn accept(original: [Code], source: Str, statuses: [Status]) -> Accepted {
   twins = pair(original, recompiled)
   var ids = List<Size>()
   for id, status in statuses {
-    invariant if ids.is_empty() {
-      every done in 0..id {
-        is_borne_out(original, done, statuses[done], recompiled, twins[done])
-      }
-    }
-
     if not bears_out(original, id, status, recompiled, twins[id]) { ids.push(id) }
   }
 

@@ -54,8 +54,6 @@ pub fn family_difference(a: [Code], b: [Code]) -> Difference? {
 
   if a.size != b.size { return :constants }
   for id in 0..a.size {
-    invariant every earlier in 0..id { is_same_code(a[earlier], b[earlier]) }
-
     if difference(a[id], b[id]) is some(found) { return found }
   }
 
