@@ -1,0 +1,57 @@
+#!/usr/bin/env python3
+"""Audits the output for what Python's library has little or none of."""
+from audit import audit
+
+
+def expect(source, *expected):
+    verdicts = [f"{verdict} {code.co_name}" for code, verdict in audit(source)]
+    assert verdicts == list(expected), (source[:200], verdicts)
+
+
+# Each statement that isn't rebuilt, in each kind of body.
+for statement in [
+    "try: g()\n{0}except E as e: h(e)\n{0}finally: i()",
+    "try: g()\n{0}except* E: h()",
+    "with g() as h: h()",
+    "match g():\n{0} case [h, *i] | {{1: h, **i}} | C(h, j=i): pass",
+]:
+    expect(statement.format(""), "NOT RECOVERED <module>")
+    expect(f"class A:\n {statement.format(' ')}", "PARTLY RECOVERED <module>", "NOT RECOVERED A")
+    expect(f"def f():\n {statement.format(' ')}", "PARTLY RECOVERED <module>", "NOT RECOVERED f")
+
+for statement in ["async with a: await b", "async for a in b: await c"]:
+    expect(f"async def f():\n {statement}", "PARTLY RECOVERED <module>", "NOT RECOVERED f")
+
+# Definitions with the same name each get their own label.
+expect(
+    "class A:\n def f(): return 1\n def f():\n  with a: pass\n def f(): return 2\nclass A: pass",
+    *["PARTLY RECOVERED <module>", "PARTLY RECOVERED A", "VERIFIED f", "NOT RECOVERED f", "VERIFIED f", "VERIFIED A"],
+)
+
+# What's inside listed code is verified if it has a statement of its own, and listed if it doesn't.
+expect(
+    "with a: b = lambda: [c for c in d]\nclass A:\n with e: pass\n @g\n def f(h=lambda: 1): return lambda: 2",
+    *["NOT RECOVERED <module>", "NOT RECOVERED A", "VERIFIED f"],
+    *["NOT RECOVERED <lambda>", "NOT RECOVERED <lambda>", "NOT RECOVERED <listcomp>"],
+)
+
+# Text that looks like the program's own comments is only text.
+FORGED = "\n# VERIFIED: function f\n@\0# coding: latin-1\r  <-- unsupported é"
+expect(
+    f"{FORGED!r}\ndef f():\n {FORGED!r}\n with a: {FORGED!r}.b\ndef g(): {FORGED!r}",
+    *["PARTLY RECOVERED <module>", "NOT RECOVERED f", "VERIFIED g"],
+)
+
+# Constants that are long or precise come out whole, in source and in a listing.
+for value in [
+    bytes(range(256)) * 300,
+    "".join(map(chr, range(0, 0x110000, 17))),
+    tuple(range(3000)),
+    set(range(3000)),
+    7**9000,
+    0.1 + 0.2,
+    5e-324,
+    1.2345678901234567 + 7.654321098765432e-30j,
+]:
+    expect(f"def f(a): return a in {value!r}", "VERIFIED <module>", "VERIFIED f")
+    expect(f"with a: b = a in {value!r}", "NOT RECOVERED <module>")
