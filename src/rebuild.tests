@@ -87,3 +87,17 @@ test "a method call on an imported name is verified, however the name was import
       + "\nclass C:\n    def f():\n        return a.g()"
   )
 }
+
+// Python goes by the name alone, even where a variable hides the import.
+test "a method call is verified when a variable has an imported name" {
+  expect_round_trip(
+    "from datetime import date\n" + each(
+      "def label(date):\n    return date.strftime('%Y')",
+      "def label():\n    date = today()\n    return date.strftime('%Y')",
+      "def label(date):\n    return lambda: date.strftime('%Y')",
+      "def label():\n    date = today()\n    def year():\n        return date.strftime('%Y')",
+      "def labels(days):\n    return [date.strftime('%Y') for date in days]",
+      "class Day:\n    def label(self, date):\n        return date.strftime('%Y')",
+    )
+  )
+}

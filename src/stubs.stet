@@ -42,12 +42,15 @@ pub fn imported_names(codes: [Code], id: Size) -> Set<Text> {
 }
 
 // What a trial of one definition needs, beyond the surroundings. A module may have thousands of
-// imports and definitions, so it gets only the imports that it uses.
+// imports and definitions, so it gets only the imports whose names it uses.
 pub fn for_trial(codes: [Code], id: Size, imported: Set<Text>) -> List<Statement> {
-  used = Set.of(family(codes, id).flat_map(code => code.names)).filter(name => imported.has(name))
+  used = Set.of(family(codes, id).flat_map(names_in)).filter(name => imported.has(name))
   used.map(name => Statement.import_modules([Alias { name }]))
     + [:define(reader.bare_definition(codes, id))]
 }
+
+// An import counts even where a parameter or another variable hides it.
+fn names_in(code: Code) -> List<Text> { code.names + code.local_names + code.cell_names }
 
 fn is_ordinary_import(statement: Statement) -> Bool {
   match statement {
