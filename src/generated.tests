@@ -1,5 +1,6 @@
 // Tests on programs that nobody wrote.
 import random { Rng }
+import ./code
 import ./helpers
 import ./python { Python }
 import ./rebuild
@@ -51,6 +52,62 @@ test "any mix of expressions, branches and loops is verified" (seed: u32) {
   var rng = random.new(seed)
   output = helpers.rebuilt("def f(a, b, c):\n{block(edit rng, 3, " ", false)}")
   expect output.contains("# VERIFIED: module")
+}
+
+// With so few names, imports, parameters, variables and definitions often hide each other.
+fn name(edit rng: Rng) -> Str { ["a", "b", "c"][rng.below(3)] }
+
+fn import_statement(edit rng: Rng) -> Text {
+  bound = name(edit rng)
+  match rng.below(5) {
+    0 => "import {bound}"
+    1 => "import {bound}.m"
+    2 => "import m.n as {bound}"
+    3 => "from m import {bound}"
+    else => "from .m import x, n as {bound}"
+  }
+}
+
+// Statements that bind and use names, in scopes that nest.
+fn scope(edit rng: Rng, depth: Int, indent: Str) -> Text {
+  var text = ""
+  for _ in 0..=rng.below(4) {
+    (bound, call) = (name(edit rng), "{name(edit rng)}.m({name(edit rng)})")
+    match rng.below(if depth == 0 { 6 } else { 10 }) {
+      0 => text.add("{indent}{import_statement(edit rng)}\n")
+      1 => text.add("{indent}if {call}:\n{indent} {import_statement(edit rng)}\n")
+      2 => text.add("{indent}{bound} = {call}\n")
+      3 => text.add("{indent}x = lambda {bound}: {call}\n")
+      4 => text.add("{indent}x = [{call} for {bound} in x]\n")
+      5 => text.add("{indent}{call}\n")
+      6 => text.add("{indent}class C({call}):\n{scope(edit rng, depth - 1, "{indent} ")}")
+      else => {
+        function = ["f", "g", "a"][rng.below(3)]
+        text.add(
+          "{indent}def {function}({bound}={call}):\n{scope(edit rng, depth - 1, "{indent} ")}"
+        )
+      }
+    }
+  }
+
+  text
+}
+
+test "any mix of imports and scopes is verified" (seed: u32) {
+  var rng = random.new(seed)
+  for _ in 0..5 {
+    source = "{import_statement(edit rng)}\n{scope(edit rng, 3, "")}"
+    expect helpers.rebuilt(source).contains("# VERIFIED: module")
+  }
+}
+
+test "what a module defines is verified even if its top level is listed" (seed: u32) {
+  var rng = random.new(seed)
+  source = "try:\n {import_statement(edit rng)}\nexcept: pass\n{scope(edit rng, 3, "")}"
+  codes = python.compile_and_load(source)
+  statuses = rebuild.rebuild(codes).statuses
+  expect statuses[0] == :listed
+  expect code.defined_children(codes, 0).all(id => statuses[id] == :verified)
 }
 
 const sample = """
