@@ -47,6 +47,8 @@ pub data Code {
   local_names: List<Text>,
   cell_names: List<Text>,
   free_names: List<Text>,
+  // The three kinds together, in the order that instructions count them.
+  variable_names: List<Text>,
 
   // The rest describes what's above, or says where it came from.
   instructions: List<Instruction>,

@@ -22,6 +22,7 @@ pub spec fn is_same_code(a: Code, b: Code) -> Bool {
     and a.local_names == b.local_names
     and a.cell_names == b.cell_names
     and a.free_names == b.free_names
+    and a.variable_names == b.variable_names
     and a.constants == b.constants
     and a.flags == b.flags
     and a.positional_count == b.positional_count
@@ -43,6 +44,7 @@ pub fn difference(a: Code, b: Code) -> Difference? {
   if a.name != b.name or a.qualified_name != b.qualified_name { return :names }
   if a.names != b.names or a.local_names != b.local_names { return :names }
   if a.cell_names != b.cell_names or a.free_names != b.free_names { return :names }
+  if a.variable_names != b.variable_names { return :names }
   if a.flags != b.flags or a.positional_count != b.positional_count { return :signature }
   if a.positional_only_count != b.positional_only_count { return :signature }
   if a.keyword_only_count != b.keyword_only_count { return :signature }

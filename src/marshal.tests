@@ -46,7 +46,6 @@ fn constant_bytes(constant: Constant) -> List<u8> {
 }
 
 fn code_bytes(code: Code) -> List<u8> {
-  variables = code.local_names + code.cell_names + code.free_names
   kinds = List.filled(code.local_names.size, u8(0x20))
     + List.filled(code.cell_names.size, u8(0x40))
     + List.filled(code.free_names.size, u8(0x80))
@@ -59,7 +58,7 @@ fn code_bytes(code: Code) -> List<u8> {
     sized('s', code.bytecode),
     sequence('(', code.constants),
     names_bytes(code.names),
-    names_bytes(variables),
+    names_bytes(code.variable_names),
     sized('s', kinds),
     sized('u', "lost.py"),
     sized('u', code.name),
@@ -100,6 +99,8 @@ fn constant(edit rng: Rng, depth: Int) -> Constant {
 fn generated_code(edit rng: Rng) -> Code {
   (positional_count, keyword_only_count) = (size(edit rng, 9), size(edit rng, 9))
   parameters = List.filled_by(positional_count + keyword_only_count + 2, n => "p{n}")
+  local_names = parameters + names(edit rng)
+  (cell_names, free_names) = (names(edit rng), names(edit rng))
   (unary_negative, build_tuple) = (u8(11), u8(102))
   Code {
     name: text(edit rng, 12),
@@ -113,9 +114,10 @@ fn generated_code(edit rng: Rng) -> Code {
     exception_table: rng.bytes(4 * size(edit rng, 10)).map(byte => byte & 0x3f),
     constants: List.filled_by(8, _ => constant(edit rng, 2)),
     names: names(edit rng),
-    local_names: parameters + names(edit rng),
-    cell_names: names(edit rng),
-    free_names: names(edit rng),
+    local_names,
+    cell_names,
+    free_names,
+    variable_names: local_names + cell_names + free_names,
     instructions: [],
     handlers: [],
     first_line: rng.below(1 << 31),

@@ -106,12 +106,23 @@ def describe_family(code):
         local_names=[valid_text(name) for name in code.co_varnames],
         cell_names=[valid_text(name) for name in code.co_cellvars],
         free_names=[valid_text(name) for name in code.co_freevars],
+        variable_names=[valid_text(name) for name in variable_names(code)],
         instructions=[describe_instruction(code, each) for each in listing],
         handlers=[f"{row.start} up to {row.end} is handled at {row.target}" for row in listing.exception_entries],
         first_line=code.co_firstlineno,
         descendant_count=len(descendants),
     )
     return [described, *descendants]
+
+
+def variable_names(code):
+    """A file has its variables in one list, and Python's public attributes don't show that order."""
+    names = []
+    try:
+        while True:
+            names.append(code._varname_from_oparg(len(names)))
+    except IndexError:
+        return names
 
 
 def check_last_cache(bytecode):

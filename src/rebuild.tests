@@ -101,3 +101,19 @@ test "a method call is verified when a variable has an imported name" {
     )
   )
 }
+
+// The local, cell and free names stay as they were, but each instruction names the other variable.
+test "a function isn't verified if the file has its variables in another order" {
+  marshaled = Python.compile("def f(a):\n def g(b): return lambda: a + b")
+  kinds = marshaled.find_bytes([0x60, 0x80]) else panic("g has a cell and then a free variable")
+
+  // Each name is a reference of five bytes, and five more come between them and their kinds.
+  var swapped = marshaled
+  swapped[kinds - 15..kinds - 5].rotate_left(5)
+  swapped.swap(kinds, kinds + 1)
+
+  codes = python.load_checked(swapped)
+  expect codes[2].variable_names == ["a", "b"]
+  expect codes[2].cell_names == ["b"] and codes[2].free_names == ["a"]
+  expect labels(rebuild(codes).source).has("NOT RECOVERED: function f.<locals>.g")
+}
