@@ -50,6 +50,10 @@ pub data Code {
   // The three kinds together, in the order that instructions count them.
   variable_names: List<Text>,
 
+  // The same once more, as marshal writes it. Both sides of a comparison are described by the same
+  // glue, so without this, anything that the glue left out above would seem to match.
+  fingerprint: List<u8>,
+
   // The rest describes what's above, or says where it came from.
   instructions: List<Instruction>,
   handlers: List<Text>,  // The rows of the exception table.

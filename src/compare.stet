@@ -9,6 +9,7 @@ pub table Difference | noun: Str {
   names              | "names"
   constants          | "constants"
   signature          | "parameters or flags"
+  fingerprint        | "code"
 }
 
 // SPEC.md's "same instructions, names and constants, ignoring line positions". The code objects
@@ -28,6 +29,7 @@ pub spec fn is_same_code(a: Code, b: Code) -> Bool {
     and a.positional_count == b.positional_count
     and a.positional_only_count == b.positional_only_count
     and a.keyword_only_count == b.keyword_only_count
+    and a.fingerprint == b.fingerprint
 }
 
 // A family is a code object followed by all the ones inside it.
@@ -48,6 +50,7 @@ pub fn difference(a: Code, b: Code) -> Difference? {
   if a.flags != b.flags or a.positional_count != b.positional_count { return :signature }
   if a.positional_only_count != b.positional_only_count { return :signature }
   if a.keyword_only_count != b.keyword_only_count { return :signature }
+  if a.fingerprint != b.fingerprint { return :fingerprint }
   none
 }
 

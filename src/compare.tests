@@ -33,3 +33,9 @@ test "the same instructions with other handlers are different" {
   original = python.compile_and_load("try: f()\nexcept: g()")[0]
   expect difference(original, Code { ..original, exception_table: [] }) == :exception_table
 }
+
+test "what a description loses is still compared" {
+  original = python.compile_and_load("x = b'ab'")[0]
+  shortened = python.compile_and_load("x = b'a'")[0]
+  expect difference(Code { ..original, constants: shortened.constants }, shortened) == :fingerprint
+}

@@ -16,17 +16,22 @@ fn names_bytes(names: [Text]) -> List<u8> {
   tagged('(', names.size) + names.flat_map(name => sized('u', name))
 }
 
-// An integer is written in digits of 15 bits, from the lowest. Four of those are 15 hex digits.
 fn integer_bytes(hex: Str) -> List<u8> {
+  sign = if hex.starts_with("-") { -1 } else { 1 }
+  magnitude = hex.trim_prefix("-")
+  if magnitude.parse_digits(16) is some(small) and i32.of(sign * small) is not none {
+    return tagged('i', sign * small)
+  }
+
+  // A long one is written in digits of 15 bits, from the lowest. Four of those are 15 hex digits.
   var digits = List<u16>()
-  for chunk in hex.trim_prefix("-").bytes.reversed().chunks(15) {
+  for chunk in magnitude.bytes.reversed().chunks(15) {
     number = chunk.reversed().parse_digits(16) else panic("it's hex")
     for shift in 0..60 by 15 { digits.push(u16((number >> shift) & 0x7fff)) }
   }
 
   while digits.last() == 0 { _ = digits.pop() }
-  count = if hex.starts_with("-") { -digits.size } else { digits.size }
-  tagged('l', count) + digits.flat_map(digit => concat([digit.le_bytes()]))
+  tagged('l', sign * digits.size) + digits.flat_map(digit => concat([digit.le_bytes()]))
 }
 
 fn constant_bytes(constant: Constant) -> List<u8> {
@@ -45,11 +50,11 @@ fn constant_bytes(constant: Constant) -> List<u8> {
   }
 }
 
-fn code_bytes(code: Code) -> List<u8> {
+fn code_bytes(code: Code, file_name: Str, positions: [u8]) -> List<u8> {
   kinds = List.filled(code.local_names.size, u8(0x20))
     + List.filled(code.cell_names.size, u8(0x40))
     + List.filled(code.free_names.size, u8(0x80))
-  stack_size = 1
+  stack_size = 0
   counts = [code.positional_count, code.positional_only_count, code.keyword_only_count, stack_size]
   concat([
     "c",
@@ -60,11 +65,11 @@ fn code_bytes(code: Code) -> List<u8> {
     names_bytes(code.names),
     names_bytes(code.variable_names),
     sized('s', kinds),
-    sized('u', "lost.py"),
+    sized('u', file_name),
     sized('u', code.name),
     sized('u', code.qualified_name),
     u32(code.first_line).le_bytes(),
-    sized('s', List.filled(code.bytecode.size / 2, u8(0xf8))),  // No instruction has a position.
+    sized('s', positions),
     sized('s', code.exception_table),
   ])
 }
@@ -78,7 +83,10 @@ fn text(edit rng: Rng, max_bits: Int) -> Text {
   List.filled_by(size(edit rng, max_bits), _ => pieces[rng.below(pieces.size)]).join("")
 }
 
-fn names(edit rng: Rng) -> List<Text> { List.filled_by(size(edit rng, 9), _ => text(edit rng, 7)) }
+// The names all differ, if each list has a prefix of its own.
+fn names(edit rng: Rng, prefix: Str) -> List<Text> {
+  List.filled_by(size(edit rng, 9), n => "{prefix}{n}{text(edit rng, 7)}")
+}
 
 fn constant(edit rng: Rng, depth: Int) -> Constant {
   max_bits = 5 + 5 * depth
@@ -99,8 +107,8 @@ fn constant(edit rng: Rng, depth: Int) -> Constant {
 fn generated_code(edit rng: Rng) -> Code {
   (positional_count, keyword_only_count) = (size(edit rng, 9), size(edit rng, 9))
   parameters = List.filled_by(positional_count + keyword_only_count + 2, n => "p{n}")
-  local_names = parameters + names(edit rng)
-  (cell_names, free_names) = (names(edit rng), names(edit rng))
+  local_names = parameters + names(edit rng, "local")
+  (cell_names, free_names) = (names(edit rng, "cell"), names(edit rng, "free"))
   (unary_negative, build_tuple) = (u8(11), u8(102))
   Code {
     name: text(edit rng, 12),
@@ -113,11 +121,12 @@ fn generated_code(edit rng: Rng) -> Code {
       .flat_map(byte => concat([[[unary_negative, build_tuple][rng.below(2)], byte]])),
     exception_table: rng.bytes(4 * size(edit rng, 10)).map(byte => byte & 0x3f),
     constants: List.filled_by(8, _ => constant(edit rng, 2)),
-    names: names(edit rng),
+    names: names(edit rng, ""),
     local_names,
     cell_names,
     free_names,
     variable_names: local_names + cell_names + free_names,
+    fingerprint: [],
     instructions: [],
     handlers: [],
     first_line: rng.below(1 << 31),
@@ -125,7 +134,10 @@ fn generated_code(edit rng: Rng) -> Code {
   }
 }
 
-fn reloaded(code: Code) -> Code { Python.load(code_bytes(code))[0] }
+fn reloaded(code: Code) -> Code {
+  no_position = u8(0xf8)
+  Python.load(code_bytes(code, "lost.py", List.filled(code.bytecode.size / 2, no_position)))[0]
+}
 
 fn with_constants(take constants: List<Constant>) -> Code {
   Code { ..python.compile_and_load("")[0], constants }
@@ -135,9 +147,15 @@ test "every part of a code object is described just as the file has it" (seed: u
   var rng = random.new(seed)
   written = generated_code(edit rng)
   loaded = reloaded(written)
-  expect Code { ..loaded, instructions: [], handlers: [] } == written
+  expect Code { ..loaded, fingerprint: [], instructions: [], handlers: [] } == written
   expect loaded.instructions.size == written.bytecode.size / 2
   expect loaded.handlers.size == written.exception_table.size / 4
+}
+
+test "a fingerprint is all of a code object, apart from its positions" (seed: u32) {
+  var rng = random.new(seed)
+  written = generated_code(edit rng)
+  expect reloaded(written).fingerprint == code_bytes(Code { ..written, first_line: 1 }, "", [])
 }
 
 test "a set keeps all of its items, in an order that doesn't depend on the file's" (seed: u32) {

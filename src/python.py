@@ -107,12 +107,20 @@ def describe_family(code):
         cell_names=[valid_text(name) for name in code.co_cellvars],
         free_names=[valid_text(name) for name in code.co_freevars],
         variable_names=[valid_text(name) for name in variable_names(code)],
+        fingerprint=fingerprint(code),
         instructions=[describe_instruction(code, each) for each in listing],
         handlers=[f"{row.start} up to {row.end} is handled at {row.target}" for row in listing.exception_entries],
         first_line=code.co_firstlineno,
         descendant_count=len(descendants),
     )
     return [described, *descendants]
+
+
+def fingerprint(code):
+    """This takes away what doesn't count and keeps the rest, so it mustn't use the descriptions."""
+    constants = tuple([] if isinstance(value, types.CodeType) else value for value in code.co_consts)
+    bare = code.replace(co_consts=constants, co_filename="", co_firstlineno=1, co_linetable=b"", co_stacksize=0)
+    return marshal.dumps(bare, 2)  # Later versions also record which objects are shared or interned.
 
 
 def variable_names(code):
