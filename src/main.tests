@@ -37,6 +37,24 @@ fn compiled(source: Str) -> List<u8> {
   concat([[0xa7, 0x0d], "\r\n", [u8(0); 12], Python.compile(source)])
 }
 
+test "the summary counts functions, and the other code that's listed" with scenarios {
+  file = compiled("""
+    class A:
+        with a: b = lambda: [c for c in d]
+        def f(): pass
+        def g():
+            with a: pass
+    def h(): return lambda: 1
+    """)
+  summary = "Functions: 2 verified, 1 not recovered. Other code objects not recovered: 3."
+  with_tool(() => {
+    write_file("lost.pyc", file)
+    result = run_command("lost.pyc")
+    expect result.stdout.lines()[1] == "# {summary}"
+    expect result.stderr == "rebuild: {summary}\n"
+  })
+}
+
 test "the exit code says whether everything was recovered" with scenarios {
   (whole, partial) = (compiled("x = f(1)"), compiled("with a: f(1)"))
   with_tool(() => {

@@ -35,16 +35,37 @@ pub fn print(codes: [Code], take bodies: List<Body>, outcomes: [Outcome]) -> Tex
   }
 }
 
-pub fn summary(codes: [Code], statuses: [Status]) -> Text {
-  var total = 0, verified = 0
+// How many functions are verified and how many aren't, and how much else is listed.
+data Tally { verified: Int = 0, not_recovered: Int = 0, others: Int = 0 }
+
+fn tally(codes: [Code], statuses: [Status]) -> Tally {
+  require statuses.size == codes.size
+  claim result.verified == range_list(0, codes.size)
+    .count(id => codes[id].kind() is :function and statuses[id] is :verified)
+  claim result.not_recovered == range_list(0, codes.size)
+    .count(id => codes[id].kind() is :function and statuses[id] is not :verified)
+  claim result.others == range_list(0, codes.size)
+    .count(id => codes[id].kind() is not :function and statuses[id] is :listed)
+
+  // Nobody is told that nothing's missing while something is listed.
+  claim if statuses.has(:listed) { result.not_recovered + result.others > 0 }
+
+  var counts = Tally {}
   for id, code in codes {
-    if code.kind() is not :function { continue }
-    total += 1
-    if statuses[id] is :verified { verified += 1 }
+    match (code.kind(), statuses[id]) {
+      (:function, :verified) => counts.verified += 1
+      (:function, _) => counts.not_recovered += 1
+      (_, :listed) => counts.others += 1
+      else => {}
+    }
   }
 
-  others = statuses.count(status => status is :listed) - (total - verified)
-  "Functions: {verified} verified, {total - verified} not recovered. Other code objects not recovered: {others}."
+  counts
+}
+
+pub fn summary(codes: [Code], statuses: [Status]) -> Text {
+  Tally { verified, not_recovered, others } = tally(codes, statuses)
+  "Functions: {verified} verified, {not_recovered} not recovered. Other code objects not recovered: {others}."
 }
 
 fn label(codes: [Code], edit bodies: [Body], outcomes: [Outcome], id: Size, is_in_stub: Bool) {
