@@ -104,7 +104,15 @@ pub fn Code.docstring(self) -> Text? {
 
 // dis steps over the caches that follow some instructions. A compiler leaves them zero, so anything
 // else there could be an instruction that's hidden from the listing.
+pub spec fn Code.hides_nothing(self) -> Bool {
+  every offset, byte in @bytecode {
+    byte == 0 or any instruction in @instructions { instruction.offset == offset - offset % 2 }
+  }
+}
+
 pub fn Code.is_fully_listed(self) -> Bool {
+  claim result == @hides_nothing()
+
   listed = Set.of(@instructions.map(instruction => instruction.offset))
   for offset, byte in @bytecode {
     if byte != 0 and not listed.has(offset - offset % 2) { return false }

@@ -12,7 +12,22 @@ pub type Reason =
   | holds_listed(name: Text)
   | inside_listed
 
+// A row names its instruction, and says so at its end if that's unsupported.
+spec fn shows(line: Str, instruction: Instruction, unsupported: Set<Size>) -> Bool {
+  line.contains(instruction.name)
+    and if unsupported.has(instruction.offset) { line.ends_with("<-- unsupported") } else { true }
+}
+
 pub fn list(codes: [Code], id: Size, reason: Reason) -> List<Text> {
+  claim result.size > 0 and result[0].starts_with("NOT RECOVERED: ")
+
+  // The instructions each have a row, in order, and only the handlers come after those.
+  claim result.size > codes[id].instructions.size + codes[id].handlers.size
+  claim every nth, instruction in codes[id].instructions {
+    first_row = result.size - codes[id].handlers.size - codes[id].instructions.size
+    shows(result[first_row + nth], instruction, unsupported_offsets(codes, id))
+  }
+
   code = codes[id]
   unsupported = unsupported_offsets(codes, id)
   var lines: List<Text> = [
@@ -24,7 +39,7 @@ pub fn list(codes: [Code], id: Size, reason: Reason) -> List<Text> {
   if code.docstring() is some(text) { lines.push("Docstring: {text.words().list().join(" ")}") }
   lines.push("  line    offset  instruction")
   lines.append(rows(code, unsupported, reason))
-  for handler in code.handlers { lines.push("An exception from offset {handler}.") }
+  lines.append(code.handlers.map(handler => "An exception from offset {handler}."))
   lines
 }
 
@@ -51,6 +66,7 @@ fn explain(reason: Reason, code: Code, unsupported: Set<Size>) -> Text {
 
 fn rows(code: Code, unsupported: Set<Size>, reason: Reason) -> List<Text> {
   claim result.size == code.instructions.size
+  claim every nth, instruction in code.instructions { shows(result[nth], instruction, unsupported) }
 
   targets = Set.of(code.instructions.filter_map(instruction => instruction.target))
   code.instructions.map(instruction => {
@@ -69,6 +85,8 @@ fn note(offset: Size, unsupported: Set<Size>, reason: Reason) -> Str {
 }
 
 fn row(instruction: Instruction, is_target: Bool, note: Str) -> Text {
+  claim result.contains(instruction.name) and result.ends_with(note)
+
   line = if instruction.position is some(position) { "{position.line}" } else { "" }
   arrow = if is_target { ">>" } else { "  " }
   offset = "{instruction.offset}"

@@ -1,4 +1,4 @@
-import ./python
+import ./python { Python }
 
 test "a listing marks jump targets and unsupported instructions" {
   codes = python.compile_and_load("def f():\n 'Tries\\n  it.'\n try:\n  return 1\n except: raise")
@@ -27,4 +27,14 @@ test "a listing points to where the trouble starts" {
     .has("     1 >>      8  STORE_NAME 2 (x)  <-- not understood")
   expect list(codes, 0, :differs(:instructions, 4))
     .has("     1         4  JUMP_IF_TRUE_OR_POP 1 (to 8)  <-- first difference")
+}
+
+test "an instruction that no module's source compiles to is marked" {
+  (opcode, name) =
+    each((u8(0), "CACHE"), (70, "PRINT_EXPR"), (38, "JUMP_BACKWARD_QUICK"), (250, "<250>"))
+  negate: [u8] = [101, 0, 11, 0]
+  codes = python.load_checked(Python.compile("x = -a").replace(negate, [101, 0, opcode, 0]))
+  [marked] = list(codes, 0, :unsupported).filter(line => line.ends_with("  <-- unsupported"))
+    else panic("one row should be marked")
+  expect marked.contains(" 4  {name}")
 }

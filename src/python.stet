@@ -29,6 +29,10 @@ pub port Python {
 
 // Loads a module that may have been damaged or tampered with.
 pub fn load_checked(marshaled: [u8]) -> List<Code> {
+  claim if succeeds {
+    every code in result { code.hides_nothing() }
+  }
+
   // Some damage makes marshal crash its process.
   codes = tasks.isolated(() => Python.load(marshaled)) catch tasks.StopReport(_) {
     fail Rejected { reason: "Python crashed while reading it" }
