@@ -68,9 +68,15 @@ pub fn summary(codes: [Code], statuses: [Status]) -> Text {
   "Functions: {verified} verified, {not_recovered} not recovered. Other code objects not recovered: {others}."
 }
 
-fn label(codes: [Code], edit bodies: [Body], outcomes: [Outcome], id: Size, is_in_stub: Bool) {
+// The comment on one module, class or function.
+fn verdict(codes: [Code], id: Size, outcome: Outcome) -> List<Text> {
+  claim result.size > 0
+  claim result[0].starts_with("VERIFIED") == (outcome.status() is :verified)
+  claim result[0].starts_with("PARTLY RECOVERED") == (outcome.status() is :own_code_matches)
+  claim result[0].starts_with("NOT RECOVERED") == (outcome.status() is :listed)
+
   title = "{codes[id].kind().noun} {codes[id].qualified_name}"
-  var comment: List<Text> = match outcomes[id] {
+  match outcome {
     :verified => ["VERIFIED: {title}"]
     :own_code_matches => [
       "PARTLY RECOVERED: {title}. Its own statements match, but something inside it is listed.",
@@ -78,7 +84,10 @@ fn label(codes: [Code], edit bodies: [Body], outcomes: [Outcome], id: Size, is_i
     :stubbed(reason) => listing.list(codes, id, reason) + [stub_warning]
     :only_listed => panic("code that isn't in the source has no place for a label")
   }
+}
 
+fn label(codes: [Code], edit bodies: [Body], outcomes: [Outcome], id: Size, is_in_stub: Bool) {
+  var comment = verdict(codes, id, outcomes[id])
   if is_in_stub { comment.insert(1, unchecked_header(codes[id])) }
   for child in children(codes, id) {
     if outcomes[child] is :only_listed {
