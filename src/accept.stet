@@ -27,9 +27,15 @@ spec fn is_borne_out(
   recompiled: [Code],
   twin: Size?,
 ) -> Bool {
-  if status is :listed { return true }
-  other = twin else return false
+  other = twin else return status is :listed
   if id < 0 or id >= original.size or other >= recompiled.size { return false }
+
+  // What stands in for a listed module, class or function can't pass for working code.
+  if status is :listed {
+    return original[id].is_inline()
+      or every instruction in recompiled[other].instructions { instruction.name != "RETURN_VALUE" }
+  }
+
   if status is :own_code_matches {
     return original[id].flags % 2 == 0 and is_same_code(original[id], recompiled[other])
   }
@@ -78,8 +84,11 @@ fn bears_out(original: [Code], id: Size, status: Status, recompiled: [Code], twi
   claim result == is_borne_out(original, id, status, recompiled, twin)
 
   match (status, twin) {
-    (:listed, _) => true
-    (_, none) => false
+    (_, none) => status is :listed
+    (:listed, some(other)) => {
+      can_return = recompiled[other].instructions.any(each => each.name == "RETURN_VALUE")
+      original[id].is_inline() or not can_return
+    }
     (:verified, some(other)) =>
       compare.family_difference(code.family(original, id), code.family(recompiled, other)) is none
     (:own_code_matches, some(other)) => not original[id].has(:optimized)

@@ -6,9 +6,10 @@ fn check(source: Str, statuses: [Status]) {
 }
 
 const all_verified: List<Status> = [:verified, :verified, :verified, :verified, :verified]
+const all_listed: List<Status> = [:listed, :listed, :listed, :listed, :listed]
 
 expect check("# A comment.\n{shapes}", all_verified) succeeds
-expect check("", [:listed, :listed, :listed, :listed, :listed]) succeeds
+expect check("raise E", all_listed) succeeds
 expect check("", all_verified) fails Overstated { ids: [0, 1, 2, 3, 4] }
 
 test "a change counts against everything around it" {
@@ -35,6 +36,16 @@ test "a function is never partly recovered" {
 test "a function isn't verified by another's source" {
   swapped = "class Box:\n def key(self): return lambda: 2\n def area(self): return 1"
   expect check(swapped, [:listed, :listed, :verified, :listed, :listed]) fails Overstated {
-    ids: [2],
+    ids: [0, 1, 2, 3],
+  }
+}
+
+test "what's listed can't be left as code that returns" {
+  expect check("", all_listed) fails Overstated { ids: [0] }
+
+  statuses: List<Status> = [:own_code_matches, :own_code_matches, :listed, :verified, :verified]
+  expect check(shapes.replace("return 1", "raise E"), statuses) succeeds
+  for body in ["return 1", "pass", "\n  if self: raise E"] {
+    expect check(shapes.replace("return 1", body), statuses) fails Overstated { ids: [2] }
   }
 }
