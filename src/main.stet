@@ -6,7 +6,7 @@ import io
 import system
 import ./accept
 import ./header
-import ./python
+import ./python { Python }
 import ./rebuild
 import ./report
 
@@ -20,9 +20,19 @@ fn refuse(file: cli.File, reason: Str) -> u8 {
 }
 
 fn main() -> u8 {
-  // Only what follows a Python 3.11 header is loaded.
+  // Only what follows the file's Python 3.11 header is loaded.
+  claim before header.strip(stripped) {
+    any io.read(_, _) returned contents { contents == stripped }
+  }
+
   claim before python.load_checked(loaded) {
     any header.strip(_) returned rest { rest == loaded }
+  }
+
+  // Nothing reaches marshal by another route, apart from what Python has compiled itself.
+  claim before Python.load(loaded) {
+    (any header.strip(_) returned rest { rest == loaded })
+      or any Python.compile(_) returned compiled { compiled == loaded }
   }
 
   // The text that's printed is the one that was recompiled and compared with the loaded code.
@@ -33,6 +43,20 @@ fn main() -> u8 {
       }
     }
   }
+
+  // Unless it's lost, that text is all that's printed, and 0 means that all of it is verified.
+  claim every rebuild.rebuild(_) returned accepted {
+    is_verified = every status in accepted.statuses { status is :verified }
+    result == 3
+      or (io.printed() == accepted.source.bytes and result == if is_verified { 0 } else { 1 })
+  }
+
+  claim (result == 3) == io.write_stdout failed _
+
+  // A file that's refused gets nothing but the reason.
+  claim every header.strip(_) failed _ { result == 2 }
+  claim every python.load_checked(_) failed _ { result == 2 }
+  claim if result == 2 { io.write_stdout never called }
 
   claim never uses files except [files.read]
 
@@ -47,5 +71,6 @@ fn main() -> u8 {
   io.write_stdout(accepted.source) catch e { return io.report(3, "rebuild: output was lost: {e}") }
 
   summary = system.unquoted_line(report.summary(codes, accepted.statuses))
-  io.report(if accepted.statuses.has(:listed) { 1 } else { 0 }, "rebuild: {summary}")
+  is_whole = accepted.statuses.all(status => status is :verified)
+  io.report(if is_whole { 0 } else { 1 }, "rebuild: {summary}")
 }

@@ -30,6 +30,10 @@ pub port Python {
 // Loads a module that may have been damaged or tampered with.
 pub fn load_checked(marshaled: [u8]) -> List<Code> {
   claim if succeeds {
+    any Python.load(loaded) returned codes { loaded == marshaled and codes == result }
+  }
+
+  claim if succeeds {
     every code in result { code.hides_nothing() }
   }
 
