@@ -28,6 +28,7 @@
   `else` after a `return` is flattened, and `self.__x` stays mangled as `self._A__x`.
 - A line is broken inside an expression or a parameter list only where the bytecode depends on it.
 - A file that no compiler could have written may be refused whole: one with an index out of range,
-  bytes hidden in an instruction's cache, or a constant such as a list. So is one with a constant
-  that nests more than 100 deep, which can't be passed from Python to Stet.
+  bytes hidden in an instruction's cache, a variable that's both local and free, or a constant such
+  as a list. So is one with a constant that nests more than 100 deep, which can't be passed from
+  Python to Stet.
 - Control characters in a comment are printed as U+FFFD.

@@ -34,6 +34,9 @@ LINE_BREAK = MARK + "|"
 # Stet doesn't accept a result that nests much deeper than this.
 MAX_CONSTANT_DEPTH = 100
 
+# A local variable, a cell, a parameter that's a cell, and a free variable.
+VARIABLE_KINDS = {0x20, 0x40, 0x60, 0x80}
+
 
 def rejected(error):
     message = f"{type(error).__name__}: {error}"
@@ -91,6 +94,8 @@ def describe_family(code):
     # co_code would turn an unknown opcode into a cache, so both of these read the bytes as they are.
     bytecode = code._co_code_adaptive
     check_last_cache(bytecode)
+    variables = variable_names(code)
+    check_variable_kinds(code, len(variables))
     listing = dis.Bytecode(code, adaptive=True)
     described = Code(
         name=valid_text(code.co_name),
@@ -106,7 +111,7 @@ def describe_family(code):
         local_names=[valid_text(name) for name in code.co_varnames],
         cell_names=[valid_text(name) for name in code.co_cellvars],
         free_names=[valid_text(name) for name in code.co_freevars],
-        variable_names=[valid_text(name) for name in variable_names(code)],
+        variable_names=[valid_text(name) for name in variables],
         fingerprint=fingerprint(code),
         instructions=[describe_instruction(code, each) for each in listing],
         handlers=[f"{row.start} up to {row.end} is handled at {row.target}" for row in listing.exception_entries],
@@ -140,6 +145,18 @@ def check_last_cache(bytecode):
         end += 2 + 2 * dis._inline_cache_entries[dis._deoptop(bytecode[end])]
     if end > len(bytecode):
         raise ValueError("the bytecode ends in the middle of an instruction")
+
+
+def check_variable_kinds(code, count):
+    """If a variable is free and something else too, reading co_freevars writes past the end of a tuple."""
+    if count == 0:
+        return
+
+    # Only marshal shows the kinds. After them come these parts, and four bytes for the first line.
+    later = (code.co_filename, code.co_name, code.co_qualname, code.co_linetable, code.co_exceptiontable)
+    end = -4 - sum(len(marshal.dumps(part, 2)) for part in later)
+    if not set(marshal.dumps(code, 2)[end - count : end]) <= VARIABLE_KINDS:
+        raise ValueError("a variable is of no kind that a compiler writes")
 
 
 def valid_text(name):

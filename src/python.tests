@@ -61,3 +61,24 @@ test "an instruction whose cache would lie past the end is rejected" {
     reason: "ValueError: the bytecode ends in the middle of an instruction",
   }
 }
+
+test "a variable of a kind that no compiler writes is rejected" {
+  marshaled = Python.compile("def f(a):\n def g(b): return lambda: a + b")
+  (cell, free) = (u8(0x60), u8(0x80))
+  for kind in 0..256 {
+    changed = marshaled.replace([cell, free], [cell, u8(kind)])
+    if kind is 0x20 | 0x40 | 0x60 | 0x80 {
+      expect load_checked(changed) succeeds
+    } else {
+      expect load_checked(changed) fails Rejected {
+        reason: "ValueError: a variable is of no kind that a compiler writes",
+      }
+    }
+  }
+}
+
+test "a module inside a module is rejected" {
+  expect load_checked(
+    Python.compile("class Abcdefgh: pass").replace("Abcdefgh", "<module>")
+  ) fails Rejected { reason: "it has a module inside it" }
+}
