@@ -1,5 +1,6 @@
 // Tests on programs that nobody wrote.
 import random { Rng }
+import ./accept { Status }
 import ./code
 import ./helpers
 import ./python { Python }
@@ -142,4 +143,43 @@ test "a function whose bytecode was changed is refused, listed in full or rebuil
     expect output.count("# NOT RECOVERED: ") == 2
     expect codes[1].instructions.all(each => output.contains(" {each.offset}  {each.name}"))
   }
+}
+
+const module_sample = """
+  from __future__ import annotations
+  from .a import b
+  @b(1)
+  class A(B, k=2.5):
+      x: int = 1
+      def m(self, a: int, /, *b, c=(3j, b'x'), **d) -> T:
+          'About.'
+          return super().m(f'\{a!r:>\{c}}', *b, k=lambda: [i for i in a if i in \{1, 2}])
+  async def g(a):
+      with a:
+          await a
+      def h(z=1):
+          return a
+  """
+
+table verdict(status: Status) -> Str {
+  :verified         => "# VERIFIED"
+  :own_code_matches => "# PARTLY RECOVERED"
+  :listed           => "# NOT RECOVERED"
+}
+
+test "a file that's damaged anywhere is refused, or gets a label for each definition" (seed: u32) {
+  var rng = random.new(seed), marshaled = Python.compile(module_sample)
+  marshaled[rng.below(marshaled.size)] ^= u8(1 << rng.below(8))
+  codes = python.load_checked(marshaled) catch _ { return }
+  accepted = rebuild.rebuild(codes)
+
+  // A lambda or a comprehension has a label only if it's listed.
+  var expected = List<Str>()
+  for id, status in accepted.statuses {
+    if status is :listed or not codes[id].is_inline() { expected.push(verdict(status)) }
+  }
+
+  starts = accepted.source.lines().map(line => line.trim().cut(':').0)
+  expect starts.filter(start => Status.all.any(status => verdict(status) == start)).sorted()
+    == expected.sorted()
 }

@@ -117,3 +117,28 @@ test "a function isn't verified if the file has its variables in another order" 
   expect codes[2].cell_names == ["b"] and codes[2].free_names == ["a"]
   expect labels(rebuild(codes).source).has("NOT RECOVERED: function f.<locals>.g")
 }
+
+test "an import whose level was damaged is listed, and not printed as that many dots" {
+  level: [u8] = [0xe9, 3, 0, 0, 0]
+  marshaled = Python.compile("from ... import a").replace(level, [0xe9, 3, 0, 0, 7])
+  output = rebuild(python.load_checked(marshaled)).source
+  expect labels(output) == ["NOT RECOVERED: module <module>"]
+  expect output.contains("LOAD_CONST 0 (117440515)") and output.size < 2000
+  expect_round_trip("from {".".repeat(255)} import a")
+}
+
+// If any of this were run, Python's process would end, and the call would panic.
+test "nothing is run while it's rebuilt" {
+  stop = "__import__('os')._exit(1)"
+  source = """
+    @{stop}
+    class A({stop}):
+        b: {stop} = {stop}
+        def f(c: {stop}={stop}) -> {stop}:
+            {stop}
+    """
+  future = each("", "from __future__ import annotations\n")
+  expect_round_trip(future + source)
+  expect labels(rebuilt("{future}with {stop}: pass\n{source}"))
+    == ["NOT RECOVERED: module <module>", "VERIFIED: class A", "VERIFIED: function A.f"]
+}

@@ -1,6 +1,8 @@
 // Statements that have no branches.
 part of reader
 
+const max_import_level = 255
+
 // Reads the statement that uses up a run's values, and returns the step after it too.
 fn Reader.simple_statement(edit self, take run: Run) -> (Statement, Size) {
   var stack = take run.stack
@@ -135,7 +137,10 @@ fn Reader.import_statement(self, edit stack: Stack, module: Str, start: Size) ->
   [:constant(:integer(digits)), wanted] = stack.pop_many(2) else fail Misfit {}
   if wanted is :constant(:nothing) { return @import_module(module, start) }
 
+  // Each level is printed as a dot, so one damaged byte could call for gigabytes of them.
   level = digits.parse_digits(16) else fail Misfit {}
+  if level > max_import_level { fail Misfit {} }
+
   from: Text? = if module.is_empty() { none } else { module }
   if @op(start) is some(:import_star) {
     return (:import_from(from, [Alias { name: "*" }], level), start + 1)
