@@ -24,6 +24,7 @@
 - A listed module or class raises at the end of its stub, so the output can't be imported until
   someone rewrites that part.
 - A lambda or a comprehension has no label of its own, unless the code around it is listed.
+- A function's stack size isn't compared, since it's no instruction, name or constant.
 - Where two spellings compile alike, either may be printed: `if a: if b:` becomes `if a and b:`, an
   `else` after a `return` is flattened, and `self.__x` stays mangled as `self._A__x`.
 - A line is broken inside an expression or a parameter list only where the bytecode depends on it.

@@ -7,7 +7,9 @@ constants.
 
 It rebuilds expressions, assignments, calls, imports, branches, `for` and `while` loops,
 comprehensions, functions and classes. A function that has `try`, `with`, `match` or `async for` is
-listed. So is the odd one whose dead code or line breaks left a trace in its instructions.
+listed. So is the odd one whose dead code or line breaks left a trace in its instructions, such as
+`if 0:`, or an `is None` test that's split over lines. A few rare shapes are listed too, among them
+`await` or `for x in [y]` inside a comprehension, `f(*(a, b))`, and a class with unpacked bases.
 
 ## Running it
 Build it with `stet release -o out/rebuild`, which needs a C compiler, and Python 3.11 as `python3`.
@@ -41,22 +43,45 @@ damaged or from another version of Python, and 3 if the output couldn't be writt
 Python loads, prints and compiles, in a sandbox with no access to your files or the network
 (src/python.py). The rest is Stet. `steps` and `reader` propose statements, `rebuild` tries each
 function by itself and falls back on `stubs` and `listing`, and `accept` checks the finished text.
+Code is compared both as the glue describes it and as marshal writes it, so that a slip in one of
+those can't get wrong source verified.
 
 ## What's proved
+The proofs are about the Stet code, and stop where Python takes over. None of them says how much
+gets recovered, or that the program can't panic.
 - A file is loaded only if it begins with Python 3.11's header, and every whole header with that
-  version's number is let through.
+  version's number is let through. Nothing else is given to marshal, except what Python has just
+  compiled. A file that's refused gets exit code 2, and no source.
+- Every code object that Python reports is kept, and a file is refused if any byte of its bytecode,
+  other than a zero, lies outside the instructions that dis lists.
 - The comparison finds no difference exactly when the bytecode, exception table, names, constants,
-  parameter counts and flags are all the same.
-- The text that's printed is the very text that was recompiled. Every code object in the file has a
-  status, and it's "verified" only if the code object, and all inside it, equal recompiled ones.
-  That holds because it's checked on every run. Nothing is proved about how much gets recovered.
+  parameter counts and flags are all the same, and so is marshal's own form of the code object
+  without its positions.
+- Unless the output is lost, which gives exit code 3, all that's printed is the very text that was
+  recompiled. The exit code is then 0 if every code object is verified, and 1 if not.
+- A label begins with the words for its status, and the counts for the summary are those of the
+  statuses. Putting them in the text is only tested.
+- A listing has a row for each instruction, in order, which names it, and marks it if it was found
+  to be unsupported. Finding those is only tested.
 - The Stet code only reads files.
+
+## What's checked on every run
+It's proved that no source is printed unless these hold of the recompiled text:
+- Every code object in the file has a status. It's "verified" only if the code object, and all inside
+  it, equal recompiled ones, and "partly recovered" only if it isn't a function and equals one itself.
+- What stands in for a listed module, class or function has no instruction that returns.
+
+Finding the recompiled code object that stands for each original is only tested. Python's sandbox is
+enforced at run time.
 
 ## What's only tested
 - The Python side: that it describes code objects faithfully, tells 1 from 1.0 and True, and runs
-  nothing. Its sandbox is enforced at run time.
-- That each label shows the right status above the right definition, and that a listing has every
-  instruction and marks the unsupported ones. test/library.py checks the labels and the listed
-  instructions on part of Python's own library, with none of this program's code.
-- That stubs raise, and that a name in the file can't add code to the output.
-- The rebuilding itself, on examples, generated programs and damaged bytecode.
+  nothing. src/marshal.tests writes code objects by hand, and expects every part of them back.
+- That each label stands above the right definition, that every listed code object has its listing,
+  that the right instructions are marked, and that the summary is right. test/audit.py checks those,
+  and recompiles the output, with none of this program's code. It's run on part of Python's own
+  library, and on samples of what that lacks.
+- That a name in the file can't add code to the output.
+- The rebuilding itself, on examples, generated programs and damaged files. In those library
+  modules, all code without an unsupported instruction has to be recovered, apart from one function
+  that test/library.py names.
