@@ -142,3 +142,11 @@ test "nothing is run while it's rebuilt" {
   expect labels(rebuilt("{future}with {stop}: pass\n{source}"))
     == ["NOT RECOVERED: module <module>", "VERIFIED: class A", "VERIFIED: function A.f"]
 }
+
+test "a branch into the head of a for loop is listed, and the other functions are kept" {
+  marshaled = Python.compile("def f(a):\n if a:\n  for a in a: pass\ndef g(): pass")
+  (branch, into_head): ([u8], [u8]) =
+    ([114, 5, 124, 0, 68, 0, 93, 4], [114, 3, 124, 0, 68, 0, 93, 0])
+  output = rebuild(python.load_checked(marshaled.replace(branch, into_head))).source
+  expect labels(output)[1..] == ["NOT RECOVERED: function f", "VERIFIED: function g"]
+}
