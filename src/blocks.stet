@@ -15,6 +15,8 @@ fn Reader.up_to(self, end: Size, region: Region) -> Region {
 // Returns where in the region a jump lands. One that goes straight to what follows the region,
 // without passing through its end, counts as landing there.
 fn Reader.landing(self, target: Size, start: Size, region: Region) -> Size? {
+  claim if result is some(at) { start <= at <= region.end }
+
   if start <= target <= region.end { return target }
   if @destination(target) == region.follow { region.end } else { none }
 }
