@@ -18,7 +18,7 @@ fn Reader.landing(self, target: Size, start: Size, region: Region) -> Size? {
   claim if result is some(at) { start <= at <= region.end }
 
   if start <= target <= region.end { return target }
-  if @destination(target) == region.follow { region.end } else { none }
+  if start <= region.end and @destination(target) == region.follow { region.end } else { none }
 }
 
 fn Reader.block(edit self, start: Size, region: Region) -> List<Statement> {
