@@ -1,0 +1,46 @@
+#!/usr/bin/env python3
+"""A small file can't keep the program busy, or fill the memory."""
+import importlib.util
+import marshal
+import os
+import struct
+import subprocess
+import sys
+import tempfile
+from concurrent.futures import ThreadPoolExecutor
+from pathlib import Path
+
+if sys.version_info[:2] != (3, 11):
+    Path(os.environ["SKIP_FILE"]).write_text("python3 isn't Python 3.11")
+    sys.exit()
+
+
+def run(marshaled):
+    with tempfile.NamedTemporaryFile(dir=".", suffix=".pyc") as file:
+        file.write(importlib.util.MAGIC_NUMBER + bytes(12) + marshaled)
+        file.flush()
+        return subprocess.run([os.environ["PROGRAM"], file.name], capture_output=True, text=True, timeout=100)
+
+
+def with_constant(marshaled):
+    """Building one of these constants, or putting it in a code object, would keep this script busy too."""
+    return marshal.dumps(compile("x = 1", "lost.py", "exec"), 2).replace(b"i\1\0\0\0", marshaled, 1)
+
+
+def doubled_tuple(depth):
+    """Each tuple holds the next, and then a reference to it."""
+    return b"\xa9\2" * depth + b"\xa9\0" + b"".join(b"r" + struct.pack("<i", depth - n) for n in range(depth))
+
+
+def expect_refused(name, marshaled):
+    result = run(marshaled)
+    assert (result.returncode, result.stdout) == (2, ""), (name, result.stderr)
+    assert "is refused: it can't be loaded" in result.stderr, (name, result.stderr)
+
+
+REFUSED = {
+    "tuples that keep marshal busy": with_constant(doubled_tuple(60)),
+}
+
+with ThreadPoolExecutor(3) as pool:
+    list(pool.map(expect_refused, REFUSED, REFUSED.values()))
