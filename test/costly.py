@@ -32,14 +32,32 @@ def doubled_tuple(depth):
     return b"\xa9\2" * depth + b"\xa9\0" + b"".join(b"r" + struct.pack("<i", depth - n) for n in range(depth))
 
 
+def doubled_function(depth):
+    code = compile("def f(): pass", "lost.py", "exec").co_consts[0]
+    for _ in range(depth):
+        code = code.replace(co_consts=(None, code, code))
+    return marshal.dumps(compile("", "lost.py", "exec").replace(co_consts=(None, code)))
+
+
+def repeated(statement, count, **parts):
+    module = compile(f"{statement}\n" * count, "lost.py", "exec")
+    return marshal.dumps(module.replace(co_linetable=b"", **parts))
+
+
 def expect_refused(name, marshaled):
     result = run(marshaled)
     assert (result.returncode, result.stdout) == (2, ""), (name, result.stderr)
     assert "is refused: it can't be loaded" in result.stderr, (name, result.stderr)
 
 
+# Each is a way for a few bytes to stand for far more.
 REFUSED = {
     "tuples that keep marshal busy": with_constant(doubled_tuple(60)),
+    "tuples that are quick to load and slow to describe": with_constant(doubled_tuple(26)),
+    "sets that marshal sorts again at each level": with_constant(b">\1\0\0\0" * 60 + b"N"),
+    "functions that each hold the next one twice": doubled_function(60),
+    "a long constant that many instructions load": repeated("x = 1", 40_000, co_consts=("a" * 200_000, None)),
+    "a long name that many instructions use": repeated("x = 1", 40_000, co_names=("a" * 200_000,)),
 }
 
 with ThreadPoolExecutor(3) as pool:
