@@ -32,5 +32,7 @@
   bytes hidden in an instruction's cache, a variable that's both local and free, or a constant such
   as a list. So is one with a constant that nests more than 100 deep, which can't be passed from
   Python to Stet.
+- A file is refused if loading it takes more than 20 s of processor time and a minute for each MB,
+  or more than 1 GB of memory and 1 GB for each MB.
 - Code with a relative import that goes up more than 255 packages is listed.
 - Control characters in a comment are printed as U+FFFD.

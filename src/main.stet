@@ -30,9 +30,12 @@ fn main() -> u8 {
   }
 
   // Nothing reaches marshal by another route, apart from what Python has compiled itself.
+  claim before Python.load_untrusted(loaded) {
+    any header.strip(_) returned rest { rest == loaded }
+  }
+
   claim before Python.load(loaded) {
-    (any header.strip(_) returned rest { rest == loaded })
-      or any Python.compile(_) returned compiled { compiled == loaded }
+    any Python.compile(_) returned compiled { compiled == loaded }
   }
 
   // The text that's printed is the one that was recompiled and compared with the loaded code.

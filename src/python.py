@@ -1,12 +1,15 @@
 """The Python side of python.stet. Nothing here runs the code that it's given."""
 import ast
 import builtins
+import contextlib
 import dis
 import marshal
 import math
 import resource
+import signal
 import struct
 import sys
+import threading
 import types
 import warnings
 
@@ -37,31 +40,45 @@ MAX_CONSTANT_DEPTH = 100
 # A local variable, a cell, a parameter that's a cell, and a free variable.
 VARIABLE_KINDS = {0x20, 0x40, 0x60, 0x80}
 
+# The limits belong to the whole process.
+LIMITS_LOCK = threading.Lock()
+
 
 def rejected(error):
     message = f"{type(error).__name__}: {error}"
     return Rejected(message.encode("utf-8", "backslashreplace").decode())
 
 
-def unmarshal(marshaled):
-    """marshal believes the sizes that it reads, so five damaged bytes could make it fill 16 GB."""
-    soft, hard = resource.getrlimit(resource.RLIMIT_DATA)
-    ample = 2**30 + 200 * len(marshaled)  # No object takes 200 times its marshaled size.
-    resource.setrlimit(resource.RLIMIT_DATA, (ample if soft == resource.RLIM_INFINITY else min(soft, ample), hard))
-    try:
-        return marshal.loads(marshaled)
-    except MemoryError:
-        raise ValueError("a size is larger than the file could hold") from None
-    finally:
-        resource.setrlimit(resource.RLIMIT_DATA, (soft, hard))
+@contextlib.contextmanager
+def limits(file_size):
+    """marshal believes the sizes that it reads, and lets parts be shared, so a few bytes can stand for any amount."""
+    memory = 2**30 + 1000 * file_size
+    with LIMITS_LOCK:
+        soft, hard = resource.getrlimit(resource.RLIMIT_DATA)
+        resource.setrlimit(resource.RLIMIT_DATA, (memory if soft == resource.RLIM_INFINITY else min(soft, memory), hard))
+
+        # Nothing can interrupt marshal, so running out of time ends this process.
+        signal.setitimer(signal.ITIMER_PROF, 20 + 60 * file_size / 2**20)
+        try:
+            yield
+        finally:
+            signal.setitimer(signal.ITIMER_PROF, 0)
+            resource.setrlimit(resource.RLIMIT_DATA, (soft, hard))
 
 
 def load(marshaled):
     try:
-        module = unmarshal(marshaled)
-        if not isinstance(module, types.CodeType):
-            raise ValueError("there's no code object")
-        return describe_family(module)
+        return describe_module(marshaled)
+    except Exception as error:
+        raise rejected(error)
+
+
+def load_untrusted(marshaled):
+    try:
+        with limits(len(marshaled)):
+            return describe_module(marshaled)
+    except MemoryError:
+        raise rejected(ValueError("a size is larger than the file could hold"))
     except Exception as error:  # Damage can surface as almost any exception.
         raise rejected(error)
 
@@ -79,6 +96,13 @@ def compile(source):
         return marshal.dumps(builtins.compile(source, "<rebuilt>", "exec", dont_inherit=True, optimize=0))
     except (SyntaxError, ValueError, RecursionError, MemoryError) as error:
         raise rejected(error)
+
+
+def describe_module(marshaled):
+    module = marshal.loads(marshaled)
+    if not isinstance(module, types.CodeType):
+        raise ValueError("there's no code object")
+    return describe_family(module)
 
 
 def describe_family(code):
@@ -160,7 +184,9 @@ def check_variable_kinds(code, count):
 
 
 def valid_text(name):
-    """Raises an error if the name has a lone surrogate, as no name in source can."""
+    """Raises an error if the name has a lone surrogate, as no name in source can.
+
+    It returns a copy, so each use of a name counts toward the limit on memory."""
     return name.encode().decode()
 
 
@@ -214,7 +240,7 @@ def describe_instruction(code, instruction):
         offset=instruction.offset,
         name=instruction.opname,
         argument=instruction.arg,
-        meaning=show(code.co_consts[instruction.arg]) if is_constant else instruction.argrepr,
+        meaning=show(code.co_consts[instruction.arg]) if is_constant else valid_text(instruction.argrepr),
         target=instruction.argval if is_jump else None,
         position=None if line is None else Position(line, end_line, column, end_column),
     )

@@ -20,6 +20,9 @@ pub port Python {
   // Unmarshals a module and lists its code objects, without running any of them.
   load(marshaled: [u8]) readonly -> List<Code> fails Rejected
 
+  // The same for a file that may be hostile. If that takes too long, Python's process ends.
+  load_untrusted(marshaled: [u8]) readonly -> List<Code> fails Rejected
+
   // Builds a tree from the tokens, and prints it.
   unparse(tokens: [Token]) readonly -> Text fails Rejected
 
@@ -30,7 +33,7 @@ pub port Python {
 // Loads a module that may have been damaged or tampered with.
 pub fn load_checked(marshaled: [u8]) -> List<Code> {
   claim if succeeds {
-    any Python.load(loaded) returned codes { loaded == marshaled and codes == result }
+    any Python.load_untrusted(loaded) returned codes { loaded == marshaled and codes == result }
   }
 
   claim if succeeds {
@@ -38,8 +41,8 @@ pub fn load_checked(marshaled: [u8]) -> List<Code> {
   }
 
   // Some damage makes marshal crash its process.
-  codes = tasks.isolated(() => Python.load(marshaled)) catch tasks.StopReport(_) {
-    fail Rejected { reason: "Python crashed while reading it" }
+  codes = tasks.isolated(() => Python.load_untrusted(marshaled)) catch tasks.StopReport(_) {
+    fail Rejected { reason: "Python crashed or ran out of time while reading it" }
   }
 
   if codes[0].kind() is not :module { fail Rejected { reason: "its code isn't a module's" } }

@@ -60,5 +60,9 @@ REFUSED = {
     "a long name that many instructions use": repeated("x = 1", 40_000, co_names=("a" * 200_000,)),
 }
 
-with ThreadPoolExecutor(3) as pool:
+with ThreadPoolExecutor(4) as pool:
     list(pool.map(expect_refused, REFUSED, REFUSED.values()))
+
+# The compiler shares these rows too, and that's no reason to refuse them.
+table = run(marshal.dumps(compile(f"x = {((0,) * 1000,) * 300}", "lost.py", "exec")))
+assert table.returncode == 0, table.stderr
