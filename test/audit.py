@@ -214,7 +214,7 @@ def audit(source, name="lost.py", optimize=0):
             f" Other code objects not recovered: {others.count('NOT RECOVERED')}."
         )
         assert output.comments == {1: "Rebuilt from a compiled Python 3.11 file.", 2: summary, 3: ""}
-        assert run.stderr.decode() == f"rebuild: {summary}\n"
+        assert run.stderr.decode() == f"rebuild: {summary}\n", run.stderr
     except Exception as error:
         error.add_note(f"That was in the output for {name}.")
         raise

@@ -55,3 +55,6 @@ for value in [
 ]:
     expect(f"def f(a): return a in {value!r}", "VERIFIED <module>", "VERIFIED f")
     expect(f"with a: b = a in {value!r}", "NOT RECOVERED <module>")
+
+# This takes a while to load, and the summary is still all that's on standard error.
+expect("a = b\n" * 20_000, "VERIFIED <module>")
