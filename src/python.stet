@@ -21,7 +21,7 @@ pub port Python {
   load(marshaled: [u8]) readonly -> List<Code> fails Rejected
 
   // The same for a file that may be hostile. If that takes too long, Python's process ends.
-  load_untrusted(marshaled: [u8]) readonly -> List<Code> fails Rejected
+  load_untrusted(marshaled: [u8]) readonly within forever -> ok(List<Code>) | failed(Rejected)
 
   // Builds a tree from the tokens, and prints it.
   unparse(tokens: [Token]) readonly -> Text fails Rejected
@@ -30,10 +30,14 @@ pub port Python {
   compile(source: Str) readonly -> List<u8> fails Rejected
 }
 
+const no_answer = "Python crashed or ran out of time while reading it"
+
 // Loads a module that may have been damaged or tampered with.
 pub fn load_checked(marshaled: [u8]) -> List<Code> {
   claim if succeeds {
-    any Python.load_untrusted(loaded) returned codes { loaded == marshaled and codes == result }
+    any Python.load_untrusted(loaded) returned answer {
+      loaded == marshaled and answer == :ok(result)
+    }
   }
 
   claim if succeeds {
@@ -41,8 +45,14 @@ pub fn load_checked(marshaled: [u8]) -> List<Code> {
   }
 
   // Some damage makes marshal crash its process.
-  codes = tasks.isolated(() => Python.load_untrusted(marshaled)) catch tasks.StopReport(_) {
-    fail Rejected { reason: "Python crashed or ran out of time while reading it" }
+  answer = tasks.isolated(() => Python.load_untrusted(marshaled)) catch tasks.StopReport(_) {
+    fail Rejected { reason: no_answer }
+  }
+
+  codes = match take answer {
+    :ok(loaded) => loaded
+    :failed(rejected) => fail rejected
+    :timed_out | :canceled | :malformed => fail Rejected { reason: no_answer }
   }
 
   if codes[0].kind() is not :module { fail Rejected { reason: "its code isn't a module's" } }
