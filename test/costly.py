@@ -50,6 +50,22 @@ def expect_refused(name, marshaled):
     assert "is refused: it can't be loaded" in result.stderr, (name, result.stderr)
 
 
+def beside_another(function):
+    """Returns a module that has this function, and a plain one."""
+    module = compile("def f(a): pass\ndef g(): pass", "lost.py", "exec")
+    return marshal.dumps(module.replace(co_consts=(function, *module.co_consts[1:])))
+
+
+def function_of(body):
+    return compile(f"def f(a): {body}", "lost.py", "exec").co_consts[0]
+
+
+def expect_listed(name, function):
+    result = run(beside_another(function))
+    assert result.returncode == 1, (name, result.stderr)
+    assert "# NOT RECOVERED: function f," in result.stdout and "# VERIFIED: function g\n" in result.stdout, name
+
+
 # Each is a way for a few bytes to stand for far more.
 REFUSED = {
     "tuples that keep marshal busy": with_constant(doubled_tuple(60)),
@@ -60,8 +76,13 @@ REFUSED = {
     "a long name that many instructions use": repeated("x = 1", 40_000, co_names=("a" * 200_000,)),
 }
 
+LISTED = {
+    "an expression with very many operands": function_of("return " + " or ".join(["a"] * 100_000)),
+}
+
 with ThreadPoolExecutor(4) as pool:
     list(pool.map(expect_refused, REFUSED, REFUSED.values()))
+    list(pool.map(expect_listed, LISTED, LISTED.values()))
 
 # The compiler shares these rows too, and that's no reason to refuse them.
 table = run(marshal.dumps(compile(f"x = {((0,) * 1000,) * 300}", "lost.py", "exec")))
