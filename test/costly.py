@@ -1,5 +1,6 @@
 #!/usr/bin/env python3
 """A small file can't keep the program busy, or fill the memory."""
+import dis
 import importlib.util
 import marshal
 import os
@@ -8,6 +9,7 @@ import subprocess
 import sys
 import tempfile
 from concurrent.futures import ThreadPoolExecutor
+from itertools import pairwise
 from pathlib import Path
 
 if sys.version_info[:2] != (3, 11):
@@ -60,6 +62,25 @@ def function_of(body):
     return compile(f"def f(a): {body}", "lost.py", "exec").co_consts[0]
 
 
+def with_repeated(body, opname, count):
+    """Repeats an instruction more often than the compiler would."""
+    function = function_of(body)
+    this, after = next(pair for pair in pairwise(dis.get_instructions(function)) if pair[0].opname == opname)
+    code = function.co_code
+    longer = code[: this.offset] + code[this.offset : after.offset] * count + code[after.offset :]
+    return function.replace(co_code=longer, co_linetable=b"")
+
+
+def doubled_lambda(depth):
+    """Each lambda has one inside it, and makes that twice."""
+    function = function_of("return (lambda: 1), (lambda: 2)")
+    bytecode = function.co_code.replace(b"d\2", b"d\1")
+    code = function.co_consts[1]
+    for name in ["<lambda>"] * depth + ["f"]:
+        code = function.replace(co_name=name, co_qualname=name, co_code=bytecode, co_consts=(None, code))
+    return code
+
+
 def expect_listed(name, function):
     result = run(beside_another(function))
     assert result.returncode == 1, (name, result.stderr)
@@ -78,6 +99,10 @@ REFUSED = {
 
 LISTED = {
     "an expression with very many operands": function_of("return " + " or ".join(["a"] * 100_000)),
+    "one that is slow to read": function_of("return " + " or ".join(["a"] * 40_000)),
+    "a target that nests deeply": with_repeated("(a,) = a", "UNPACK_SEQUENCE", 200_000),
+    "a value that nests deeply": with_repeated("return -a", "UNARY_NEGATIVE", 600_000),
+    "lambdas that each make the next one twice": doubled_lambda(40),
 }
 
 with ThreadPoolExecutor(4) as pool:
