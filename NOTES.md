@@ -34,5 +34,8 @@
   Python to Stet.
 - A file is refused if loading it takes more than 20 s of processor time and a minute for each MB,
   or more than 1 GB of memory and 1 GB for each MB.
+- A module, class or function is listed if the search for its source takes more than 10 s of
+  processor time or 1 GB of memory, or runs out of stack, as for an `or` with 40,000 operands.
+  When a limit or a crash stops some work, a report of that comes first on standard error.
 - Code with a relative import that goes up more than 255 packages is listed.
 - Control characters in a comment are printed as U+FFFD.

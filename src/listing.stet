@@ -6,6 +6,7 @@ import ./steps
 pub type Reason =
   | unsupported
   | not_understood(offset: Size)  // The instructions are supported, but not in this arrangement.
+  | too_involved
   | not_compilable(Text)
   | differs(Difference, offset: Size?)
   | differs_in_place
@@ -55,6 +56,7 @@ fn explain(reason: Reason, code: Code, unsupported: Set<Size>) -> Text {
       "it has unsupported instructions ({names.join(", ")})"
     }
     :not_understood(offset) => "no source was found for the instructions around offset {offset}"
+    :too_involved => "the search for its source had to be stopped"
     :not_compilable(error) => "the source that was found can't be compiled ({error})"
     :differs(difference, _) => "the source that was found compiles to other {difference.noun}"
     :differs_in_place =>

@@ -1,13 +1,16 @@
 // Prints syntax through Python's ast. A long `elif` chain nests more deeply than a port allows, so
 // the tree crosses as a flat list, with each node after its fields, in the order that ast has them.
 import printf
-import ./python { Python, Token }
+import ./python { Python, Rejected, Token }
 import ./syntax { Alias, Body, Definition, Expr, Keyword, Parameter, Parameters, Statement }
 
 // Prints the module, whose body is the first, and the definitions that it leads to.
 pub fn print_module(bodies: [Body]) -> Text {
   var writer = Writer { bodies }
-  writer.statements(bodies[0].statements)
+  writer.statements(bodies[0].statements) catch TooDeep(_) {
+    fail Rejected { reason: "an expression nests too deeply" }
+  }
+
   writer.list(0)
   writer.node("Module", 2)
 
@@ -41,6 +44,8 @@ fn Writer.exprs(edit self, values: [Expr]) {
 }
 
 fn Writer.expr(edit self, value: Expr) {
+  max_depth 4096  // Python compiles only 3,000 levels.
+
   match value {
     :constant(constant) => @tokens.push(:literal(constant))
     :postponed(text) => @tokens.push(:annotation(text))

@@ -1,11 +1,13 @@
 // Proposes source for each of a file's code objects, and keeps what compiles to the same code.
+import tasks
 import ./accept { Accepted, Overstated, Status }
 import ./code { Code, children, defined_children, family }
 import ./compare { Difference }
+import ./limited
 import ./listing { Reason }
 import ./printer
 import ./python { Rejected }
-import ./reader
+import ./reader { Stuck }
 import ./report { Outcome }
 import ./stubs
 import ./syntax { Body }
@@ -75,8 +77,11 @@ fn Draft.try_source(edit self, id: Size, depth: Size) {
     fail Reason.holds_listed(codes[child].name)
   }
 
-  @bodies[id].statements = reader.read_body(codes, id) catch e {
-    fail Reason.not_understood(e.offset)
+  @bodies[id].statements = limited.read_body(codes, id) catch e {
+    match e {
+      Stuck(stuck) => fail Reason.not_understood(stuck.offset)
+      tasks.StopReport(_) => fail Reason.too_involved
+    }
   }
 
   recompiled = @compile() catch e { fail Reason.not_compilable(e.reason) }

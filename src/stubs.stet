@@ -1,6 +1,7 @@
 // What stands in for a body that wasn't recovered. A stub gives the functions inside it the
 // surroundings that they need to compile as they did, and then raises an error.
 import ./code { Code, defined_children, family }
+import ./limited
 import ./reader
 import ./scopes
 import ./syntax { Alias, Definition, Expr, Statement }
@@ -26,14 +27,11 @@ pub fn surroundings(codes: [Code], id: Size) -> List<Statement> {
 }
 
 // Python compiles `a.f()` differently if the module imports the name a anywhere.
-fn imports(codes: [Code], id: Size) -> List<Statement> {
-  if codes[id].kind() is not :module { return [] }
-  reader.salvage(codes, id).filter(is_ordinary_import)
-}
-
 pub fn imported_names(codes: [Code], id: Size) -> Set<Text> {
   var names = Set<Text>()
-  for statement in imports(codes, id) {
+  if codes[id].kind() is not :module { return names }
+
+  for statement in limited.salvage(codes, id).filter(is_ordinary_import) {
     (:import_modules(aliases) | :import_from(_, aliases, _)) = statement else continue
     for alias in aliases { names.add(alias.bound_as else alias.name.cut('.').0) }
   }
@@ -63,17 +61,15 @@ fn is_ordinary_import(statement: Statement) -> Bool {
 // Returns stubs from the most informative to the least, since any of them may fail to compile.
 pub fn candidates(codes: [Code], id: Size) -> List<List<Statement>> {
   bare = defined_children(codes, id).map(child => reader.bare_definition(codes, child))
+  statements = limited.salvage(codes, id)
+  imports = statements.filter(each => codes[id].kind() is :module and is_ordinary_import(each))
   var salvaged = Map<Size, Definition>()
-  for statement in reader.salvage(codes, id) {
+  for statement in statements {
     if statement is :define(definition) { salvaged[definition.id] = definition }
   }
 
   full = bare.map(definition => salvaged.get(definition.id) else definition)
-  [
-    stub(codes, id, imports(codes, id), full),
-    stub(codes, id, imports(codes, id), bare),
-    stub(codes, id, [], bare),
-  ]
+  [stub(codes, id, imports, full), stub(codes, id, imports, bare), stub(codes, id, [], bare)]
 }
 
 fn stub(
