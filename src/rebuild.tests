@@ -150,3 +150,21 @@ test "a branch into the head of a for loop is listed, and the other functions ar
   output = rebuild(python.load_checked(marshaled.replace(branch, into_head))).source
   expect labels(output)[1..] == ["NOT RECOVERED: function f", "VERIFIED: function g"]
 }
+
+// How much source is compiled in all, to rebuild this.
+fn trial_bytes(source: Str) -> Int {
+  before = Python.compile.calls.size
+  expect rebuilt(source).contains("# VERIFIED: module")
+  Python.compile.calls[before..].sum(call => call.args.source.size)
+}
+
+// `head` is followed by a line for each number, which takes the place of N.
+fn expect_linear(head: Str, line: Str) {
+  lines = List.filled_by(200, n => line.replace("N", "{1000 + n}"))
+  half = trial_bytes("{head}\n{lines[..100].join("\n")}")
+  expect trial_bytes("{head}\n{lines.join("\n")}") < half * 5 / 2
+}
+
+test "twice as many closures in a function take about twice the work" {
+  expect_linear("def f():", " def gN(): return gN()")
+}
