@@ -158,13 +158,23 @@ fn trial_bytes(source: Str) -> Int {
   Python.compile.calls[before..].sum(call => call.args.source.size)
 }
 
-// `head` is followed by a line for each number, which takes the place of N.
-fn expect_linear(head: Str, line: Str) {
-  lines = List.filled_by(200, n => line.replace("N", "{1000 + n}"))
-  half = trial_bytes("{head}\n{lines[..100].join("\n")}")
-  expect trial_bytes("{head}\n{lines.join("\n")}") < half * 5 / 2
+// Repeats each line that has an N, with a number in its place.
+fn expanded(template: Str, count: Int) -> Text {
+  template.lines()
+    .flat_map(line => {
+      List.filled_by(if line.has('N') { count } else { 1 }, n => line.replace("N", "{1000 + n}"))
+    })
+    .join("\n")
 }
 
-test "twice as many closures in a function take about twice the work" {
-  expect_linear("def f():", " def gN(): return gN()")
+test "twice as many definitions take about twice the work, whatever is around them" {
+  template = each(
+    "import aN\ndef gN(): return aN.m()",
+    "import aN\nclass C:\n def gN(): return aN.m()",
+    "def f():\n def gN(): return gN()",
+    "def f():\n aN = 1\n def h():\n  def gN(): return aN",
+    "def f():\n aN = 1\n class C:\n  def gN(): return aN",
+    "def f():\n global gN\n def gN(): pass",
+  )
+  expect trial_bytes(expanded(template, 200)) < trial_bytes(expanded(template, 100)) * 5 / 2
 }
