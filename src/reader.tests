@@ -112,6 +112,8 @@ test "scopes" {
     each(
       "a = 1\ndef f():\n    global a\n    a += 1",
       "def f(a):\n    b = 1\n    def g():\n        nonlocal b\n        b = a\n    return g",
+      "def f(big):\n    def h():\n        def g():\n            pass\n        return big",
+      "class A:\n    def f():\n        global _A__g\n        def __g():\n            def h():\n                pass",
     )
   )
 }

@@ -9,7 +9,7 @@ import ./printer
 import ./python { Rejected }
 import ./reader { Stuck }
 import ./report { Outcome }
-import ./stubs
+import ./stubs { Surroundings }
 import ./syntax { Body }
 
 pub fn rebuild(codes: [Code]) -> Accepted {
@@ -19,8 +19,8 @@ pub fn rebuild(codes: [Code]) -> Accepted {
   // text, and then it's listed in the next round.
   var rejected = Set<Size>()
   loop {
-    var draft = Draft.new(codes, rejected)
-    draft.visit(0, 0)
+    var draft = Draft.new(codes, rejected), ancestors = List<Surroundings>()
+    draft.visit(0, edit ancestors)
     source = report.print(codes, draft.bodies, draft.outcomes)
     return accept.accept(codes, source, draft.outcomes.map(outcome => outcome.status())) catch e {
       match e {
@@ -52,18 +52,24 @@ fn Draft.new(codes: [Code], take rejected: Set<Size>) -> Draft {
   }
 }
 
-// Settles a body, after the definitions inside it. Meanwhile each of its `depth` ancestors is a
-// stub that defines only the next, so in a trial's recompiled code, this body's id is `depth`.
-fn Draft.visit(edit self, id: Size, depth: Size) {
+// Settles a body, after the definitions inside it. For its trial, each of its ancestors is a stub
+// that defines only the next, so its id in the recompiled code is the number of those.
+fn Draft.visit(edit self, id: Size, edit ancestors: List<Surroundings>) {
   codes = @codes
-  surroundings = stubs.surroundings(codes, id)
-  imported = stubs.imported_names(codes, id)
-  for child in defined_children(codes, id) {
-    @bodies[id].statements = surroundings + stubs.for_trial(codes, child, imported)
-    @visit(child, depth + 1)
+  defined = defined_children(codes, id)
+  if not defined.is_empty() {
+    ancestors.push(stubs.surroundings(codes, id))
+    for child in defined { @visit(child, edit ancestors) }
+    _ = ancestors.pop()
   }
 
-  @try_source(id, depth) catch Reason(reason) { @use_stub(id, reason) }
+  used = stubs.used_names(codes, id)
+  for nth, ancestor in ancestors {
+    next = ancestors.get(nth + 1)?.id else id
+    @bodies[ancestor.id].statements = ancestor.for_trial(codes, next, used)
+  }
+
+  @try_source(id, ancestors.size) catch Reason(reason) { @use_stub(id, reason) }
 }
 
 // Reads a body's statements, and fails with the reason if they don't compile to it again.

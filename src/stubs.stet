@@ -6,32 +6,50 @@ import ./reader
 import ./scopes
 import ./syntax { Alias, Definition, Expr, Statement }
 
-// The statements that make names mean what they did, for the code that's defined in this body.
-pub fn surroundings(codes: [Code], id: Size) -> List<Statement> {
+// What makes names mean what they did, for the code that's defined in a body.
+pub type Surroundings {
+  pub readonly id: Size,
+  postpones_annotations: Bool = false,
+  globals: List<Text> = [],
+  free: List<Text> = [],
+  cells: List<Text> = [],
+  imported: Set<Text> = Set(),  // Python compiles `a.f()` differently if the module imports a.
+}
+
+pub fn surroundings(codes: [Code], id: Size) -> Surroundings {
+  var found = declared(codes, id)
+  if codes[id].kind() is :module { found.imported = imported_names(limited.salvage(codes, id)) }
+  found
+}
+
+fn declared(codes: [Code], id: Size) -> Surroundings {
   code = codes[id]
   if code.kind() is :module {
-    if not code.has(:future_annotations) { return [] }
+    return Surroundings { id, postpones_annotations: code.has(:future_annotations) }
+  }
+
+  // A cell that's also among the local names is a parameter, so it's already bound.
+  cells =
+    code.cell_names.filter(name => code.kind() is :function and not code.local_names.has(name))
+  Surroundings { id, globals: scopes.global_names(codes, id), free: code.free_names, cells }
+}
+
+fn Surroundings.statements(self) -> List<Statement> {
+  if @postpones_annotations {
     return [:import_from("__future__", [Alias { name: "annotations" }], 0)]
   }
 
-  var statements = scopes.declare(:global, scopes.global_names(codes, id))
-  statements.append(scopes.declare(:nonlocal, code.free_names))
-
-  // A cell that's also among the local names is a parameter, so it's already bound.
-  cells = code.cell_names.filter(name => not code.local_names.has(name))
-  if code.kind() is :function and not cells.is_empty() {
-    statements.push(:assign(cells.map(name => Expr.name(name)), :constant(:nothing)))
+  var statements = scopes.declare(:global, @globals) + scopes.declare(:nonlocal, @free)
+  if not @cells.is_empty() {
+    statements.push(:assign(@cells.map(name => Expr.name(name)), :constant(:nothing)))
   }
 
   statements
 }
 
-// Python compiles `a.f()` differently if the module imports the name a anywhere.
-pub fn imported_names(codes: [Code], id: Size) -> Set<Text> {
+fn imported_names(statements: [Statement]) -> Set<Text> {
   var names = Set<Text>()
-  if codes[id].kind() is not :module { return names }
-
-  for statement in limited.salvage(codes, id).filter(is_ordinary_import) {
+  for statement in statements.filter(is_ordinary_import) {
     (:import_modules(aliases) | :import_from(_, aliases, _)) = statement else continue
     for alias in aliases { names.add(alias.bound_as else alias.name.cut('.').0) }
   }
@@ -39,16 +57,33 @@ pub fn imported_names(codes: [Code], id: Size) -> Set<Text> {
   names
 }
 
-// What a trial of one definition needs, beyond the surroundings. A module may have thousands of
-// imports and definitions, so it gets only the imports whose names it uses.
-pub fn for_trial(codes: [Code], id: Size, imported: Set<Text>) -> List<Statement> {
-  used = Set.of(family(codes, id).flat_map(names_in)).filter(name => imported.has(name))
-  used.map(name => Statement.import_modules([Alias { name }]))
-    + [:define(reader.bare_definition(codes, id))]
+// A body that only defines one child, on the way to the code that's on trial. It may have thousands
+// of imports and variables, so it gets only those whose names that code uses.
+pub fn Surroundings.for_trial(
+  self,
+  codes: [Code],
+  child: Size,
+  used: Set<Text>,
+) -> List<Statement> {
+  narrowed = Surroundings {
+    id: @id,
+    postpones_annotations: @postpones_annotations,
+    // If the child's own name is global, mangled or not, that changes its qualified name.
+    globals: @globals.filter(name => used.has(name) or name.ends_with(codes[child].name)),
+    free: @free.filter(name => used.has(name)),
+    cells: @cells.filter(name => used.has(name)),
+  }
+
+  imports = used.filter(name => @imported.has(name)).map(name => Alias { name })
+  narrowed.statements()
+    + imports.map(alias => Statement.import_modules([alias]))
+    + [:define(reader.bare_definition(codes, child))]
 }
 
 // An import counts even where a parameter or another variable hides it.
-fn names_in(code: Code) -> List<Text> { code.names + code.local_names + code.cell_names }
+pub fn used_names(codes: [Code], id: Size) -> Set<Text> {
+  Set.of(family(codes, id).flat_map(code => code.names + code.variable_names))
+}
 
 fn is_ordinary_import(statement: Statement) -> Bool {
   match statement {
@@ -79,7 +114,7 @@ fn stub(
   definitions: [Definition],
 ) -> List<Statement> {
   defined = definitions.map(definition => Statement.define(definition))
-  surroundings(codes, id) + imports + defined + [failure(codes[id])]
+  declared(codes, id).statements() + imports + defined + [failure(codes[id])]
 }
 
 pub fn failure(code: Code) -> Statement {
