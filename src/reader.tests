@@ -293,3 +293,9 @@ test "statements that the compiler rearranges" {
   )
   expect_round_trip("def f():\n    return\n    yield")
 }
+
+test "a test for None that's split over lines" {
+  expect_block(
+    each("if g(a) is (\n        None):\n    h()", "while a is not (\n        None):\n    h()")
+  )
+}
