@@ -17,7 +17,7 @@ fn expression(edit rng: Rng, depth: Int) -> Text {
     3 => "({first} if {expression(edit rng, depth - 1)} else {second})"
     4 => "({first} < {second})"
     5 => "({first} in {second})"
-    6 => "({first} is None)"
+    6 => "({first}{[" is ", " is not ", "\nis ", " is not\n"][rng.below(4)]}None)"
     7 => "[i for i in {first} if {second}]"
     else => "g({first}, k={second})"
   }
