@@ -59,11 +59,15 @@ table dual(logic: Logic) -> Logic {
 
 fn negation(value: Expr) -> Expr {
   if value is :on_new_line(inner) { return :on_new_line(negation(inner)) }
-  if value is :compare(left, [Link { comparison: :same, operand: :constant(:nothing) }]) {
-    return :compare(left, [Link { comparison: :not_same, operand: :constant(:nothing) }])
+  if value is :compare(left, [Link { comparison: :same, operand }]) and is_none(operand) {
+    return :compare(left, [Link { comparison: :not_same, operand }])
   }
 
   :unary(:negate, value)
+}
+
+fn is_none(value: Expr) -> Bool {
+  value is :constant(:nothing) | :on_new_line(:constant(:nothing))
 }
 
 // How awkward it is to write that a condition is true, and that it's false.
@@ -104,7 +108,7 @@ fn negation_cost(value: Expr) -> Int {
   if value is :on_new_line(inner) { return negation_cost(inner) }
   :compare(_, [link]) = value else return 1
   match link.comparison {
-    :same if link.operand is :constant(:nothing) => 0
+    :same if is_none(link.operand) => 0
     :same | :not_same | :inside | :not_inside => changed_code_cost
     else => 2
   }

@@ -167,12 +167,10 @@ fn Decoder.decode_next(edit self) -> Size {
       @add(:jump(@code.bytecode.size, false), 4)
     ["LOAD_CONST", "RETURN_VALUE", ..] if @is_ending() =>
       @add(:jump(@code.bytecode.size, @is_written()), 2)
-    ["POP_JUMP_IF_NONE" | "POP_JUMP_IF_NOT_NONE", ..] => {
-      _ = @compute(:load(:constant(:nothing)))
-      _ = @compute(:compare(:same))
-      when = not first.name.ends_with("NOT_NONE")
-      @add(offset_of_target(first).map(target => Op.branch(target, when, false)))
-    }
+    ["POP_JUMP_IF_NONE" | "POP_JUMP_IF_NOT_NONE", ..] => @none_test(:constant(:nothing), first, 1)
+    // A None that's on a line of its own leaves a NOP.
+    ["NOP", "POP_JUMP_IF_NONE" | "POP_JUMP_IF_NOT_NONE", ..] =>
+      @none_test(:on_new_line(:constant(:nothing)), ahead[1], 2)
     ["NOP", ..] if @spread_tuple() is some((tuple, count)) => @compute(:load(tuple), count)
     ["LOAD_GLOBAL", ..] => {
       if first.meaning.starts_with("NULL + ") { _ = @compute(:push_null) }
@@ -180,6 +178,13 @@ fn Decoder.decode_next(edit self) -> Size {
     }
     else => @add(@single_op())
   }
+}
+
+fn Decoder.none_test(edit self, take operand: Expr, jump: Instruction, count: Size) -> Size {
+  _ = @compute(:load(operand))
+  _ = @compute(:compare(:same))
+  when = not jump.name.ends_with("NOT_NONE")
+  @add(offset_of_target(jump).map(target => Op.branch(target, when, false)), count)
 }
 
 fn Decoder.single_op(self) -> Op? {
