@@ -299,3 +299,18 @@ test "a test for None that's split over lines" {
     each("if g(a) is (\n        None):\n    h()", "while a is not (\n        None):\n    h()")
   )
 }
+
+// Without a docstring, None is always the first constant. With one, it takes its turn.
+test "an else stays where it decides the order of the constants" {
+  expect_round_trip(
+    "def f(a):\n    \"\"\"About.\"\"\"\n" + each(
+      "    if a:\n        pass\n    else:\n        raise E('no')",
+      "    if a:\n        return g(**a)\n    else:\n        return 2",
+    )
+  )
+}
+
+test "while 1 is told from while True after a True" {
+  expect_round_trip("def f():\n    a = True\n    while 1:\n        g(2)")
+  expect_round_trip("def f():\n    a = True\n    while True:\n        g(1)")
+}
