@@ -55,6 +55,48 @@ test "any mix of expressions, branches and loops is verified" (seed: u32) {
   expect output.contains("# VERIFIED: module")
 }
 
+// The last loads an empty tuple, which is added after all the others.
+fn constant(edit rng: Rng) -> Str {
+  ["1", "2", "True", "'s'", "(1, 's')", "g(**a)"][rng.below(6)]
+}
+
+// The statements that end a function. Each may add a constant, and the compiler adds None.
+fn ending(edit rng: Rng, depth: Int, indent: Str, forever: Str) -> Text {
+  var text = ""
+  for _ in 0..rng.below(3) {
+    value = constant(edit rng)
+    text.add(match rng.below(4) {
+      0 => "{indent}while {forever}:\n{indent} if g({value}): break\n{indent}g()\n"
+      1 => "{indent}if a: return {value}\n"
+      else => "{indent}g({value})\n"
+    })
+  }
+
+  value = constant(edit rng)
+  text + match rng.below(if depth == 0 { 4 } else { 8 }) {
+    0 => "{indent}pass\n"
+    1 => "{indent}g({value})\n"
+    2 => "{indent}return {value}\n"
+    3 => "{indent}raise g({value})\n"
+    else => {
+      (then, otherwise) = (
+        ending(edit rng, depth - 1, "{indent} ", forever),
+        ending(edit rng, depth - 1, "{indent} ", forever),
+      )
+      "{indent}if a:\n{then}{indent}else:\n{otherwise}"
+    }
+  }
+}
+
+test "a function with a docstring is verified, however it ends" (seed: u32) {
+  var rng = random.new(seed)
+  for _ in 0..10 {
+    forever = ["1", "True"][rng.below(2)]
+    source = "def f(a):\n 'About.'\n{ending(edit rng, 2, " ", forever)}"
+    expect helpers.rebuilt(source).contains("# VERIFIED: module")
+  }
+}
+
 // With so few names, imports, parameters, variables and definitions often hide each other.
 fn name(edit rng: Rng) -> Str { ["a", "b", "c"][rng.below(3)] }
 
