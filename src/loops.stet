@@ -103,7 +103,21 @@ fn Reader.endless_test(self, head: Size) -> Constant {
   (one, yes) = (Constant.integer("1"), Constant.boolean(true))
   one_at = @code().constants.find(one) else return yes
   yes_at = @code().constants.find(yes) else return one
-  is_loaded_earlier =
-    @steps[..head].any(step => step.op is :compute(:load(:constant(:integer("1")))))
-  if one_at < yes_at and not is_loaded_earlier { one } else { yes }
+  earlier = Set.of(loaded_constants(@steps[..head]))
+  if yes_at < one_at and not earlier.has(yes) { return yes }
+
+  // The constants that come before any new one are there already. The first may be a docstring.
+  added = Set.of(loaded_constants(@steps[head..]).filter(constant => not earlier.has(constant)))
+  turn = 1
+    + (@code().constants[1..].find_where(constant => added.has(constant))
+      else @code().constants.size)
+  is_one_due = one_at <= turn and not earlier.has(one) and added.keys().first() != one
+  if is_one_due or yes_at > turn { one } else { yes }
+}
+
+fn loaded_constants(steps: [Step]) -> List<Constant> {
+  steps.filter_map(step => {
+    :compute(:load(:constant(constant))) = step.op else return none
+    constant
+  })
 }

@@ -3,6 +3,7 @@ import tasks
 import ./accept { Accepted, Overstated, Status }
 import ./code { Code, children, defined_children, family }
 import ./compare { Difference }
+import ./endings
 import ./limited
 import ./listing { Reason }
 import ./printer
@@ -83,13 +84,33 @@ fn Draft.try_source(edit self, id: Size, depth: Size) {
     fail Reason.holds_listed(codes[child].name)
   }
 
-  @bodies[id].statements = limited.read_body(codes, id) catch e {
+  @bodies[id].statements = limited.run(() => reader.read_body(codes, id)) catch e {
     match e {
       Stuck(stuck) => fail Reason.not_understood(stuck.offset)
       tasks.StopReport(_) => fail Reason.too_involved
     }
   }
 
+  @check(id, depth) catch Reason(reason) {
+    if codes[id].docstring() is none { fail reason }
+    first_try = @bodies[id].statements
+    second_try = limited.run(() => endings.run_off(first_try)) catch tasks.StopReport(_) {
+      fail reason
+    }
+
+    @bodies[id].statements = second_try
+    @check(id, depth) catch Reason(_) { fail reason }
+  }
+
+  @outcomes[id] = if incomplete is none { :verified } else { :own_code_matches }
+  for child in children(codes, id) {
+    if codes[child].is_inline() { @set_family(child, :verified) }
+  }
+}
+
+// Fails unless the statements that a body has now compile to its code.
+fn Draft.check(self, id: Size, depth: Size) {
+  codes = @codes
   recompiled = @compile() catch e { fail Reason.not_compilable(e.reason) }
   twin = recompiled.get(depth) else fail Reason.differs(:constants, none)
   if compare.difference(codes[id], twin) is some(difference) {
@@ -102,11 +123,6 @@ fn Draft.try_source(edit self, id: Size, depth: Size) {
     if compare.family_difference(family(codes, child), family(recompiled, twins[nth])) is not none {
       fail Reason.holds_listed(codes[child].name)
     }
-  }
-
-  @outcomes[id] = if incomplete is none { :verified } else { :own_code_matches }
-  for child in children(codes, id) {
-    if codes[child].is_inline() { @set_family(child, :verified) }
   }
 }
 

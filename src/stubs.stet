@@ -1,5 +1,6 @@
 // What stands in for a body that wasn't recovered. A stub gives the functions inside it the
 // surroundings that they need to compile as they did, and then raises an error.
+import tasks
 import ./code { Code, defined_children, family }
 import ./limited
 import ./reader
@@ -18,7 +19,7 @@ pub type Surroundings {
 
 pub fn surroundings(codes: [Code], id: Size) -> Surroundings {
   var found = declared(codes, id)
-  if codes[id].kind() is :module { found.imported = imported_names(limited.salvage(codes, id)) }
+  if codes[id].kind() is :module { found.imported = imported_names(salvage(codes, id)) }
   found
 }
 
@@ -45,6 +46,11 @@ fn Surroundings.statements(self) -> List<Statement> {
   }
 
   statements
+}
+
+// Nothing is salvaged from a body that's too involved.
+fn salvage(codes: [Code], id: Size) -> List<Statement> {
+  limited.run(() => reader.salvage(codes, id)) catch tasks.StopReport(_) { [] }
 }
 
 fn imported_names(statements: [Statement]) -> Set<Text> {
@@ -96,7 +102,7 @@ fn is_ordinary_import(statement: Statement) -> Bool {
 // Returns stubs from the most informative to the least, since any of them may fail to compile.
 pub fn candidates(codes: [Code], id: Size) -> List<List<Statement>> {
   bare = defined_children(codes, id).map(child => reader.bare_definition(codes, child))
-  statements = limited.salvage(codes, id)
+  statements = salvage(codes, id)
   imports = statements.filter(each => codes[id].kind() is :module and is_ordinary_import(each))
   var salvaged = Map<Size, Definition>()
   for statement in statements {

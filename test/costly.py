@@ -102,6 +102,7 @@ LISTED = {
     "one that is slow to read": function_of("return " + " or ".join(["a"] * 40_000)),
     "a target that nests deeply": with_repeated("(a,) = a", "UNPACK_SEQUENCE", 200_000),
     "a value that nests deeply": with_repeated("return -a", "UNARY_NEGATIVE", 600_000),
+    "returns that could each have an else": function_of("\n 'About.'" + "\n if a: return" * 10_000 + "\n return\n dead"),
     "lambdas that each make the next one twice": doubled_lambda(40),
 }
 
