@@ -314,3 +314,9 @@ test "while 1 is told from while True after a True" {
   expect_round_trip("def f():\n    a = True\n    while 1:\n        g(2)")
   expect_round_trip("def f():\n    a = True\n    while True:\n        g(1)")
 }
+
+test "a tuple that's unpacked as all of a call's arguments" {
+  expect_round_trip(each("f(*(a, b))", "a.f(*(1, 2))"))
+}
+
+test "a class with unpacked bases" { expect_round_trip("class A(*b):\n    pass") }
