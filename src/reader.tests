@@ -320,3 +320,12 @@ test "a tuple that's unpacked as all of a call's arguments" {
 }
 
 test "a class with unpacked bases" { expect_round_trip("class A(*b):\n    pass") }
+
+test "a call and a class can have any mix of arguments" {
+  many = List.filled_by(31, n => "a{n}").join(", ")
+  positional = each("", "a", "1", "*a", "a, *b", "*a, b", "*(a, b)", "*(1, 2, 3)", "*()", many[..])
+  keywords = each("", "k=a", "**a", "k=1, **a")
+  arguments = [positional, keywords].filter(part => not part.is_empty()).join(", ")
+  (before, after) = each(("f(", ")"), ("a.f(", ")"), ("@d\nclass A(B, ", "):\n    pass"))
+  expect helpers.rebuilt("{before}{arguments}{after}").contains("# VERIFIED: module")
+}
