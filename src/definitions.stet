@@ -122,15 +122,10 @@ fn annotate(edit parameters: Parameters, annotations: Map<Text, Expr>) {
 }
 
 // A class statement calls a builtin with the body, the name, and then the bases and keywords.
-fn Reader.build_class(
-  self,
-  edit stack: Stack,
-  id: Size,
-  count: Size,
-  take keywords: List<Keyword>,
-) {
-  bases = stack.pop_many(count - 2)
-  _ = stack.pop()
+// The body is still on the stack.
+fn Reader.build_class(self, edit stack: Stack, arguments: [Expr], take keywords: List<Keyword>) {
+  [.., :null, :class_builder, :class_body(id)] = copy stack.items.last_items(3) else fail Misfit {}
+  bases = arguments.slice(1, arguments.size) else fail Misfit {}
   stack.items.truncate(stack.items.size - 3)
   stack.items.push(:definition(Definition {
     id,

@@ -1,6 +1,15 @@
 // Tuples, lists, sets, dictionaries and f-strings, and the calls that unpack their arguments.
 part of reader
 
+// With more than this, counting a keyword as two, the compiler packs a call's arguments.
+const max_plain_arguments = 30
+
+// When a class's bases are packed, its body comes first among them. That stays on the stack.
+fn Stack.build(edit self, container: Container, count: Size) {
+  is_class = @items.last_items(count) is [:class_body(_), _, ..]
+  @push(:display(container, @pop_many(if is_class { count - 1 } else { count })))
+}
+
 fn Stack.pop_display(edit self) -> (Container, List<Expr>) {
   :display(container, items) = @pop() else fail Misfit {}
   (container, items)
@@ -79,13 +88,23 @@ fn Stack.update(edit self) {
   @push(:dictionary(entries))
 }
 
-fn Stack.call_unpacked(edit self, has_keywords: Bool) {
-  entries: List<Entry> = if has_keywords { @pop_entries() } else { [] }
-  packed = @pop()
-  arguments = tuple_items(packed) else [:starred(packed)]
-  callee = @pop()
-  :null = @pop_item() else fail Misfit {}
-  @push(:call(callee, arguments, entries.map(keyword)))
+fn Reader.call_unpacked(self, edit stack: Stack, has_keywords: Bool) {
+  entries: List<Entry> = if has_keywords { stack.pop_entries() } else { [] }
+  packed = stack.pop()
+  var arguments = tuple_items(packed) else [:starred(packed)]
+  if stack.items is [.., :class_body(_)] {
+    return @build_class(edit stack, arguments, entries.map(keyword))
+  }
+
+  // Written out, these would make a plain call.
+  is_plain = arguments.size + 2 * entries.size <= max_plain_arguments
+    and not arguments.any(argument => argument is :starred(_))
+    and entries.all(entry => keyword(entry).name is not none)
+  if is_plain { arguments = [:starred(packed)] }
+
+  callee = stack.pop()
+  :null = stack.pop_item() else fail Misfit {}
+  stack.push(:call(callee, arguments, entries.map(keyword)))
 }
 
 fn keyword(entry: Entry) -> Keyword {

@@ -89,8 +89,8 @@ fn Reader.compute(self, edit stack: Stack, computation: Computation) {
       stack.items.push(:open_comparison(first, links))
     }
     :call(count, names) => @call(edit stack, count, names)
-    :call_unpacked(has_keywords) => stack.call_unpacked(has_keywords)
-    :build(container, count) => stack.push(:display(container, stack.pop_many(count)))
+    :call_unpacked(has_keywords) => @call_unpacked(edit stack, has_keywords)
+    :build(container, count) => stack.build(container, count)
     :append => stack.append([stack.pop()])
     :extend => stack.extend()
     :list_to_tuple => stack.push(:display(:tuple, stack.pop_display().1))
@@ -142,8 +142,8 @@ fn Reader.call(self, edit stack: Stack, count: Size, names: [Text]) {
 
   positional_count = count - names.size
   if stack.items.last_items(positional_count + 2)
-      is [:null, :class_builder, :class_body(id), _, ..] {
-    return @build_class(edit stack, id, positional_count, keywords)
+      is [:null, :class_builder, :class_body(_), _, ..] {
+    return @build_class(edit stack, stack.pop_many(positional_count - 1), keywords)
   }
 
   arguments = stack.pop_many(positional_count)
