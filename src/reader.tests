@@ -333,3 +333,14 @@ test "a call and a class can have any mix of arguments" {
   (before, after) = each(("f(", ")"), ("a.f(", ")"), ("@d\nclass A(B, ", "):\n    pass"))
   expect helpers.rebuilt("{before}{arguments}{after}").contains("# VERIFIED: module")
 }
+
+test "await inside a comprehension" {
+  comprehension = each(
+    "[await i for i in a]",
+    `{i for i in await a if await i}`,
+    `{i: [await j for j in i] for i in a}`,
+    "(await i for i in a)",
+    "await [i for i in a][0]",
+  )
+  expect_round_trip("async def f(a):\n    return {comprehension}")
+}
