@@ -60,6 +60,8 @@ fn Reader.compute(self, edit stack: Stack, computation: Computation) {
     :unary(operator) => stack.push(:unary(operator, stack.pop()))
     :walrus(name) => stack.push(:walrus(name, stack.pop()))
     :suspend(:give) => stack.push(:suspend(:give, unless_none(stack.pop())))
+    // The compiler awaits a comprehension that has an `await` in it. Its result can't be awaited.
+    :suspend(:wait) if stack.items is [.., :value(:comprehension(_, _, _))] => {}
     :suspend(suspension) => stack.push(:suspend(suspension, stack.pop()))
     :method(name) => {
       owner = stack.pop()
