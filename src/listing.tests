@@ -38,3 +38,8 @@ test "an instruction that no module's source compiles to is marked" {
     else panic("one row should be marked")
   expect marked.contains(" 4  {name}")
 }
+
+test "a listing keeps a docstring that has a lone surrogate" {
+  codes = python.compile_and_load("def f():\n 'Drops \\ud800 from a name.'\n with a: pass")
+  expect list(codes, 1, :unsupported)[2] == "Docstring: Drops \u{fffd}\u{fffd}\u{fffd} from a name."
+}
