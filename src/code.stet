@@ -96,10 +96,12 @@ pub fn Code.kind(self) -> Kind {
 // A lambda or a comprehension is written inside an expression, and has no statement of its own.
 pub fn Code.is_inline(self) -> Bool { @kind() is :lambda | :comprehension }
 
-// A module or a class stores its docstring with instructions, and so has none here.
+// A module or a class stores its docstring with instructions, and so has none here. This is for
+// reading, so a lone surrogate is replaced.
 pub fn Code.docstring(self) -> Text? {
   if @kind() is not :function { return none }
-  (try @constants.first()).text()
+  :string(utf8) = try @constants.first() else return none
+  utf8.utf8_lossy()
 }
 
 // dis steps over the caches that follow some instructions. A compiler leaves them zero, so anything
