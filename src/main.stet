@@ -61,6 +61,11 @@ fn main() -> u8 {
   claim every python.load_checked(_) failed _ { result == 2 }
   claim if result == 2 { io.write_stdout never called }
 
+  // Nothing else is refused, and a file that's loaded is rebuilt.
+  claim after io.read(_, _) returned _ { header.strip called }
+  claim after header.strip(_) returned _ { python.load_checked called }
+  claim after python.load_checked(_) returned _ { rebuild.rebuild returned _ }
+
   claim never uses files except [files.read]
 
   options = cli.read<Options>("rebuild") catch e { return cli.report(e) }
