@@ -178,3 +178,11 @@ test "twice as many definitions take about twice the work, whatever is around th
   )
   expect trial_bytes(expanded(template, 200)) < trial_bytes(expanded(template, 100)) * 5 / 2
 }
+
+test "a label warns that decorators and defaults may be missing, where they couldn't be read" {
+  expect rebuilt("with a: pass\n@d\ndef f(x=1, *a: *T): pass").contains("""
+    # VERIFIED: function f
+    # Any decorators, defaults or annotations are unchecked and may be missing, since the code around it wasn't recovered.
+    def f(x, *a):
+    """)
+}
