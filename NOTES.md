@@ -20,7 +20,8 @@
 ## Other rules
 - A function with a listed function inside it is listed too, since one of its constants differs.
 - Defaults, annotations, decorators and bases belong to the code around a definition. If that's
-  listed, they're printed where they can be read, and the label says that they're unchecked.
+  listed, they're printed where they can be read, and the label says that they're unchecked and
+  may be missing. That goes for a lambda or a comprehension among them too, which is also listed.
 - A listed module or class raises at the end of its stub, so the output can't be imported until
   someone rewrites that part.
 - A lambda or a comprehension has no label of its own, unless the code around it is listed.

@@ -110,5 +110,5 @@ fn unchecked_header(code: Code) -> Text {
     "decorators, defaults or annotations"
   }
 
-  "Any {parts} are unchecked, since the code around it wasn't recovered."
+  "Any {parts} are unchecked and may be missing, since the code around it wasn't recovered."
 }
