@@ -103,7 +103,9 @@ fn Reader.endless_test(self, head: Size) -> Constant {
   (one, yes) = (Constant.integer("1"), Constant.boolean(true))
   one_at = @code().constants.find(one) else return yes
   yes_at = @code().constants.find(yes) else return one
-  earlier = Set.of(loaded_constants(@steps[..head]))
+
+  // Several idioms add None with no step that loads it, so its place says nothing.
+  earlier = Set.of(loaded_constants(@steps[..head]) + [:nothing])
   if yes_at < one_at and not earlier.has(yes) { return yes }
 
   // The constants that come before any new one are there already. The first may be a docstring.

@@ -315,6 +315,16 @@ test "while 1 is told from while True after a True" {
   expect_round_trip("def f():\n    a = True\n    while True:\n        g(1)")
 }
 
+test "a None that a yield from added earlier doesn't turn while True into while 1" {
+  expect_round_trip("""
+    def f(a):
+        \"\"\"About.\"\"\"
+        yield from g(1)
+        while True:
+            g(None, True)
+    """)
+}
+
 test "a tuple that's unpacked as all of a call's arguments" {
   expect_round_trip(each("f(*(a, b))", "a.f(*(1, 2))"))
 }
