@@ -7,6 +7,12 @@
   behaved the same.
 - **Should `try`, `with`, `match` and `async for` be rebuilt?** SPEC.md doesn't name them, so a
   function that has one is listed.
+- **Should one name that source can't spell cost the whole file?** If a definition or a parameter
+  has one, as in an obfuscated or damaged file, every function in the file is listed. The others
+  could be verified instead, if `accept` could pair definitions when one of them is left out.
+- **Are the limits on time right?** SPEC.md has none, but without them a file of 500 bytes never
+  finishes. They're below, and a file that's near one may fare differently on a slower machine. A
+  crafted file that's just inside them can still take minutes.
 
 ## Rules that must always hold
 1. A function is marked verified only if the very text that I'm given compiles to the same
@@ -27,7 +33,8 @@
 - A lambda or a comprehension has no label of its own, unless the code around it is listed.
 - A function's stack size isn't compared, since it's no instruction, name or constant.
 - Where two spellings compile alike, either may be printed: `if a: if b:` becomes `if a and b:`, an
-  `else` after a `return` is flattened, and `self.__x` stays mangled as `self._A__x`.
+  `else` after a `return` is usually flattened, and `self.__x` stays mangled as `self._A__x`.
+- A listing gives a function's docstring on one line, with single spaces between its words.
 - A line is broken inside an expression or a parameter list only where the bytecode depends on it.
 - A file that no compiler could have written may be refused whole: one with an index out of range,
   bytes hidden in an instruction's cache, a variable that's both local and free, or a constant such

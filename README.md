@@ -7,9 +7,10 @@ constants.
 
 It rebuilds expressions, assignments, calls, imports, branches, `for` and `while` loops,
 comprehensions, functions and classes. A function that has `try`, `with`, `match` or `async for` is
-listed. So is the odd one whose dead code or line breaks left a trace in its instructions, such as
-`if 0:`, or an `is None` test that's split over lines. A few rare shapes are listed too, among them
-`await` or `for x in [y]` inside a comprehension, `f(*(a, b))`, and a class with unpacked bases.
+listed. So is the odd one where dead code or a constant test left a trace, such as `if 0:`,
+`if __debug__:`, `assert 0`, or a `nonlocal` or an `x: int` for a name that's never assigned. A few
+rare shapes are listed too, among them `for x in [y]` inside a comprehension, `*args: *T`, and a
+`global` that only hides an outer function's variable.
 
 ## Running it
 Build it with `stet release -o out/rebuild`, which needs a C compiler, and Python 3.11 as `python3`.
@@ -37,12 +38,14 @@ That prints a module, and repeats its second line on standard error:
 | NOT RECOVERED | The reason and every instruction follow as comments, and then a stub that raises NotImplementedError. |
 
 It exits with 0 if everything is verified, 1 if anything is listed, 2 if the file is unreadable,
-damaged or from another version of Python, and 3 if the output couldn't be written.
+damaged, too costly to load or from another version of Python, and 3 if the output couldn't be
+written.
 
 ## How it works
 Python loads, prints and compiles, in a sandbox with no access to your files or the network
 (src/python.py). The rest is Stet. `steps` and `reader` propose statements, `rebuild` tries each
 function by itself and falls back on `stubs` and `listing`, and `accept` checks the finished text.
+Loading the file and reading each body have limits on time and memory, which NOTES.md gives.
 Code is compared both as the glue describes it and as marshal writes it, so that a slip in one of
 those can't get wrong source verified.
 
@@ -51,7 +54,8 @@ The proofs are about the Stet code, and stop where Python takes over. None of th
 gets recovered, or that the program can't panic.
 - A file is loaded only if it begins with Python 3.11's header, and every whole header with that
   version's number is let through. Nothing else is given to marshal, except what Python has just
-  compiled. A file that's refused gets exit code 2, and no source.
+  compiled. A file that's refused gets exit code 2, and no source. Every file that's loaded is
+  rebuilt. Which files Python manages to load is only tested.
 - Every code object that Python reports is kept, and a file is refused if any byte of its bytecode,
   other than a zero, lies outside the instructions that dis lists.
 - The comparison finds no difference exactly when the bytecode, exception table, names, constants,
@@ -82,6 +86,8 @@ enforced at run time.
   and recompiles the output, with none of this program's code. It's run on part of Python's own
   library, and on samples of what that lacks.
 - That a name in the file can't add code to the output.
+- That a small file can't keep the program busy for good or fill the memory, and that a function
+  which is too involved is listed without costing the others (test/costly.py).
 - The rebuilding itself, on examples, generated programs and damaged files. In those library
   modules, all code without an unsupported instruction has to be recovered, apart from one function
   that test/library.py names.

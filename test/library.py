@@ -7,7 +7,7 @@ from audit import audit, children, family, is_defined, kind, unsupported_offsets
 
 MODULES = """_pydecimal argparse ast calendar colorsys dataclasses difflib enum fractions heapq inspect
     ipaddress pathlib random statistics tarfile textwrap typing asyncio/tasks asyncio/locks traceback
-    asyncio/futures ctypes/__init__ pdb unittest/case""".split()
+    asyncio/futures ctypes/__init__ pdb unittest/case mailbox cgi""".split()
 
 # These have no unsupported instruction, and may be listed all the same.
 EXCEPTIONS = {
