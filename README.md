@@ -7,10 +7,10 @@ constants.
 
 It rebuilds expressions, assignments, calls, imports, branches, `for` and `while` loops,
 comprehensions, functions and classes. A function that has `try`, `with`, `match` or `async for` is
-listed. So is the odd one where dead code or a constant test left a trace, such as `if 0:`,
-`if __debug__:`, `assert 0`, or a `nonlocal` or an `x: int` for a name that's never assigned. A few
-rare shapes are listed too, among them `for x in [y]` inside a comprehension, `*args: *T`, and a
-`global` that only hides an outer function's variable.
+listed. So is the odd one where dead code, a constant test or a line break left a trace, such as
+`if 0:`, `assert 0`, or a `nonlocal` or an `x: int` for a name that's never assigned. A few rare
+shapes are listed too, among them `for x in [y]` inside a comprehension, `*args: *T`, and a `global`
+that only hides an outer function's variable.
 
 ## Running it
 Build it with `stet release -o out/rebuild`, which needs a C compiler, and Python 3.11 as `python3`.

@@ -61,7 +61,7 @@ fn main() -> u8 {
   claim every python.load_checked(_) failed _ { result == 2 }
   claim if result == 2 { io.write_stdout never called }
 
-  // Nothing else is refused, and a file that's loaded is rebuilt.
+  // A file that gets through one stage goes on to the next.
   claim after io.read(_, _) returned _ { header.strip called }
   claim after header.strip(_) returned _ { python.load_checked called }
   claim after python.load_checked(_) returned _ { rebuild.rebuild returned _ }
