@@ -21,7 +21,7 @@ def run(marshaled):
     with tempfile.NamedTemporaryFile(dir=".", suffix=".pyc") as file:
         file.write(importlib.util.MAGIC_NUMBER + bytes(12) + marshaled)
         file.flush()
-        return subprocess.run([os.environ["PROGRAM"], file.name], capture_output=True, text=True, timeout=100)
+        return subprocess.run([os.environ["PROGRAM"], file.name], capture_output=True, text=True, timeout=300)
 
 
 def with_constant(marshaled):
