@@ -1,18 +1,9 @@
 # Notes
 
 ## Open questions
-- **Is a NOP an instruction or a line position?** Python 3.11 keeps some NOPs, and shortens some
-  jumps, depending on where the source's lines broke. We take the strict reading: the bytecode has
-  to be the same byte for byte. So a function can be listed although its rebuilt source would have
-  behaved the same.
-- **Should `try`, `with`, `match` and `async for` be rebuilt?** SPEC.md doesn't name them, so a
-  function that has one is listed.
-- **Should one name that source can't spell cost the whole file?** If a definition or a parameter
-  has one, as in an obfuscated or damaged file, every function in the file is listed. The others
-  could be verified instead, if `accept` could pair definitions when one of them is left out.
-- **Are the limits on time right?** SPEC.md has none, but without them a file of 500 bytes never
-  finishes. They're below, and a file that's near one may fare differently on a slower machine. A
-  crafted file that's just inside them can still take minutes.
+- **Does a `try` enclose a class in its `except`, `else` or `finally`?** We take it that it does, so
+  a listed class in any clause gets the module or class around it listed. From most of those places
+  the stub's error couldn't be swallowed, so that code could be partly recovered instead.
 
 ## Rules that must always hold
 1. A function is marked verified only if the very text that I'm given compiles to the same
@@ -22,8 +13,19 @@
 4. A file from another version of Python is refused, before any of it is loaded.
 5. Nothing in a compiled file is ever run, and no file of mine is changed.
 6. What wasn't recovered can't pass for working code: it's a comment, or it raises an error.
+7. Verified code catches just what the lost code caught: every instruction is guarded by the same
+   handler as in my file.
+8. What an earlier version of this program verified is still verified.
 
 ## Other rules
+- A NOP is an instruction, so the bytecode has to be the same byte for byte. A function can be
+  listed although its rebuilt source would have behaved the same.
+- A listing marks and names only what's unsupported. The instructions of `try`, `with` and
+  `async for` aren't, even where `except*` uses them.
+- A module or class is listed if its own `try` or `with` encloses a listed class, directly or through
+  other classes. A listed function there only makes it partly recovered.
+- A `finally` body is printed once, so a definition in it has one label and is counted once. The
+  compiler's own clean-up, such as clearing an `as` name, isn't printed.
 - A function with a listed function inside it is listed too, since one of its constants differs.
 - Defaults, annotations, decorators and bases belong to the code around a definition. If that's
   listed, they're printed where they can be read, and the label says that they're unchecked and
@@ -36,6 +38,7 @@
   `else` after a `return` is usually flattened, and `self.__x` stays mangled as `self._A__x`.
 - A listing gives a function's docstring on one line, with single spaces between its words.
 - A line is broken inside an expression or a parameter list only where the bytecode depends on it.
+  The same goes for putting a statement on its keyword's line, or after a semicolon.
 - A file that no compiler could have written may be refused whole: one with an index out of range,
   bytes hidden in an instruction's cache, a variable that's both local and free, or a constant such
   as a list. So is one with a constant that nests more than 100 deep, which can't be passed from
