@@ -146,7 +146,7 @@ test "any mix of imports and scopes is verified" (seed: u32) {
 
 test "what a module defines is verified even if its top level is listed" (seed: u32) {
   var rng = random.new(seed)
-  source = "try:\n {import_statement(edit rng)}\nexcept: pass\n{scope(edit rng, 3, "")}"
+  source = "try:\n {import_statement(edit rng)}\nexcept* E: pass\n{scope(edit rng, 3, "")}"
   codes = python.compile_and_load(source)
   statuses = rebuild.rebuild(codes).statuses
   expect statuses[0] == :listed

@@ -40,6 +40,7 @@ test "an instruction that no module's source compiles to is marked" {
 }
 
 test "a listing keeps a docstring that has a lone surrogate" {
-  codes = python.compile_and_load("def f():\n 'Drops \\ud800 from a name.'\n with a: pass")
+  codes =
+    python.compile_and_load("def f():\n 'Drops \\ud800 from a name.'\n match a:\n  case []: pass")
   expect list(codes, 1, :unsupported)[2] == "Docstring: Drops \u{fffd}\u{fffd}\u{fffd} from a name."
 }

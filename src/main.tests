@@ -40,10 +40,12 @@ fn compiled(source: Str) -> List<u8> {
 test "the summary counts functions, and the other code that's listed" with scenarios {
   file = compiled("""
     class A:
-        with a: b = lambda: [c for c in d]
+        match a:
+            case []: b = lambda: [c for c in d]
         def f(): pass
         def g():
-            with a: pass
+            match a:
+                case []: pass
     def h(): return lambda: 1
     """)
   summary = "Functions: 2 verified, 1 not recovered. Other code objects not recovered: 3."
@@ -56,7 +58,7 @@ test "the summary counts functions, and the other code that's listed" with scena
 }
 
 test "the exit code says whether everything was recovered" with scenarios {
-  (whole, partial) = (compiled("x = f(1)"), compiled("with a: f(1)"))
+  (whole, partial) = (compiled("x = f(1)"), compiled("match a:\n case []: f(1)"))
   with_tool(() => {
     write_file("whole.pyc", whole)
     result = run_command("whole.pyc")
@@ -64,6 +66,6 @@ test "the exit code says whether everything was recovered" with scenarios {
 
     write_file("partial.pyc", partial)
     listed = run_command("partial.pyc")
-    expect listed.exit_code == 1 and listed.stdout.contains("BEFORE_WITH  <-- unsupported")
+    expect listed.exit_code == 1 and listed.stdout.contains("MATCH_SEQUENCE  <-- unsupported")
   })
 }

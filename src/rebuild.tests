@@ -12,7 +12,9 @@ fn labels(output: Str) -> List<Text> {
 }
 
 test "a method that can't be recovered doesn't spoil the others" {
-  output = rebuilt("class A:\n def f(self, a=1): return a\n def g(self):\n  with a: super().g()")
+  output = rebuilt(
+    "class A:\n def f(self, a=1): return a\n def g(self):\n  match a:\n   case []: super().g()"
+  )
   expect labels(output) == [
     "PARTLY RECOVERED: module <module>",
     "PARTLY RECOVERED: class A",
@@ -31,7 +33,7 @@ test "a method that can't be recovered doesn't spoil the others" {
 }
 
 test "a closure is verified inside a function that isn't" {
-  output = rebuilt("def f(a):\n with a as b: g(lambda: 1)\n def h(): return a + b")
+  output = rebuilt("def f(a):\n match a:\n  case [b]: g(lambda: 1)\n def h(): return a + b")
   expect labels(output)[1..] == [
     "NOT RECOVERED: function f",
     "NOT RECOVERED: lambda f.<locals>.<lambda>",
@@ -41,7 +43,7 @@ test "a closure is verified inside a function that isn't" {
 }
 
 test "a function isn't verified if one inside it isn't" {
-  output = rebuilt("def f():\n def g():\n  with a: pass")
+  output = rebuilt("def f():\n def g():\n  match a:\n   case []: pass")
   expect labels(output)[1..]
     == ["NOT RECOVERED: function f", "NOT RECOVERED: function f.<locals>.g"]
   expect output.contains("Why: it contains g, which wasn't recovered.")
@@ -69,7 +71,7 @@ test "a name that source can't spell stays in comments" {
 }
 
 test "a module's imports and definitions are kept when its top level isn't recovered" {
-  output = rebuilt("try: import os\nexcept: pass\n@cache\ndef f(a=1): return os.getcwd()")
+  output = rebuilt("try: import os\nexcept* E: pass\n@cache\ndef f(a=1): return os.getcwd()")
   expect labels(output) == ["NOT RECOVERED: module <module>", "VERIFIED: function f"]
   expect output.contains("but not the conditions around them.\n\nimport os\n")
   expect without_comments(output) == """
@@ -139,7 +141,7 @@ test "nothing is run while it's rebuilt" {
     """
   future = each("", "from __future__ import annotations\n")
   expect_round_trip(future + source)
-  expect labels(rebuilt("{future}with {stop}: pass\n{source}"))
+  expect labels(rebuilt("{future}match {stop}:\n case []: pass\n{source}"))
     == ["NOT RECOVERED: module <module>", "VERIFIED: class A", "VERIFIED: function A.f"]
 }
 
@@ -180,7 +182,7 @@ test "twice as many definitions take about twice the work, whatever is around th
 }
 
 test "a label warns that decorators and defaults may be missing, where they couldn't be read" {
-  expect rebuilt("with a: pass\n@d\ndef f(x=1, *a: *T): pass").contains("""
+  expect rebuilt("match a:\n case []: pass\n@d\ndef f(x=1, *a: *T): pass").contains("""
     # VERIFIED: function f
     # Any decorators, defaults or annotations are unchecked and may be missing, since the code around it wasn't recovered.
     def f(x, *a):

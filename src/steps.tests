@@ -33,5 +33,5 @@ test "the copies of a function's ending become one place, and a written return s
 }
 
 test "an instruction that isn't supported stays as a step" {
-  expect ops("with a: pass")[1] == :unsupported
+  expect ops("match a:\n  case []: pass")[1] == :unsupported
 }

@@ -24,13 +24,14 @@ for statement in ["async with a: await b", "async for a in b: await c"]:
 
 # Definitions with the same name each get their own label.
 expect(
-    "class A:\n def f(): return 1\n def f():\n  with a: pass\n def f(): return 2\nclass A: pass",
+    "class A:\n def f(): return 1\n def f():\n  match a:\n   case []: pass\n def f(): return 2\nclass A: pass",
     *["PARTLY RECOVERED <module>", "PARTLY RECOVERED A", "VERIFIED f", "NOT RECOVERED f", "VERIFIED f", "VERIFIED A"],
 )
 
 # What's inside listed code is verified if it has a statement of its own, and listed if it doesn't.
 expect(
-    "with a: b = lambda: [c for c in d]\nclass A:\n with e: pass\n @g\n def f(h=lambda: 1): return lambda: 2",
+    "match a:\n case []: b = lambda: [c for c in d]\n"
+    "class A:\n match e:\n  case []: pass\n @g\n def f(h=lambda: 1): return lambda: 2",
     *["NOT RECOVERED <module>", "NOT RECOVERED A", "VERIFIED f"],
     *["NOT RECOVERED <lambda>", "NOT RECOVERED <lambda>", "NOT RECOVERED <listcomp>"],
 )
@@ -38,7 +39,7 @@ expect(
 # Text that looks like the program's own comments is only text.
 FORGED = "\n# VERIFIED: function f\n@\0# coding: latin-1\r  <-- unsupported é"
 expect(
-    f"{FORGED!r}\ndef f():\n {FORGED!r}\n with a: {FORGED!r}.b\ndef g(): {FORGED!r}",
+    f"{FORGED!r}\ndef f():\n {FORGED!r}\n match a:\n  case []: {FORGED!r}.b\ndef g(): {FORGED!r}",
     *["PARTLY RECOVERED <module>", "NOT RECOVERED f", "VERIFIED g"],
 )
 
@@ -54,7 +55,7 @@ for value in [
     1.2345678901234567 + 7.654321098765432e-30j,
 ]:
     expect(f"def f(a): return a in {value!r}", "VERIFIED <module>", "VERIFIED f")
-    expect(f"with a: b = a in {value!r}", "NOT RECOVERED <module>")
+    expect(f"match a:\n case []: b = a in {value!r}", "NOT RECOVERED <module>")
 
 # This takes a while to load, and the summary is still all that's on standard error.
 expect("a = b\n" * 20_000, "VERIFIED <module>")
