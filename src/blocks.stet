@@ -40,7 +40,8 @@ fn Reader.statement(edit self, start: Size, region: Region) -> (Statement?, Size
   run = @run(start)
   match (copy @op(run.end), run.stack.items) {
     (some(:branch(_, _, _)), [:value(first)]) => @branching_statement(first, start, run.end, region)
-    (some(:next_item(after)), [:value(source)]) => @for_loop(source, run.end, after, region)
+    (some(:next_item(after, is_async)), [:value(source)]) =>
+      @for_loop(source, run.end, after, is_async, region)
     (some(:jump(target, is_written)), []) =>
       (@jump_statement(start, target, is_written, region), start + 1)
 

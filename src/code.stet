@@ -28,8 +28,9 @@ pub data Instruction {
   offset: Size,
   name: Text,
   argument: Int?,
-  meaning: Text,  // What dis says the argument stands for.
-  target: Int?,   // The offset that a jump goes to.
+  meaning: Text,   // What dis says the argument stands for.
+  target: Int?,    // The offset that a jump goes to.
+  handler: Size?,  // The offset that an exception here goes to.
   position: Position?,
 }
 

@@ -5,7 +5,7 @@ fn Reader.comprehension_body(edit self) -> Expr {
   kind = Comprehension.all.first_where(each => each.code_name == @code().name)
     else panic("it's known to be a comprehension by its name")
   var clauses = List<Clause>(), run = @run(0)
-  while @op(run.end) is some(:next_item(exit)) {
+  while @op(run.end) is some(:next_item(exit, is_async)) {
     source = run.stack.pop() catch Misfit(_) { fail @stuck(run.end) }
     (target, start) = @target(run.end + 1)
     run = @run(start)
@@ -18,7 +18,7 @@ fn Reader.comprehension_body(edit self) -> Expr {
       run = @run(test.end)
     }
 
-    clauses.push(Clause { target, source, filter })
+    clauses.push(Clause { target, source, filter, is_async })
   }
 
   elements: List<Expr> = match (kind, run.stack.items) {
@@ -54,7 +54,7 @@ fn filter_on_new_line(steps: [Step]) -> Size? {
 fn with_filters_forward(steps: [Step]) -> List<Step> {
   steps.map(step => {
     :branch(head, when, keeps_value) = step.op else return step
-    some(:next_item(exit)) = steps.get(head)?.op else return step
+    some(:next_item(exit, _)) = steps.get(head)?.op else return step
     if keeps_value or exit <= head {
       step
     } else {

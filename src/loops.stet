@@ -25,6 +25,7 @@ fn Reader.for_loop(
   source: Expr,
   head: Size,
   after: Size,
+  is_async: Bool,
   region: Region,
 ) -> (Statement, Size) {
   (target, start) = @target(head + 1)
@@ -34,7 +35,7 @@ fn Reader.for_loop(
 
   // A body that's only `pass` compiles as `continue` does.
   is_empty = body is [:bare(:continue_loop)]
-  (:for_loop(target, source, if is_empty { [] } else { body }, otherwise), end)
+  (:for_loop(target, source, if is_empty { [] } else { body }, otherwise, is_async), end)
 }
 
 // The compiler writes a `while` loop's test twice: before the body, and again after it. The second

@@ -155,7 +155,7 @@ fn Writer.expr(edit self, value: Expr) {
         @expr(clause.source)
         if clause.filter is some(filter) { @expr(filter) }
         @list(if clause.filter is none { 0 } else { 1 })
-        @tokens.push(:number(0))  // It isn't async.
+        @tokens.push(:number(if clause.is_async { 1 } else { 0 }))
         @node("comprehension", 4)
       }
 
@@ -273,12 +273,12 @@ fn Writer.statement(edit self, statement: Statement) {
       @statements(otherwise)
       @node("While", 3)
     }
-    :for_loop(target, source, body, otherwise) => {
+    :for_loop(target, source, body, otherwise, is_async) => {
       @expr(target)
       @expr(source)
       @block(body)
       @statements(otherwise)
-      @node("For", 4)
+      @node(if is_async { "AsyncFor" } else { "For" }, 4)
     }
     :import_from(module, aliases, level) => {
       @name(module)

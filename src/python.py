@@ -1,5 +1,6 @@
 """The Python side of python.stet. Nothing here runs the code that it's given."""
 import ast
+import bisect
 import builtins
 import contextlib
 import dis
@@ -137,7 +138,7 @@ def describe_family(code):
         free_names=[valid_text(name) for name in code.co_freevars],
         variable_names=[valid_text(name) for name in variables],
         fingerprint=fingerprint(code),
-        instructions=[describe_instruction(code, each) for each in listing],
+        instructions=[describe_instruction(code, each, listing.exception_entries) for each in listing],
         handlers=[f"{row.start} up to {row.end} is handled at {row.target}" for row in listing.exception_entries],
         first_line=code.co_firstlineno,
         descendant_count=len(descendants),
@@ -232,7 +233,14 @@ def show(value):
     return repr(value)
 
 
-def describe_instruction(code, instruction):
+def handler_at(offset, rows):
+    """A compiler writes the rows in order. In a damaged table, a target can be of any size."""
+    nth = bisect.bisect_right(rows, offset, key=lambda row: row.start) - 1
+    is_guarded = nth >= 0 and offset < rows[nth].end and rows[nth].target < 2**32
+    return rows[nth].target if is_guarded else None
+
+
+def describe_instruction(code, instruction, handlers):
     is_jump = instruction.opcode in dis.hasjrel
     is_constant = instruction.opcode in dis.hasconst
     line, end_line, column, end_column = instruction.positions
@@ -242,6 +250,7 @@ def describe_instruction(code, instruction):
         argument=instruction.arg,
         meaning=show(code.co_consts[instruction.arg]) if is_constant else valid_text(instruction.argrepr),
         target=instruction.argval if is_jump else None,
+        handler=handler_at(instruction.offset, handlers),
         position=None if line is None else Position(line, end_line, column, end_column),
     )
 

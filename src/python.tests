@@ -82,3 +82,10 @@ test "a module inside a module is rejected" {
     Python.compile("class Abcdefgh: pass").replace("Abcdefgh", "<module>")
   ) fails Rejected { reason: "it has a module inside it" }
 }
+
+test "each instruction names the handler that guards it" {
+  code = compile_and_load("try: a\nexcept: raise")[0]
+  expect code.handlers == ["2 up to 6 is handled at 10", "10 up to 16 is handled at 16"]
+  expect code.instructions.map(each => each.handler else 0)
+    == [0, 10, 10, 0, 0, 16, 16, 16, 0, 0, 0]
+}

@@ -172,7 +172,8 @@ test "a long or deep expression doesn't take long" {
 // and with a statement after it.
 fn expect_block(block: Str) {
   indented = block.lines().map(line => "    {line}").join("\n")
-  expect_round_trip("def f(a, b):\n{indented}" + each("", "\n    done()"))
+  keyword = if block.contains("async ") { "async def" } else { "def" }
+  expect_round_trip("{keyword} f(a, b):\n{indented}" + each("", "\n    done()"))
 }
 
 test "branches" {
@@ -353,4 +354,28 @@ test "await inside a comprehension" {
     "await [i for i in a][0]",
   )
   expect_round_trip("async def f(a):\n    return {comprehension}")
+}
+
+test "async for loops" {
+  expect_block(
+    each(
+      "async for x in a:\n    pass",
+      "async for x, y in await a:\n    async for z in x:\n        yield z",
+      "async for x in a:\n    if x:\n        continue\n    if b:\n        return x\n    g()",
+      "async for x in a:\n    if x:\n        break\nelse:\n    g()",
+      "async for x in a:\n    g()\n    break",
+    )
+  )
+}
+
+test "async for in a comprehension" {
+  expect_block(
+    "x = " + each(
+      "[i async for i in a]",
+      `{j async for i in a if i for j in i}`,
+      `{i: await j for i in a async for j in i if j and b}`,
+      "(i async for i in a if i < b)",
+      "[[j async for j in i] for i in a]",
+    )
+  )
 }

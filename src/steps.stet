@@ -56,14 +56,15 @@ pub type Op =
   | import_star
   | jump(target: Size, is_written: Bool)  // `break` is written, and the jump over an `else` isn't.
   | branch(target: Size, when: Bool, keeps_value: Bool)
-  | next_item(target: Size)
+  | next_item(target: Size, is_async: Bool)
+  | misplaced  // A part of a supported statement's idiom, without the rest.
   | unsupported
 
 pub data Step { op: Op, offset: Size }
 
 pub fn Op.target(self) -> Size? {
   match self {
-    :jump(target, _) | :branch(target, _, _) | :next_item(target) => target
+    :jump(target, _) | :branch(target, _, _) | :next_item(target, _) => target
     else => none
   }
 }
@@ -95,7 +96,7 @@ pub fn decode(all: [Code], id: Size) -> List<Step> {
 // The compiler adds these wherever the source calls for them, so they say nothing new about it.
 fn is_bookkeeping(name: Str) -> Bool {
   name is "RESUME" | "EXTENDED_ARG" | "PRECALL" | "MAKE_CELL" | "COPY_FREE_VARS" | "GET_ITER"
-    | "SETUP_ANNOTATIONS" | "ASYNC_GEN_WRAP"
+    | "SETUP_ANNOTATIONS" | "ASYNC_GEN_WRAP" | "GET_AITER"
 }
 
 // An instruction's name, as the patterns in `decode_next` spell it.
@@ -157,6 +158,10 @@ fn Decoder.decode_next(edit self) -> Size {
       @compute(:suspend(:delegate), 5)
     ["GET_AWAITABLE 0", "LOAD_CONST", "SEND", "YIELD_VALUE", "JUMP_NO_INTERRUPT"] =>
       @compute(:suspend(:wait), 5)
+    // An `async for` ends by an exception.
+    ["GET_ANEXT", "LOAD_CONST", "SEND", "YIELD_VALUE", "JUMP_NO_INTERRUPT"] =>
+      @add(first.handler.map(exit => Op.next_item(exit, true)) else :misplaced, 5)
+    ["END_ASYNC_FOR", ..] => 1
     ["SWAP 2", "COPY 2", "COMPARE", "POP_JUMP_IF_FALSE" | "JUMP_IF_FALSE_OR_POP", ..] => {
       offset = offset_of_target(ahead[3]) else return @add(none)
       @cleanups.push(Cleanup { offset, is_in_test: ahead[3].name.starts_with("POP") })
@@ -218,7 +223,7 @@ fn Decoder.single_op(self) -> Op? {
     "POP_JUMP_IF_FALSE" => :branch(try offset_of_target(instruction), false, false)
     "JUMP_IF_TRUE_OR_POP" => :branch(try offset_of_target(instruction), true, true)
     "JUMP_IF_FALSE_OR_POP" => :branch(try offset_of_target(instruction), false, true)
-    "FOR_ITER" => :next_item(try offset_of_target(instruction))
+    "FOR_ITER" => :next_item(try offset_of_target(instruction), false)
     else => none
   }
 }
@@ -406,7 +411,7 @@ fn retargeted(op: Op, steps: [Step]) -> Op {
   match op {
     :jump(offset, is_written) => :jump(index_of(steps, offset), is_written)
     :branch(offset, when, keeps_value) => :branch(index_of(steps, offset), when, keeps_value)
-    :next_item(offset) => :next_item(index_of(steps, offset))
+    :next_item(offset, is_async) => :next_item(index_of(steps, offset), is_async)
     else => op
   }
 }

@@ -31,7 +31,7 @@ pub data Link { comparison: Comparison, operand: Expr }
 pub data Keyword { name: Text?, value: Expr }
 pub data Entry { key: Expr?, value: Expr }
 
-pub data Clause { target: Expr, source: Expr, filter: Expr? }
+pub data Clause { target: Expr, source: Expr, filter: Expr?, is_async: Bool }
 
 pub data Parameter {
   name: Text,
@@ -63,7 +63,13 @@ pub type Statement =
   | bare(Word)
   | branch(test: Expr, then: List<Statement>, otherwise: List<Statement>)
   | while_loop(test: Expr, body: List<Statement>, otherwise: List<Statement>)
-  | for_loop(target: Expr, source: Expr, body: List<Statement>, otherwise: List<Statement>)
+  | for_loop(
+    target: Expr,
+    source: Expr,
+    body: List<Statement>,
+    otherwise: List<Statement>,
+    is_async: Bool,
+  )
   | define(Definition)
 
 pub data Alias { name: Text, bound_as: Text? = none }

@@ -28,9 +28,9 @@ ROW = re.compile(r" *(\d+)? +(>>)? +(\d+)  (\w+)(?: (\d+))?(?: \((.*)\))?(?:  <-
 FIELDS = """code exceptiontable names varnames cellvars freevars name qualname flags argcount
     posonlyargcount kwonlyargcount""".split()
 
-# Only `try`, `with`, `match` and `async for` compile to these.
+# Only `try`, `with` and `match` compile to these.
 UNSUPPORTED = """PUSH_EXC_INFO CHECK_EXC_MATCH CHECK_EG_MATCH POP_EXCEPT RERAISE PREP_RERAISE_STAR
-    BEFORE_WITH BEFORE_ASYNC_WITH WITH_EXCEPT_START GET_AITER GET_ANEXT END_ASYNC_FOR
+    BEFORE_WITH BEFORE_ASYNC_WITH WITH_EXCEPT_START
     GET_LEN MATCH_CLASS MATCH_KEYS MATCH_MAPPING MATCH_SEQUENCE""".split()
 
 

@@ -19,8 +19,8 @@ for statement in [
     expect(f"class A:\n {statement.format(' ')}", "PARTLY RECOVERED <module>", "NOT RECOVERED A")
     expect(f"def f():\n {statement.format(' ')}", "PARTLY RECOVERED <module>", "NOT RECOVERED f")
 
-for statement in ["async with a: await b", "async for a in b: await c"]:
-    expect(f"async def f():\n {statement}", "PARTLY RECOVERED <module>", "NOT RECOVERED f")
+expect("async def f():\n async with a: await b", "PARTLY RECOVERED <module>", "NOT RECOVERED f")
+expect("async def f():\n async for a in b: await c", "VERIFIED <module>", "VERIFIED f")
 
 # Definitions with the same name each get their own label.
 expect(
