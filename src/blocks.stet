@@ -26,7 +26,11 @@ fn Reader.block(edit self, start: Size, region: Region) -> List<Statement> {
   while at < region.end {
     (found, end) = @statement(at, region)
     if end > region.end { fail @stuck(at) }
-    if found is some(statement) { @add_statement(edit statements, statement) }
+    if found is some(statement) {
+      if @steps[at].shares_line { statements.push(:same_line) }
+      @add_statement(edit statements, statement)
+    }
+
     at = end
   }
 
@@ -35,13 +39,15 @@ fn Reader.block(edit self, start: Size, region: Region) -> List<Statement> {
 
 // Returns no statement for steps that the compiler added.
 fn Reader.statement(edit self, start: Size, region: Region) -> (Statement?, Size) {
-  if @op(start) is some(:nop) and @endless_loop(start, region) is some(found) { return found }
+  if @op(start) is some(:nop(_)) and @endless_loop(start, region) is some(found) { return found }
 
   run = @run(start)
   match (copy @op(run.end), run.stack.items) {
     (some(:branch(_, _, _)), [:value(first)]) => @branching_statement(first, start, run.end, region)
     (some(:next_item(after, is_async)), [:value(source)]) =>
       @for_loop(source, run.end, after, is_async, region)
+    (some(:enter(is_async)), [:value(manager)]) =>
+      @with_statement(manager, run.end, is_async, region)
     (some(:jump(target, is_written)), []) =>
       (@jump_statement(start, target, is_written, region), start + 1)
 

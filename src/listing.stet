@@ -45,7 +45,7 @@ pub fn list(codes: [Code], id: Size, reason: Reason) -> List<Text> {
 }
 
 pub fn unsupported_offsets(codes: [Code], id: Size) -> Set<Size> {
-  Set.of(steps.decode(codes, id).filter(step => step.op is :unsupported).map(step => step.offset))
+  Set.of(steps.unsupported_offsets(codes, id))
 }
 
 fn explain(reason: Reason, code: Code, unsupported: Set<Size>) -> Text {

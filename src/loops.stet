@@ -85,7 +85,7 @@ fn Reader.exit_of_unclosed_loop(self, head: Size, region: Region) -> Size? {
     if step.op is :jump(target, true) and last < target <= region.end { return target }
   }
 
-  if last + 1 < region.end and @op(last + 1) is some(:nop) { last + 2 } else { region.end }
+  if last + 1 < region.end and @op(last + 1) is some(:nop(_)) { last + 2 } else { region.end }
 }
 
 fn Reader.while_body(edit self, start: Size, end: Size, current: Loop) -> List<Statement> {

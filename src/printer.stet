@@ -222,6 +222,7 @@ fn Writer.block(edit self, statements: [Statement]) {
 fn Writer.statement(edit self, statement: Statement) {
   match statement {
     :bare(word) => @node(word.node)
+    :same_line => @tokens.push(:same_line)
     :define(definition) => @definition(definition)
     :evaluate(value) => {
       @expr(value)
@@ -279,6 +280,17 @@ fn Writer.statement(edit self, statement: Statement) {
       @block(body)
       @statements(otherwise)
       @node(if is_async { "AsyncFor" } else { "For" }, 4)
+    }
+    :with_block(items, body, is_async) => {
+      for item in items {
+        @expr(item.manager)
+        @optional(item.target)
+        @node("withitem", 2)
+      }
+
+      @list(items.size)
+      @block(body)
+      @node(if is_async { "AsyncWith" } else { "With" }, 2)
     }
     :import_from(module, aliases, level) => {
       @name(module)

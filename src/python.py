@@ -6,6 +6,7 @@ import contextlib
 import dis
 import marshal
 import math
+import re
 import resource
 import signal
 import struct
@@ -34,6 +35,7 @@ MAX_DECIMAL_BITS = 14_000
 # ast.unparse escapes this character wherever the source has it, so it can mark our own additions.
 MARK = "\0"
 LINE_BREAK = MARK + "|"
+SAME_LINE = MARK + ";"
 
 # Stet doesn't accept a result that nests much deeper than this.
 MAX_CONSTANT_DEPTH = 100
@@ -87,7 +89,7 @@ def load_untrusted(marshaled):
 def unparse(tokens):
     try:
         source = ast.unparse(build_tree(tokens)).replace("@" + MARK + "#", "#")
-        return "\n".join(map(break_line, source.split("\n")))
+        return "\n".join(map(break_line, join_lines(source).split("\n")))
     except (SyntaxError, ValueError, RecursionError, MemoryError) as error:
         raise rejected(error)
 
@@ -284,12 +286,19 @@ def build_tree(tokens):
                 stack.append(ast.parse(source, mode="eval").body)
             case Token.comment(line):
                 stack.append(ast.Name(MARK + line))
+            case Token.same_line:
+                stack.append(ast.Expr(ast.Name(SAME_LINE)))
             case Token.line_break:
                 top = stack.pop()
                 stack.append(LINE_BREAK + top if isinstance(top, str) else ast.Call(ast.Name(LINE_BREAK), [top], []))
 
     (tree,) = stack
     return tree
+
+
+def join_lines(source):
+    """Only the line that opens a block ends with a colon."""
+    return re.sub(f"(:?)\n *{SAME_LINE}\n *", lambda found: ": " if found[1] else "; ", source)
 
 
 def break_line(line):

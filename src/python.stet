@@ -15,6 +15,7 @@ pub type Token =
   | annotation(source: Text)
   | comment(line: Text)
   | line_break  // It goes before the expression or the name that's on top of the stack.
+  | same_line   // It stands among statements, and joins the lines before and after it.
 
 pub port Python {
   // Unmarshals a module and lists its code objects, without running any of them.

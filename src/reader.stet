@@ -1,6 +1,6 @@
 // Reads a code object's steps as Python statements, by following what they'd do to the stack.
 // What it returns is only a proposal, until it has been compiled and compared.
-part values, displays, branches, statements, blocks, loops, comprehensions, definitions
+part values, displays, branches, statements, blocks, loops, handlers, comprehensions, definitions
 
 import ./code { Code, Constant, children }
 import ./condition { Condition }
@@ -8,7 +8,7 @@ import ./scopes
 import ./steps { Computation, Op, Place, Step }
 import ./syntax {
   Alias, Clause, Comprehension, Container, Definition, Entry, Expr, Form, Keyword, Link, Logic,
-  Parameter, Parameters, Statement,
+  Parameter, Parameters, Statement, WithItem,
 }
 
 // No source was found for the instruction at this offset.

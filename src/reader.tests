@@ -1,4 +1,4 @@
-import ./helpers { expect_rebuilt_as, expect_round_trip }
+import ./helpers { expect_block, expect_rebuilt_as, expect_round_trip }
 
 test "operators" {
   expect_round_trip("x = a {each(syntax.Operator.all).symbol} b")
@@ -166,14 +166,6 @@ test "a long or deep expression doesn't take long" {
   var nested = "a"
   for _ in 0..40 { nested = "f({nested}) if b and c else d" }
   expect_round_trip("x = {nested}")
-}
-
-// Tries a block at the end of a function, where the compiler copies the ending into each branch,
-// and with a statement after it.
-fn expect_block(block: Str) {
-  indented = block.lines().map(line => "    {line}").join("\n")
-  keyword = if block.contains("async ") { "async def" } else { "def" }
-  expect_round_trip("{keyword} f(a, b):\n{indented}" + each("", "\n    done()"))
 }
 
 test "branches" {

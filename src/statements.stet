@@ -15,7 +15,9 @@ fn Reader.simple_statement(edit self, take run: Run) -> (Statement, Size) {
 fn Reader.finish_statement(edit self, edit stack: Stack, at: Size) -> (Statement, Size) {
   op = copy @op(at) else fail Misfit {}
   match op {
-    :nop => (:bare(:pass), at + 1)
+    :nop(_) if stack.items is [:value(_)] and @op(at + 1) is some(:return_value) =>
+      (:return_value(@value_before_nop(stack.pop(), at)), at + 2)
+    :nop(_) => (:bare(:pass), at + 1)
     :pop => (:evaluate(stack.pop()), at + 1)
     :return_value => (@return_statement(stack.pop()), at + 1)
     :delete(place) => (:delete(stack.pop_place(place)), at + 1)
@@ -48,6 +50,12 @@ fn Reader.finish_statement(edit self, edit stack: Stack, at: Size) -> (Statement
 // `return` and `return None` compile alike, so this follows the function's other returns.
 fn Reader.return_statement(self, take value: Expr) -> Statement {
   :return_value(if @returns_values { value } else { unless_none(value) })
+}
+
+// Leaving a block puts a NOP before a `return` whose value ends with a jump, or on another line.
+fn Reader.value_before_nop(self, take value: Expr, nop: Size) -> Expr {
+  is_on_its_line = @sources.has(nop) or @steps[nop - 1].line() == @steps[nop].line()
+  if is_on_its_line { value } else { :on_new_line(value) }
 }
 
 fn Stack.pop_place(edit self, place: Place) -> Expr {

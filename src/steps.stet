@@ -3,8 +3,11 @@
 //
 // This and the reader only propose source. Anything that they overlook makes the recompiled code
 // differ, so it can't end up verified.
-import ./code as codes { Code, Constant, Instruction }
+part block_idioms
+
+import ./code as codes { Code, Constant, Instruction, Position }
 import ./syntax { Comparison, Container, Expr, Operator, Suspension, Unary }
+import ./unwinding
 
 // A step that takes operands off the stack and leaves a result.
 pub type Computation =
@@ -38,6 +41,8 @@ pub type Computation =
 
 pub type Place = variable(Text) | attribute(Text) | subscript
 
+pub type Block = with_body
+
 pub type Op =
   | compute(Computation)
   | store(Place)
@@ -47,7 +52,7 @@ pub type Op =
   | duplicate
   | swap(count: Size)
   | pop
-  | nop
+  | nop(is_written: Bool)
   | collect  // Adds to a comprehension's result.
   | return_value
   | raise(count: Size)
@@ -57,10 +62,21 @@ pub type Op =
   | jump(target: Size, is_written: Bool)  // `break` is written, and the jump over an `else` isn't.
   | branch(target: Size, when: Bool, keeps_value: Bool)
   | next_item(target: Size, is_async: Bool)
-  | misplaced  // A part of a supported statement's idiom, without the rest.
+  | enter(is_async: Bool)  // Begins a `with`.
+  | end_with               // Hands an exception to a `with`'s manager.
+  | unwind(Block)          // Cleans up on the way out of a block.
+  | misplaced              // A part of a supported statement's idiom, without the rest.
   | unsupported
 
-pub data Step { op: Op, offset: Size }
+pub data Step {
+  op: Op,
+  offset: Size,
+  handler: Size?,
+  position: Position?,
+  shares_line: Bool = false,  // A statement that starts here has to go on the line before it.
+}
+
+pub fn Step.line(self) -> Int? { @position?.line }
 
 pub fn Op.target(self) -> Size? {
   match self {
@@ -71,6 +87,21 @@ pub fn Op.target(self) -> Size? {
 
 // Running off the end of a body is a jump to the index after the last step.
 pub fn decode(all: [Code], id: Size) -> List<Step> {
+  code = all[id]
+  (idioms, cleanups) = decode_idioms(all, id)
+  var steps = without_cleanups(idioms, cleanups)
+  steps = unwinding.without_unwinding(code, steps)
+  steps = without_copied_endings(steps, code.bytecode.size)
+  steps.map(step => Step { ..step, op: retargeted(step.op, steps) })
+}
+
+// This looks at every instruction, even those that `decode` goes on to leave out.
+pub fn unsupported_offsets(all: [Code], id: Size) -> List<Size> {
+  (idioms, _) = decode_idioms(all, id)
+  idioms.filter(step => step.op is :unsupported).map(step => step.offset)
+}
+
+fn decode_idioms(all: [Code], id: Size) -> (List<Step>, List<Cleanup>) {
   code = all[id]
   instructions = code.instructions.filter(instruction => not is_bookkeeping(instruction.name))
   var decoder = Decoder {
@@ -88,9 +119,7 @@ pub fn decode(all: [Code], id: Size) -> List<Step> {
   }
 
   while decoder.at < instructions.size { decoder.at += decoder.decode_next() }
-  var steps = without_cleanups(decoder.steps, decoder.cleanups)
-  steps = without_copied_endings(steps, code.bytecode.size)
-  steps.map(step => Step { ..step, op: retargeted(step.op, steps) })
+  (take decoder.steps, take decoder.cleanups)
 }
 
 // The compiler adds these wherever the source calls for them, so they say nothing new about it.
@@ -102,7 +131,8 @@ fn is_bookkeeping(name: Str) -> Bool {
 // An instruction's name, as the patterns in `decode_next` spell it.
 fn shape(instruction: Instruction) -> Text {
   match instruction.name {
-    "COPY" | "SWAP" | "GET_AWAITABLE" => "{instruction.name} {instruction.argument else 0}"
+    "COPY" | "SWAP" | "GET_AWAITABLE" | "RERAISE" =>
+      "{instruction.name} {instruction.argument else 0}"
     "STORE_FAST" | "STORE_NAME" | "STORE_GLOBAL" | "STORE_DEREF" => "STORE"
     "COMPARE_OP" | "IS_OP" | "CONTAINS_OP" => "COMPARE"
     else => instruction.name.replace("_FORWARD", "").replace("_BACKWARD", "")
@@ -126,7 +156,8 @@ type Decoder {
 
 // Adds a step, and returns the number of instructions that it stands for.
 fn Decoder.add(edit self, take op: Op?, count: Size = 1) -> Size {
-  @steps.push(Step { op: op else :unsupported, offset: @instructions[@at].offset })
+  Instruction { offset, handler, position, .. } = @instructions[@at]
+  @steps.push(Step { op: op else :unsupported, offset, handler, position })
   count
 }
 
@@ -137,6 +168,8 @@ fn Decoder.compute(edit self, take computation: Computation?, count: Size = 1) -
 
 // Decodes the idiom or instruction that comes next, and returns its length.
 fn Decoder.decode_next(edit self) -> Size {
+  if @block_idiom() is some((op, count)) { return @add(op, count) }
+
   instructions = @instructions
   ahead = instructions[@at..]
   first = ahead[0]
@@ -211,7 +244,7 @@ fn Decoder.single_op(self) -> Op? {
     "COPY 1" => :duplicate
     "SWAP 2" | "SWAP 3" => :swap(count)
     "POP_TOP" => :pop
-    "NOP" => :nop
+    "NOP" => :nop(@is_written())
     "LIST_APPEND" | "SET_ADD" | "MAP_ADD" => :collect
     "RETURN_VALUE" => :return_value
     "RAISE_VARARGS" => :raise(count)
@@ -224,6 +257,8 @@ fn Decoder.single_op(self) -> Op? {
     "JUMP_IF_TRUE_OR_POP" => :branch(try offset_of_target(instruction), true, true)
     "JUMP_IF_FALSE_OR_POP" => :branch(try offset_of_target(instruction), false, true)
     "FOR_ITER" => :next_item(try offset_of_target(instruction), false)
+    "BEFORE_WITH" => :enter(false)
+    "BEFORE_ASYNC_WITH" | "WITH_EXCEPT_START" | "GET_ANEXT" => :misplaced
     else => none
   }
 }
@@ -333,13 +368,7 @@ fn Decoder.spread_tuple(self) -> (Expr, Size)? {
 fn Decoder.is_ending(self) -> Bool {
   load = @instructions[@at]
   if @constant(load) != :nothing or @sources.has(@at + 1) or @code.is_inline() { return false }
-  @code.kind() is not :function or not @is_written() or width(load) == "break".size
-}
-
-fn width(instruction: Instruction) -> Int? {
-  position = try instruction.position
-  if position.end_line != position.line { return none }
-  (try position.end_column) - (try position.column)
+  @code.kind() is not :function or not @is_written() or load.position?.width() == "break".size
 }
 
 // Guesses whether the next instruction comes from a statement of its own. One that the compiler

@@ -70,7 +70,11 @@ pub type Statement =
     otherwise: List<Statement>,
     is_async: Bool,
   )
+  | with_block(List<WithItem>, body: List<Statement>, is_async: Bool)
   | define(Definition)
+  | same_line  // Puts the next statement on the line before it, after a colon or a semicolon.
+
+pub data WithItem { manager: Expr, target: Expr? = none }
 
 pub data Alias { name: Text, bound_as: Text? = none }
 

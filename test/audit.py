@@ -28,9 +28,8 @@ ROW = re.compile(r" *(\d+)? +(>>)? +(\d+)  (\w+)(?: (\d+))?(?: \((.*)\))?(?:  <-
 FIELDS = """code exceptiontable names varnames cellvars freevars name qualname flags argcount
     posonlyargcount kwonlyargcount""".split()
 
-# Only `try`, `with` and `match` compile to these.
+# Only `try` and `match` compile to these.
 UNSUPPORTED = """PUSH_EXC_INFO CHECK_EXC_MATCH CHECK_EG_MATCH POP_EXCEPT RERAISE PREP_RERAISE_STAR
-    BEFORE_WITH BEFORE_ASYNC_WITH WITH_EXCEPT_START
     GET_LEN MATCH_CLASS MATCH_KEYS MATCH_MAPPING MATCH_SEQUENCE""".split()
 
 
@@ -75,12 +74,6 @@ def unsupported_offsets(code):
     for at, each in enumerate(instructions):
         around = " ".join(f"{near.opname} {near.arg}" for near in instructions[max(at - 1, 0) : at + 3])
         match each.opname:
-            case "GET_AWAITABLE":  # It's 0 for `await`, and more for `async with`.
-                is_unsupported = each.arg > 0
-            case "SEND":  # This and the next belong to the instruction that made the awaitable.
-                is_unsupported = instructions[at - 2].offset in offsets
-            case "JUMP_BACKWARD_NO_INTERRUPT":
-                is_unsupported = each.argval in offsets
             case "COPY":  # `a[b] += c` and `a < b < c` copy the second item of the stack.
                 idioms = r"COPY 2 COPY 2 BINARY_SUBSCR|^SWAP 2 COPY 2 (COMPARE|IS|CONTAINS)_OP \d \w+_IF_FALSE"
                 is_unsupported = each.arg > 1 and not re.search(idioms, around)

@@ -12,14 +12,13 @@ def expect(source, *expected):
 for statement in [
     "try: g()\n{0}except E as e: h(e)\n{0}finally: i()",
     "try: g()\n{0}except* E: h()",
-    "with g() as h: h()",
     "match g():\n{0} case [h, *i] | {{1: h, **i}} | C(h, j=i): pass",
 ]:
     expect(statement.format(""), "NOT RECOVERED <module>")
     expect(f"class A:\n {statement.format(' ')}", "PARTLY RECOVERED <module>", "NOT RECOVERED A")
     expect(f"def f():\n {statement.format(' ')}", "PARTLY RECOVERED <module>", "NOT RECOVERED f")
 
-expect("async def f():\n async with a: await b", "PARTLY RECOVERED <module>", "NOT RECOVERED f")
+expect("async def f():\n async with a: await b", "VERIFIED <module>", "VERIFIED f")
 expect("async def f():\n async for a in b: await c", "VERIFIED <module>", "VERIFIED f")
 
 # Definitions with the same name each get their own label.

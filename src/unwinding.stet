@@ -1,0 +1,81 @@
+// Leaves out the clean-up that the compiler puts on each way out of a block, so that a `return`, a
+// `break` or a `continue` has the same steps there as anywhere else. Targets are still offsets.
+import ./code { Code, Constant }
+import ./steps { Op, Step }
+
+// Where control goes once the clean-up is done.
+pub type Exit =
+  | jump(target: Size)
+  | return_constant(Constant)  // A constant is loaded after the clean-up,
+  | return_value               // and any other value before it.
+
+// Returns the exit that these steps begin with, and its number of steps.
+pub fn first_exit(code: Code, steps: [Step]) -> (Exit, Size)? {
+  match steps.first_items(2).map(step => step.op) {
+    [:jump(target, _), ..] if target == code.bytecode.size => (:return_constant(:nothing), 1)
+    [:jump(target, _), ..] => (:jump(target), 1)
+    [:compute(:load(:constant(constant))), :return_value] => (:return_constant(constant), 2)
+    [:return_value, ..] => (:return_value, 1)
+    else => none
+  }
+}
+
+// Only a function can say `return`. Anything else that returns None is a jump to the end.
+pub fn Exit.ops(self, code: Code, is_written: Bool, is_break: Bool) -> List<Op> {
+  is_return = is_written and not is_break and code.kind() is :function
+  match self {
+    :jump(target) => [:jump(target, is_written)]
+    :return_constant(:nothing) if not is_return => [:jump(code.bytecode.size, is_written)]
+    :return_constant(constant) => [:compute(:load(:constant(constant))), :return_value]
+    :return_value => [:return_value]
+  }
+}
+
+pub fn without_unwinding(code: Code, steps: [Step]) -> List<Step> {
+  var kept = List<Step>(), at = 0
+  while at < steps.size {
+    if steps[at].op is not :unwind(_) {
+      kept.push(steps[at])
+      at += 1
+      continue
+    }
+
+    // The pops drop the iterators of the loops on the way.
+    start = at
+    while steps.get(at)?.op is some(:unwind(_) | :pop) { at += 1 }
+    (exit, count) = first_exit(code, steps[at..]) else {
+      kept.extend(steps[start..at])
+      continue
+    }
+
+    is_last = at == start + 1 and steps.get(at + count)?.op is some(:end_with)
+    origin = take_origin(edit kept, steps[start], exit, is_last)
+    is_break = origin.step.position?.width() == "break".size
+    for op in exit.ops(code, origin.is_written, is_break) { kept.push(Step { ..origin.step, op }) }
+    at += count
+  }
+
+  kept
+}
+
+// The step that an exit takes the place of, and whether that's a statement or just a block's end.
+data Origin { step: Step, is_written: Bool }
+
+// The clean-up has the line of its `with`, so a statement on another line leaves a NOP before it,
+// unless it has an instruction of its own there. This takes that NOP away.
+fn take_origin(edit kept: List<Step>, first: Step, exit: Exit, is_last: Bool) -> Origin {
+  if exit is :return_value { return Origin { step: first, is_written: true } }
+
+  match copy kept.last_items(2) {
+    // At the end of the block, a NOP that nothing guards is a `pass` or the compiler's own.
+    [.., last] if last.op is :nop(is_written) and is_last and last.handler is none => {
+      if not is_written { _ = kept.pop() }
+      Origin { step: first, is_written: false }
+    }
+    [before, last] if last.op is :nop(_) or (last.op is :pop and last.line() != before.line()) => {
+      _ = kept.pop()
+      Origin { step: last, is_written: true }
+    }
+    else => Origin { step: Step { ..first, shares_line: true }, is_written: not is_last }
+  }
+}
