@@ -11,6 +11,7 @@ pub type Reason =
   | differs(Difference, offset: Size?)
   | differs_in_place
   | holds_listed(name: Text)
+  | guards_listed(name: Text)
   | inside_listed
 
 // A row names its instruction, and says so at its end if that's unsupported.
@@ -62,6 +63,7 @@ fn explain(reason: Reason, code: Code, unsupported: Set<Size>) -> Text {
     :differs_in_place =>
       "the source that was found compiles differently among the rest of this file"
     :holds_listed(name) => "it contains {name}, which wasn't recovered"
+    :guards_listed(name) => "its try or with encloses class {name}, which wasn't recovered, and could hide that stub's error"
     :inside_listed => "it's part of code that wasn't recovered"
   }
 }

@@ -11,7 +11,7 @@ import ./python { Rejected }
 import ./reader { Stuck }
 import ./report { Outcome }
 import ./stubs { Surroundings }
-import ./syntax { Body }
+import ./syntax { Body, Statement }
 
 pub fn rebuild(codes: [Code]) -> Accepted {
   claim result.is_true_of(codes)
@@ -102,10 +102,40 @@ fn Draft.try_source(edit self, id: Size, depth: Size) {
     @check(id, depth) catch Reason(_) { fail reason }
   }
 
+  if incomplete is not none
+      and @guarded_stub(@bodies[id].statements, is_guarded: false) is some(class) {
+    fail Reason.guards_listed(codes[class].qualified_name)
+  }
+
   @outcomes[id] = if incomplete is none { :verified } else { :own_code_matches }
   for child in children(codes, id) {
     if codes[child].is_inline() { @set_family(child, :verified) }
   }
+}
+
+// Returns a listed class whose stub would raise its error inside a `try` or a `with`.
+fn Draft.guarded_stub(self, statements: [Statement], is_guarded: Bool) -> Size? {
+  for statement in statements {
+    if is_guarded
+        and statement is :define(definition)
+        and @raising_class(definition.id) is some(id) {
+      return id
+    }
+
+    is_guard = statement is :with_block(_, _, _)
+    for block in statement.blocks() {
+      if @guarded_stub(block, is_guarded or is_guard) is some(id) { return id }
+    }
+  }
+
+  none
+}
+
+// A class's body runs as it's defined, and a function's doesn't.
+fn Draft.raising_class(self, id: Size) -> Size? {
+  if @codes[id].kind() is not :class { return none }
+  if @outcomes[id].status() is :listed { return id }
+  defined_children(@codes, id).filter_map(child => @raising_class(child)).first()
 }
 
 // Fails unless the statements that a body has now compile to its code.

@@ -188,3 +188,34 @@ test "a label warns that decorators and defaults may be missing, where they coul
     def f(x, *a):
     """)
 }
+
+// Puts each line inside the one before it, and then a statement that's listed.
+fn around_match(heads: [Str]) -> Text {
+  var source = ""
+  for depth, head in heads + ["match a", "case []"] { source.add("{" ".repeat(depth)}{head}:\n") }
+  source + " ".repeat(heads.size + 2) + "pass"
+}
+
+test "a module or a class is listed if it could swallow the error of a class's stub" {
+  output = rebuilt(around_match(["with a", "for b in c", "class A", "if d", "class B"]))
+  expect labels(output)
+    == ["NOT RECOVERED: module <module>", "PARTLY RECOVERED: class A", "NOT RECOVERED: class A.B"]
+  expect output.contains("Why: its try or with encloses class A.B, which wasn't recovered")
+  expect labels(rebuilt(around_match(["class A", "with a", "class B"])))
+    == ["PARTLY RECOVERED: module <module>", "NOT RECOVERED: class A", "NOT RECOVERED: class A.B"]
+}
+
+test "a stub that can't raise inside a with on import leaves the module partly recovered" {
+  source = each(
+    around_match(["with a", "def f()"]),
+    around_match(["with a", "def f()", "class A"]),
+    around_match(["with a", "class A", "def f()"]),
+    "with a: pass\n" + around_match(["class A"]),
+  )
+  expect labels(rebuilt(source))[0] == "PARTLY RECOVERED: module <module>"
+}
+
+test "code that only calls a listed function is verified" {
+  expect labels(rebuilt("def g():\n with a: f()\n" + around_match(["def f()"])))[1..]
+    == ["VERIFIED: function g", "NOT RECOVERED: function f"]
+}

@@ -74,6 +74,17 @@ pub type Statement =
   | define(Definition)
   | same_line  // Puts the next statement on the line before it, after a colon or a semicolon.
 
+// The blocks directly inside a statement. A definition's body isn't part of it.
+pub fn Statement.blocks(self) -> List<[Statement]> {
+  match self {
+    :branch(_, body, otherwise)
+      | :while_loop(_, body, otherwise)
+      | :for_loop(_, _, body, otherwise, _) => [body, otherwise]
+    :with_block(_, body, _) => [body]
+    else => []
+  }
+}
+
 pub data WithItem { manager: Expr, target: Expr? = none }
 
 pub data Alias { name: Text, bound_as: Text? = none }
