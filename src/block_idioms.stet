@@ -1,4 +1,4 @@
-// The instructions that enter and leave a `with`.
+// The instructions that enter and leave a `with` or a handler.
 part of steps
 
 const awaiting: List<Text> = ["LOAD_CONST", "SEND", "YIELD_VALUE", "JUMP_NO_INTERRUPT"]
@@ -14,11 +14,11 @@ const swallowing: List<Text> =
 
 // Returns the step for such an idiom, if one comes next, and its instruction count.
 fn Decoder.block_idiom(self) -> (Op, Size)? {
-  if @code.handlers.is_empty() { return none }
-
   // A value that's being returned is first swapped out of the way.
   start = @past(@at, ["SWAP 2"]) else @at
   if @past_manager_exit(start) is some(end) { return (:unwind(:with_body), end - @at) }
+  if @past_handler_exit(start) is some(end) { return (:unwind(:handler(@is_written())), end - @at) }
+  if @past(@at, restoring) is some(end) { return (:end_try, end - @at) }
   if @past(@at, async_enter) is some(end) { return (:enter(true), end - @at) }
   if @past_with_handler(@at) is some(end) { return (:end_with, end - @at) }
   none
@@ -31,10 +31,18 @@ fn Decoder.past(self, at: Size, shapes: [Text]) -> Size? {
 
 // This calls `__exit__` with three Nones. In any other call, the first would be the function.
 fn Decoder.past_manager_exit(self, at: Size) -> Size? {
+  if @code.handlers.is_empty() { return none }
   called = try @past(at, ["LOAD_CONST", "LOAD_CONST", "LOAD_CONST", "CALL"])
   if @instructions[at + 3].argument != 2 or @sources.has(at + 1) { return none }
   if @instructions[at..at + 3].any(load => @constant(load) != :nothing) { return none }
   @past(@past(called, async_exit) else called, ["POP_TOP"])
+}
+
+// Any `as` name is cleared at the same position, which tells that from a `del` in the source.
+fn Decoder.past_handler_exit(self, at: Size) -> Size? {
+  popped = try @past(at, ["POP_EXCEPT"])
+  cleared = @past(popped, ["LOAD_CONST", "STORE", "DELETE"]) else return popped
+  if @instructions[popped].position == @instructions[at].position { cleared } else { popped }
 }
 
 fn Decoder.past_with_handler(self, at: Size) -> Size? {

@@ -48,6 +48,7 @@ fn Reader.statement(edit self, start: Size, region: Region) -> (Statement?, Size
       @for_loop(source, run.end, after, is_async, region)
     (some(:enter(is_async)), [:value(manager)]) =>
       @with_statement(manager, run.end, is_async, region)
+    (some(:begin_try(parts)), []) => @try_statement(start, parts, region)
     (some(:jump(target, is_written)), []) =>
       (@jump_statement(start, target, is_written, region), start + 1)
 

@@ -25,7 +25,7 @@ fn Reader.with_statement(
   var items: List<WithItem> = [item], body = @block(start, @clause(end, end + 1, region))
 
   // On a line of its own, a `pass` would have left a NOP.
-  if body.is_empty() { body = [:same_line, :bare(:pass)] }
+  if body.is_empty() { body = on_one_line(body) }
 
   // `with a, b:` is a `with` inside another, on the same line.
   if copy body is [:with_block(others, inner, inner_is_async)]
@@ -48,4 +48,72 @@ fn Reader.end_of_with(self, enter: Size, region: Region) -> Size? {
   }
 
   none
+}
+
+fn Reader.try_statement(edit self, begin: Size, parts: Try, region: Region) -> (Statement, Size) {
+  after = parts.last + 1
+  if after > region.end { fail @stuck(begin) }
+
+  unhandled = @clause(parts.handlers, after, region)
+  var body = @clause_body(begin + 1, @up_to(parts.body_end, unhandled))
+  if not parts.has_own_line { body = on_one_line(body) }
+  otherwise = @clause_body(parts.body_end, unhandled)
+
+  var handlers = List<Handler>(), at = parts.handlers + 1
+  while at < parts.last and @op(at) is not some(:reraise) {
+    (handler, end) = @handler(at, @clause(parts.last, after, region))
+    handlers.push(handler)
+    at = end
+  }
+
+  (:try_block(body, handlers, otherwise), after)
+}
+
+fn on_one_line(statements: [Statement]) -> List<Statement> {
+  if statements.is_empty() { return [:same_line, :bare(:pass)] }
+  var joined = List<Statement>()
+  for statement in statements {
+    if statement is not :same_line { joined.append([:same_line, statement]) }
+  }
+
+  joined
+}
+
+// Reads one `except` clause. `all` is the region of all those that are left.
+fn Reader.handler(edit self, start: Size, all: Region) -> (Handler, Size) {
+  var caught: Expr? = none, at = start, end = all.end
+  if @op(start) is not some(:pop) {
+    value = @value(start) else fail @stuck(start)
+    some(:match_error(next)) = @op(value.end) else fail @stuck(value.end)
+    if next <= value.end or next > all.end { fail @stuck(value.end) }
+    caught = value.expr
+    at = value.end + 1
+    end = next
+  }
+
+  name: Text? = match @op(at) {
+    some(:store(:variable(bound))) => bound
+    some(:pop) => none
+    else => fail @stuck(at)
+  }
+
+  (Handler { caught, name, body: @clause_body(at + 1, Region { ..all, end }) }, end)
+}
+
+// At the end of a function, `pass` compiles as `return None` does, and is as wide as the `None`.
+fn Reader.clause_body(edit self, start: Size, region: Region) -> List<Statement> {
+  body = @block(start, region)
+  is_pass = body is [:return_value(none)]
+    and region.follow == @steps.size
+    and @steps[start].position?.width() == "pass".size
+    and not @adds_none(start)
+  if is_pass { [:bare(:pass)] } else { body }
+}
+
+// Says whether None has to be written by this step, to come before the constant that follows it.
+fn Reader.adds_none(self, at: Size) -> Bool {
+  nth = @code().constants.find(:nothing) else return false
+  next = @code().constants.get(nth + 1) else return false
+  earlier = loaded_constants(@steps[..at])
+  nth > 0 and not earlier.has(next)
 }

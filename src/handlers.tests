@@ -25,3 +25,41 @@ test "a body stays on the line of its with" {
 test "a module and a class can have a with" {
   expect_round_trip("with a as b:\n    class C:\n        with d:\n            e: int = 1")
 }
+
+test "any mix of except clauses, with or without an else" {
+  handlers = each(
+    "except:\n    h()",
+    "except E:\n    pass",
+    "except (E, F) as e:\n    raise G from e",
+    "except E as e:\n    if b:\n        h(e)\nexcept F or G:\n    raise\nexcept:\n    pass",
+  )
+  expect_block(
+    "try:\n    {each("g()", "if a:\n        g()", "pass")}\n{handlers}{each("", "\nelse:\n    i()")}"
+  )
+}
+
+test "each way out of each clause" {
+  exit = each("return x", "return 1", "break", "continue", "yield x", "raise E")
+  nth = each(0..3)
+  [body, handler, otherwise] = List.filled_by(3, n => if n == nth {
+    "if b:\n            {exit}\n        g()"
+  } else {
+    "g()"
+  }) else panic("there are three")
+
+  expect_block(
+    "for x in a:\n    try:\n        {body}\n    except E as e:\n        {handler}\n    else:\n        {otherwise}\n    h()"
+  )
+}
+
+test "a return stays in the clause that it was written in" {
+  expect_block("try:\n    g()\n    return 1\nexcept E:\n    h()")
+  expect_block("try:\n    g()\nexcept E:\n    h()\nelse:\n    return 1")
+}
+
+test "a try is told from the loop or the try that it begins with" {
+  inner = each("try: g()", "try:\n        g()") + "\n    except E:\n        h()"
+  expect_round_trip("while True:\n    {inner}")
+  expect_round_trip("try:\n    {inner}\nexcept F:\n    pass")
+  expect_round_trip("try:\n    while True:\n        g()\nexcept E:\n    pass")
+}

@@ -1,23 +1,37 @@
 import ./python { Python }
 
 test "a listing marks jump targets and unsupported instructions" {
-  codes = python.compile_and_load("def f():\n 'Tries\\n  it.'\n try:\n  return 1\n except: raise")
+  codes = python.compile_and_load(
+    "def f():\n 'Tries\\n  it.'\n try:\n  return 1\n except:\n  match a:\n   case []: raise"
+  )
   expect list(codes, 1, :unsupported).join("\n") == """
     NOT RECOVERED: function f, from line 1
-    Why: it has unsupported instructions (PUSH_EXC_INFO, COPY, POP_EXCEPT, RERAISE).
+    Why: it has unsupported instructions (MATCH_SEQUENCE, GET_LEN).
     Docstring: Tries it.
       line    offset  instruction
          1         0  RESUME 0
          3         2  NOP
          4         4  LOAD_CONST 1 (1)
          4         6  RETURN_VALUE
-                   8  PUSH_EXC_INFO  <-- unsupported
+                   8  PUSH_EXC_INFO
          5        10  POP_TOP
-         5        12  RAISE_VARARGS 0
-                  14  COPY 3  <-- unsupported
-                  16  POP_EXCEPT  <-- unsupported
-                  18  RERAISE 1  <-- unsupported
-    An exception from offset 8 up to 14 is handled at 14.
+         6        12  LOAD_GLOBAL 0 (a)
+         7        24  MATCH_SEQUENCE  <-- unsupported
+         7        26  POP_JUMP_FORWARD_IF_FALSE 8 (to 44)
+         7        28  GET_LEN  <-- unsupported
+         7        30  LOAD_CONST 2 (0)
+         7        32  COMPARE_OP 2 (==)
+         7        38  POP_JUMP_FORWARD_IF_FALSE 2 (to 44)
+         7        40  POP_TOP
+         7        42  RAISE_VARARGS 0
+         7 >>     44  POP_TOP
+         7        46  POP_EXCEPT
+         7        48  LOAD_CONST 3 (None)
+         7        50  RETURN_VALUE
+                  52  COPY 3
+                  54  POP_EXCEPT
+                  56  RERAISE 1
+    An exception from offset 8 up to 46 is handled at 52.
     """
 }
 

@@ -281,6 +281,20 @@ fn Writer.statement(edit self, statement: Statement) {
       @statements(otherwise)
       @node(if is_async { "AsyncFor" } else { "For" }, 4)
     }
+    :try_block(body, handlers, otherwise) => {
+      @block(body)
+      for handler in handlers {
+        @optional(handler.caught)
+        @name(handler.name)
+        @block(handler.body)
+        @node("ExceptHandler", 3)
+      }
+
+      @list(handlers.size)
+      @statements(otherwise)
+      @list(0)
+      @node("Try", 4)
+    }
     :with_block(items, body, is_async) => {
       for item in items {
         @expr(item.manager)

@@ -5,10 +5,10 @@ part values, displays, branches, statements, blocks, loops, handlers, comprehens
 import ./code { Code, Constant, children }
 import ./condition { Condition }
 import ./scopes
-import ./steps { Computation, Op, Place, Step }
+import ./steps { Computation, Op, Place, Step, Try }
 import ./syntax {
-  Alias, Clause, Comprehension, Container, Definition, Entry, Expr, Form, Keyword, Link, Logic,
-  Parameter, Parameters, Statement, WithItem,
+  Alias, Clause, Comprehension, Container, Definition, Entry, Expr, Form, Handler, Keyword, Link,
+  Logic, Parameter, Parameters, Statement, WithItem,
 }
 
 // No source was found for the instruction at this offset.
@@ -24,6 +24,8 @@ pub fn read_body(codes: [Code], id: Size) -> List<Statement> {
 pub fn salvage(codes: [Code], id: Size) -> List<Statement> {
   var reader = Reader.new(codes, id), statements = List<Statement>(), at = 0
   while at < reader.steps.size {
+    // This has the offset of the step after it, so getting stuck on it would skip that too.
+    while reader.op(at) is some(:begin_try(_)) { at += 1 }
     (statement, end) = reader.simple_statement(reader.run(at)) catch Stuck(stuck) {
       at = max(at + 1, reader.steps.partition_point(step => step.offset <= stuck.offset))
       continue

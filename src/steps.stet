@@ -7,6 +7,7 @@ part block_idioms
 
 import ./code as codes { Code, Constant, Instruction, Position }
 import ./syntax { Comparison, Container, Expr, Operator, Suspension, Unary }
+import ./tries
 import ./unwinding
 
 // A step that takes operands off the stack and leaves a result.
@@ -41,7 +42,10 @@ pub type Computation =
 
 pub type Place = variable(Text) | attribute(Text) | subscript
 
-pub type Block = with_body
+pub type Block = with_body | handler(is_exit_written: Bool)
+
+// Where a `try`'s parts are. Any `else` lies between its body and its handlers.
+pub data Try { body_end: Size, handlers: Size, last: Size, has_own_line: Bool }
 
 pub type Op =
   | compute(Computation)
@@ -64,8 +68,13 @@ pub type Op =
   | next_item(target: Size, is_async: Bool)
   | enter(is_async: Bool)  // Begins a `with`.
   | end_with               // Hands an exception to a `with`'s manager.
-  | unwind(Block)          // Cleans up on the way out of a block.
-  | misplaced              // A part of a supported statement's idiom, without the rest.
+  | begin_try(Try)
+  | handle                   // Begins a `try`'s handlers.
+  | match_error(next: Size)  // Goes to the next `except` unless this one catches the exception.
+  | reraise
+  | end_try
+  | unwind(Block)  // Cleans up on the way out of a block.
+  | misplaced      // A part of a supported statement's idiom, without the rest.
   | unsupported
 
 pub data Step {
@@ -91,6 +100,7 @@ pub fn decode(all: [Code], id: Size) -> List<Step> {
   (idioms, cleanups) = decode_idioms(all, id)
   var steps = without_cleanups(idioms, cleanups)
   steps = unwinding.without_unwinding(code, steps)
+  if not code.handlers.is_empty() { steps = tries.with_beginnings(steps) }
   steps = without_copied_endings(steps, code.bytecode.size)
   steps.map(step => Step { ..step, op: retargeted(step.op, steps) })
 }
@@ -134,6 +144,7 @@ fn shape(instruction: Instruction) -> Text {
     "COPY" | "SWAP" | "GET_AWAITABLE" | "RERAISE" =>
       "{instruction.name} {instruction.argument else 0}"
     "STORE_FAST" | "STORE_NAME" | "STORE_GLOBAL" | "STORE_DEREF" => "STORE"
+    "DELETE_FAST" | "DELETE_NAME" | "DELETE_GLOBAL" | "DELETE_DEREF" => "DELETE"
     "COMPARE_OP" | "IS_OP" | "CONTAINS_OP" => "COMPARE"
     else => instruction.name.replace("_FORWARD", "").replace("_BACKWARD", "")
   }
@@ -195,6 +206,10 @@ fn Decoder.decode_next(edit self) -> Size {
     ["GET_ANEXT", "LOAD_CONST", "SEND", "YIELD_VALUE", "JUMP_NO_INTERRUPT"] =>
       @add(first.handler.map(exit => Op.next_item(exit, true)) else :misplaced, 5)
     ["END_ASYNC_FOR", ..] => 1
+    ["CHECK_EXC_MATCH", "POP_JUMP_IF_FALSE", ..] =>
+      @add(offset_of_target(ahead[1]).map(next => Op.match_error(next)), 2)
+    // This clears an `as` name if its handler raises.
+    ["LOAD_CONST", "STORE", "DELETE", "RERAISE 1", ..] => 4
     ["SWAP 2", "COPY 2", "COMPARE", "POP_JUMP_IF_FALSE" | "JUMP_IF_FALSE_OR_POP", ..] => {
       offset = offset_of_target(ahead[3]) else return @add(none)
       @cleanups.push(Cleanup { offset, is_in_test: ahead[3].name.starts_with("POP") })
@@ -235,8 +250,7 @@ fn Decoder.single_op(self) -> Op? {
     "STORE" => :store(:variable(instruction.meaning))
     "STORE_ATTR" => :store(:attribute(instruction.meaning))
     "STORE_SUBSCR" => :store(:subscript)
-    "DELETE_FAST" | "DELETE_NAME" | "DELETE_GLOBAL" | "DELETE_DEREF" =>
-      :delete(:variable(instruction.meaning))
+    "DELETE" => :delete(:variable(instruction.meaning))
     "DELETE_ATTR" => :delete(:attribute(instruction.meaning))
     "DELETE_SUBSCR" => :delete(:subscript)
     "UNPACK_SEQUENCE" => :unpack(count, none)
@@ -258,7 +272,10 @@ fn Decoder.single_op(self) -> Op? {
     "JUMP_IF_FALSE_OR_POP" => :branch(try offset_of_target(instruction), false, true)
     "FOR_ITER" => :next_item(try offset_of_target(instruction), false)
     "BEFORE_WITH" => :enter(false)
-    "BEFORE_ASYNC_WITH" | "WITH_EXCEPT_START" | "GET_ANEXT" => :misplaced
+    "PUSH_EXC_INFO" => :handle
+    "RERAISE 0" => :reraise
+    "BEFORE_ASYNC_WITH" | "WITH_EXCEPT_START" | "GET_ANEXT" | "CHECK_EXC_MATCH" | "RERAISE 1"
+      | "RERAISE 2" => :misplaced
     else => none
   }
 }
@@ -385,7 +402,7 @@ fn Decoder.is_written(self) -> Bool {
   not sources.any(source => @instructions[source].position == position)
 }
 
-fn index_of(steps: [Step], offset: Size) -> Size {
+pub fn index_of(steps: [Step], offset: Size) -> Size {
   steps.partition_point(step => step.offset < offset)
 }
 
@@ -441,6 +458,13 @@ fn retargeted(op: Op, steps: [Step]) -> Op {
     :jump(offset, is_written) => :jump(index_of(steps, offset), is_written)
     :branch(offset, when, keeps_value) => :branch(index_of(steps, offset), when, keeps_value)
     :next_item(offset, is_async) => :next_item(index_of(steps, offset), is_async)
+    :match_error(offset) => :match_error(index_of(steps, offset))
+    :begin_try(parts) => :begin_try(Try {
+      ..parts,
+      body_end: index_of(steps, parts.body_end),
+      handlers: index_of(steps, parts.handlers),
+      last: index_of(steps, parts.last),
+    })
     else => op
   }
 }

@@ -70,6 +70,7 @@ pub type Statement =
     otherwise: List<Statement>,
     is_async: Bool,
   )
+  | try_block(body: List<Statement>, List<Handler>, otherwise: List<Statement>)
   | with_block(List<WithItem>, body: List<Statement>, is_async: Bool)
   | define(Definition)
   | same_line  // Puts the next statement on the line before it, after a colon or a semicolon.
@@ -80,11 +81,14 @@ pub fn Statement.blocks(self) -> List<[Statement]> {
     :branch(_, body, otherwise)
       | :while_loop(_, body, otherwise)
       | :for_loop(_, _, body, otherwise, _) => [body, otherwise]
+    :try_block(body, handlers, otherwise) =>
+      handlers.map(handler => handler.body[..]) + [body[..], otherwise[..]]
     :with_block(_, body, _) => [body]
     else => []
   }
 }
 
+pub data Handler { caught: Expr?, name: Text?, body: List<Statement> }
 pub data WithItem { manager: Expr, target: Expr? = none }
 
 pub data Alias { name: Text, bound_as: Text? = none }

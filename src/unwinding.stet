@@ -61,10 +61,14 @@ pub fn without_unwinding(code: Code, steps: [Step]) -> List<Step> {
 // The step that an exit takes the place of, and whether that's a statement or just a block's end.
 data Origin { step: Step, is_written: Bool }
 
-// The clean-up has the line of its `with`, so a statement on another line leaves a NOP before it,
-// unless it has an instruction of its own there. This takes that NOP away.
+// A handler's clean-up has the line of the statement that leaves it. Any other has a line of its
+// own, so that statement leaves a NOP before it, unless it has another instruction. This takes that
+// away.
 fn take_origin(edit kept: List<Step>, first: Step, exit: Exit, is_last: Bool) -> Origin {
-  if exit is :return_value { return Origin { step: first, is_written: true } }
+  if first.op is :unwind(:handler(is_written)) { return Origin { step: first, is_written } }
+
+  continued = Step { ..first, position: kept.last()?.position }
+  if exit is :return_value { return Origin { step: continued, is_written: true } }
 
   match copy kept.last_items(2) {
     // At the end of the block, a NOP that nothing guards is a `pass` or the compiler's own.
@@ -76,6 +80,6 @@ fn take_origin(edit kept: List<Step>, first: Step, exit: Exit, is_last: Bool) ->
       _ = kept.pop()
       Origin { step: last, is_written: true }
     }
-    else => Origin { step: Step { ..first, shares_line: true }, is_written: not is_last }
+    else => Origin { step: Step { ..continued, shares_line: true }, is_written: not is_last }
   }
 }

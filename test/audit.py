@@ -28,9 +28,8 @@ ROW = re.compile(r" *(\d+)? +(>>)? +(\d+)  (\w+)(?: (\d+))?(?: \((.*)\))?(?:  <-
 FIELDS = """code exceptiontable names varnames cellvars freevars name qualname flags argcount
     posonlyargcount kwonlyargcount""".split()
 
-# Only `try` and `match` compile to these.
-UNSUPPORTED = """PUSH_EXC_INFO CHECK_EXC_MATCH CHECK_EG_MATCH POP_EXCEPT RERAISE PREP_RERAISE_STAR
-    GET_LEN MATCH_CLASS MATCH_KEYS MATCH_MAPPING MATCH_SEQUENCE""".split()
+# Only `except*` and `match` compile to these.
+UNSUPPORTED = "CHECK_EG_MATCH PREP_RERAISE_STAR GET_LEN MATCH_CLASS MATCH_KEYS MATCH_MAPPING MATCH_SEQUENCE".split()
 
 
 def children(code):
@@ -74,8 +73,8 @@ def unsupported_offsets(code):
     for at, each in enumerate(instructions):
         around = " ".join(f"{near.opname} {near.arg}" for near in instructions[max(at - 1, 0) : at + 3])
         match each.opname:
-            case "COPY":  # `a[b] += c` and `a < b < c` copy the second item of the stack.
-                idioms = r"COPY 2 COPY 2 BINARY_SUBSCR|^SWAP 2 COPY 2 (COMPARE|IS|CONTAINS)_OP \d \w+_IF_FALSE"
+            case "COPY":  # `a[b] += c` and `a < b < c` copy the second item of the stack, and a handler the third.
+                idioms = r"COPY 2 COPY 2 BINARY_SUBSCR|^SWAP 2 COPY 2 (COMPARE|IS|CONTAINS)_OP \d \w+_IF_FALSE|^\w+ \w+ COPY 3 POP_EXCEPT"
                 is_unsupported = each.arg > 1 and not re.search(idioms, around)
             case "SWAP":
                 is_unsupported = each.arg > 3

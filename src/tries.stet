@@ -1,0 +1,109 @@
+// Finds where each `try` begins and where its `else` does, since no instruction marks either.
+// Targets are still offsets.
+import ./steps { Op, Step, Try, index_of }
+
+// The steps from a `:handle` to its `:end_try`. They're one `try`'s `except` clauses.
+pub data Handlers { start: Size, last: Size }
+
+// Returns each one after all that are inside its statement.
+pub fn find_handlers(steps: [Step]) -> List<Handlers> {
+  var open = List<Size>(), found = List<Handlers>()
+  for at, step in steps {
+    if step.op is :handle { open.push(at) }
+    if step.op is :end_try and open.pop() is some(start) {
+      found.push(Handlers { start, last: at })
+    }
+  }
+
+  found
+}
+
+// Puts a `:begin_try` before each body, in place of the NOP that its keyword may have left.
+pub fn with_beginnings(steps: [Step]) -> List<Step> {
+  var sources = Map<Size, List<Size>>()
+  for at, step in steps {
+    if step.op.target() is some(target) {
+      sources.get_or_insert(index_of(steps, target), []).push(at)
+    }
+  }
+
+  var beginnings = Map<Size, List<Op>>(), dropped = Set<Int>()
+  for first, nest in by_first_step(steps) {
+    var start = first
+    while first - start < nest.size and follows_keyword(steps, sources, start, nest[0]) {
+      start -= 1
+    }
+
+    for at in start..first { dropped.add(at) }
+    for nth, handlers in nest {
+      body_end = end_of_body(steps, handlers)
+      if steps.get(body_end - 1)?.op is some(:nop(false)) { dropped.add(body_end - 1) }
+      beginnings.get_or_insert(start, []).push(:begin_try(Try {
+        body_end: steps[body_end].offset,
+        handlers: steps[handlers.start].offset,
+        last: steps[handlers.last].offset,
+        has_own_line: nth < first - start,
+      }))
+    }
+  }
+
+  var marked = List<Step>()
+  for at, step in steps {
+    if beginnings.get(at) is some(ops) {
+      marked.append(ops.map(op => Step { ..step, op, shares_line: false }))
+    }
+
+    if not dropped.has(at) { marked.push(step) }
+  }
+
+  marked
+}
+
+// Groups the statements by the first step of their bodies, with the outermost first.
+fn by_first_step(steps: [Step]) -> Map<Size, List<Handlers>> {
+  var first_guarded = Map<Size, Size>(), nests = Map<Size, List<Handlers>>()
+  for at, step in reverse steps {
+    if step.handler is some(handler) { first_guarded[handler] = at }
+  }
+
+  for handlers in find_handlers(steps) {
+    // Nothing guards a body such as `pass` or `return 1`.
+    var first = last_of_body(steps, handlers) else continue
+    while first > 0 and steps[first - 1].line() == steps[first].line() { first -= 1 }
+    first = min(first, first_guarded.get(steps[handlers.start].offset) else first)
+    nests.get_or_insert(first, []).insert(0, handlers)
+
+    if steps[handlers.last].handler is some(outer) {
+      first_guarded[outer] = min(first, first_guarded.get(outer) else first)
+    }
+  }
+
+  nests
+}
+
+// An `else` is compiled before the handlers, but it's written after them.
+fn last_of_body(steps: [Step], handlers: Handlers) -> Size? {
+  clause = try steps[handlers.start + 1].line()
+  steps[..handlers.start].find_last_where(step => step.line() is some(line) and line < clause)
+}
+
+fn end_of_body(steps: [Step], handlers: Handlers) -> Size {
+  var end = 1 + (last_of_body(steps, handlers) else panic("only a try with a body is grouped"))
+  while end < handlers.start and steps[end].position is none { end += 1 }
+  end
+}
+
+// Says whether the step before `start` is the NOP of a `try`, and not that of a `pass` or a loop.
+fn follows_keyword(
+  steps: [Step],
+  sources: Map<Size, List<Size>>,
+  start: Size,
+  outermost: Handlers,
+) -> Bool {
+  some(Step { op: :nop(_), handler: none, position: some(position), .. }) =
+    steps.get(start - 1) else return false
+  is_skipped = sources.get(start) is some(all) and all.any(at => at < start or at > outermost.last)
+  is_continued = sources.get(start - 1) is some(all)
+    and all.any(at => at >= start and steps[at].line() is some(line) and line > position.line)
+  (position.width() is none) and not is_skipped and not is_continued
+}
