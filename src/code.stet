@@ -87,6 +87,10 @@ pub table Flag       | bit: u32 {
 
 pub fn Code.has(self, flag: Flag) -> Bool { (@flags & flag.bit) != 0 }
 
+pub fn Code.handler_at(self, offset: Size) -> Size? {
+  (try @instructions.get(@instructions.partition_point(each => each.offset < offset))).handler
+}
+
 pub fn Code.kind(self) -> Kind {
   if not @has(:optimized) {
     return if @name == "<module>" { :module } else { :class }

@@ -53,10 +53,36 @@ fn Reader.end_of_with(self, enter: Size, region: Region) -> Size? {
 fn Reader.try_statement(edit self, begin: Size, parts: Try, region: Region) -> (Statement, Size) {
   after = parts.last + 1
   if after > region.end { fail @stuck(begin) }
+  if @op(parts.handlers) is some(:handle(false)) {
+    return (@try_except(begin, parts, region, []), after)
+  }
 
+  final = @block(parts.handlers + 1, @up_to(parts.last, region))
+
+  // With `except` clauses too, it's one `try` around another that has no line of its own.
+  guarded = @clause(parts.handlers, after, region)
+  if copy @op(begin + 1) is some(:begin_try(inner))
+      and not inner.has_own_line
+      and @op(inner.handlers) is some(:handle(false))
+      and inner.last + 2 >= guarded.end
+      and @block(inner.last + 1, guarded).is_empty() {
+    whole = Try { ..inner, has_own_line: parts.has_own_line }
+    return (@try_except(begin + 1, whole, guarded, final), after)
+  }
+
+  (:try_block(@try_body(begin, parts, guarded), [], [], final), after)
+}
+
+fn Reader.try_except(
+  edit self,
+  begin: Size,
+  parts: Try,
+  region: Region,
+  take final: List<Statement>,
+) -> Statement {
+  after = parts.last + 1
   unhandled = @clause(parts.handlers, after, region)
-  var body = @clause_body(begin + 1, @up_to(parts.body_end, unhandled))
-  if not parts.has_own_line { body = on_one_line(body) }
+  body = @try_body(begin, parts, @up_to(parts.body_end, unhandled))
   otherwise = @clause_body(parts.body_end, unhandled)
 
   var handlers = List<Handler>(), at = parts.handlers + 1
@@ -66,7 +92,12 @@ fn Reader.try_statement(edit self, begin: Size, parts: Try, region: Region) -> (
     at = end
   }
 
-  (:try_block(body, handlers, otherwise), after)
+  :try_block(body, handlers, otherwise, final)
+}
+
+fn Reader.try_body(edit self, begin: Size, parts: Try, region: Region) -> List<Statement> {
+  body = @clause_body(begin + 1, region)
+  if parts.has_own_line { body } else { on_one_line(body) }
 }
 
 fn on_one_line(statements: [Statement]) -> List<Statement> {

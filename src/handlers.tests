@@ -63,3 +63,45 @@ test "a try is told from the loop or the try that it begins with" {
   expect_round_trip("try:\n    {inner}\nexcept F:\n    pass")
   expect_round_trip("try:\n    while True:\n        g()\nexcept E:\n    pass")
 }
+
+test "a finally body is printed once, whatever it holds" {
+  final = each(
+    "i()",
+    "pass",
+    "if b:\n        i()",
+    "for x in b:\n        i()",
+    "with b:\n        i()",
+    "try:\n        i()\n    except E:\n        j()",
+    "try:\n        i()\n    finally:\n        j()",
+    "e = None\n    del e",
+  )
+  body = each("g()", "return g()", "return 1", "raise E", "if a:\n        return 1\n    g()")
+  statement = "try:\n    {body}\n{each("", "except E:\n    return 2\n")}finally:\n    {final}"
+
+  // Without the `if`, what follows could be dead code.
+  expect_block("if c:\n{statement}".replace("\n", "\n    "))
+}
+
+test "a finally can leave in its own way" {
+  exits = ["return x", "return 1", "break", "continue", "raise E"]
+  source = """
+    def f(a):
+        for x in a:
+            try:
+                if b:
+                    {each(exits)}
+                g()
+            finally:
+                if c:
+                    {each(exits)}
+                h()
+        done()
+    """
+  expect_round_trip(source)
+}
+
+test "a finally that never ends overrides what its try does" {
+  expect_round_trip(
+    "def f():\n    try:\n        {each("g()", "return g()")}\n    finally:\n        {each("return 3", "raise E(3)")}"
+  )
+}

@@ -281,7 +281,7 @@ fn Writer.statement(edit self, statement: Statement) {
       @statements(otherwise)
       @node(if is_async { "AsyncFor" } else { "For" }, 4)
     }
-    :try_block(body, handlers, otherwise) => {
+    :try_block(body, handlers, otherwise, final) => {
       @block(body)
       for handler in handlers {
         @optional(handler.caught)
@@ -292,7 +292,7 @@ fn Writer.statement(edit self, statement: Statement) {
 
       @list(handlers.size)
       @statements(otherwise)
-      @list(0)
+      @statements(final)
       @node("Try", 4)
     }
     :with_block(items, body, is_async) => {

@@ -122,7 +122,7 @@ fn Draft.guarded_stub(self, statements: [Statement], is_guarded: Bool) -> Size? 
       return id
     }
 
-    is_guard = statement is :try_block(_, _, _) | :with_block(_, _, _)
+    is_guard = statement is :try_block(_, _, _, _) | :with_block(_, _, _)
     for block in statement.blocks() {
       if @guarded_stub(block, is_guarded or is_guard) is some(id) { return id }
     }

@@ -6,9 +6,10 @@
 part block_idioms
 
 import ./code as codes { Code, Constant, Instruction, Position }
+import ./finally
 import ./syntax { Comparison, Container, Expr, Operator, Suspension, Unary }
 import ./tries
-import ./unwinding
+import ./unwinding { Exit }
 
 // A step that takes operands off the stack and leaves a result.
 pub type Computation =
@@ -42,7 +43,7 @@ pub type Computation =
 
 pub type Place = variable(Text) | attribute(Text) | subscript
 
-pub type Block = with_body | handler(is_exit_written: Bool)
+pub type Block = with_body | handler(is_exit_written: Bool) | finally(then: Exit)
 
 // Where a `try`'s parts are. Any `else` lies between its body and its handlers.
 pub data Try { body_end: Size, handlers: Size, last: Size, has_own_line: Bool }
@@ -69,8 +70,8 @@ pub type Op =
   | enter(is_async: Bool)  // Begins a `with`.
   | end_with               // Hands an exception to a `with`'s manager.
   | begin_try(Try)
-  | handle                   // Begins a `try`'s handlers.
-  | match_error(next: Size)  // Goes to the next `except` unless this one catches the exception.
+  | handle(is_finally: Bool)  // Begins a `try`'s handlers.
+  | match_error(next: Size)   // Goes to the next `except` unless this one catches the exception.
   | reraise
   | end_try
   | unwind(Block)  // Cleans up on the way out of a block.
@@ -99,8 +100,12 @@ pub fn decode(all: [Code], id: Size) -> List<Step> {
   code = all[id]
   (idioms, cleanups) = decode_idioms(all, id)
   var steps = without_cleanups(idioms, cleanups)
-  steps = unwinding.without_unwinding(code, steps)
-  if not code.handlers.is_empty() { steps = tries.with_beginnings(steps) }
+  if not code.handlers.is_empty() {
+    steps = finally.without_copies(code, steps)
+    steps = unwinding.without_unwinding(code, steps)
+    steps = tries.with_beginnings(steps)
+  }
+
   steps = without_copied_endings(steps, code.bytecode.size)
   steps.map(step => Step { ..step, op: retargeted(step.op, steps) })
 }
@@ -272,7 +277,7 @@ fn Decoder.single_op(self) -> Op? {
     "JUMP_IF_FALSE_OR_POP" => :branch(try offset_of_target(instruction), false, true)
     "FOR_ITER" => :next_item(try offset_of_target(instruction), false)
     "BEFORE_WITH" => :enter(false)
-    "PUSH_EXC_INFO" => :handle
+    "PUSH_EXC_INFO" => :handle(@begins_finally())
     "RERAISE 0" => :reraise
     "BEFORE_ASYNC_WITH" | "WITH_EXCEPT_START" | "GET_ANEXT" | "CHECK_EXC_MATCH" | "RERAISE 1"
       | "RERAISE 2" => :misplaced
@@ -428,8 +433,9 @@ fn without_cleanups(steps: [Step], cleanups: [Cleanup]) -> List<Step> {
 
 // Each branch that goes to the end of the body gets a copy of the ending, along with a pop if it
 // keeps a value, as in a final `a and b()`. Keeps one of each run of copies, and none of the last.
+// The end of a `finally` is copied in the same way.
 fn without_copied_endings(steps: [Step], end: Size) -> List<Step> {
-  ending = Op.jump(end, false)
+  ends = Set.of(steps.filter(step => step.op is :end_try).map(step => step.offset) + [end])
   joins = Set.of(steps.filter_map(step => if step.op is :branch(target, _, true) {
     target
   } else {
@@ -441,17 +447,19 @@ fn without_copied_endings(steps: [Step], end: Size) -> List<Step> {
     if step.op is :pop
         and joins.has(step.offset)
         and kept is [.., Step { op: :pop, .. }, last]
-        and last.op == ending {
+        and is_ending(last.op, ends) {
       kept.truncate(kept.size - 2)
     }
 
-    if step.op == ending and kept.last()?.op == ending { _ = kept.pop() }
+    if is_ending(step.op, ends) and kept.last()?.op == step.op { _ = kept.pop() }
     kept.push(step)
   }
 
-  if kept.last()?.op == ending { _ = kept.pop() }
+  if kept.last()?.op == Op.jump(end, false) { _ = kept.pop() }
   kept
 }
+
+fn is_ending(op: Op, ends: Set<Size>) -> Bool { op is :jump(target, false) and ends.has(target) }
 
 fn retargeted(op: Op, steps: [Step]) -> Op {
   match op {

@@ -70,7 +70,12 @@ pub type Statement =
     otherwise: List<Statement>,
     is_async: Bool,
   )
-  | try_block(body: List<Statement>, List<Handler>, otherwise: List<Statement>)
+  | try_block(
+    body: List<Statement>,
+    List<Handler>,
+    otherwise: List<Statement>,
+    final: List<Statement>,
+  )
   | with_block(List<WithItem>, body: List<Statement>, is_async: Bool)
   | define(Definition)
   | same_line  // Puts the next statement on the line before it, after a colon or a semicolon.
@@ -81,8 +86,8 @@ pub fn Statement.blocks(self) -> List<[Statement]> {
     :branch(_, body, otherwise)
       | :while_loop(_, body, otherwise)
       | :for_loop(_, _, body, otherwise, _) => [body, otherwise]
-    :try_block(body, handlers, otherwise) =>
-      handlers.map(handler => handler.body[..]) + [body[..], otherwise[..]]
+    :try_block(body, handlers, otherwise, final) =>
+      handlers.map(handler => handler.body[..]) + [body[..], otherwise[..], final[..]]
     :with_block(_, body, _) => [body]
     else => []
   }

@@ -2,14 +2,15 @@
 // Targets are still offsets.
 import ./steps { Op, Step, Try, index_of }
 
-// The steps from a `:handle` to its `:end_try`. They're one `try`'s `except` clauses.
+// The steps from a `:handle` to its `:end_try`. They're a `try`'s `except` clauses or its
+// `finally`. One that has both is compiled as one inside another.
 pub data Handlers { start: Size, last: Size }
 
 // Returns each one after all that are inside its statement.
 pub fn find_handlers(steps: [Step]) -> List<Handlers> {
   var open = List<Size>(), found = List<Handlers>()
   for at, step in steps {
-    if step.op is :handle { open.push(at) }
+    if step.op is :handle(_) { open.push(at) }
     if step.op is :end_try and open.pop() is some(start) {
       found.push(Handlers { start, last: at })
     }
@@ -18,8 +19,8 @@ pub fn find_handlers(steps: [Step]) -> List<Handlers> {
   found
 }
 
-// Puts a `:begin_try` before each body, in place of the NOP that its keyword may have left.
-pub fn with_beginnings(steps: [Step]) -> List<Step> {
+// The steps that jump to each step, in order.
+pub fn jump_sources(steps: [Step]) -> Map<Size, List<Size>> {
   var sources = Map<Size, List<Size>>()
   for at, step in steps {
     if step.op.target() is some(target) {
@@ -27,6 +28,12 @@ pub fn with_beginnings(steps: [Step]) -> List<Step> {
     }
   }
 
+  sources
+}
+
+// Puts a `:begin_try` before each body, in place of the NOP that its keyword may have left.
+pub fn with_beginnings(steps: [Step]) -> List<Step> {
+  sources = jump_sources(steps)
   var beginnings = Map<Size, List<Op>>(), dropped = Set<Int>()
   for first, nest in by_first_step(steps) {
     var start = first
@@ -35,6 +42,7 @@ pub fn with_beginnings(steps: [Step]) -> List<Step> {
     }
 
     for at in start..first { dropped.add(at) }
+    has_own_line = own_lines(steps, nest, first - start)
     for nth, handlers in nest {
       body_end = end_of_body(steps, handlers)
       if steps.get(body_end - 1)?.op is some(:nop(false)) { dropped.add(body_end - 1) }
@@ -42,7 +50,7 @@ pub fn with_beginnings(steps: [Step]) -> List<Step> {
         body_end: steps[body_end].offset,
         handlers: steps[handlers.start].offset,
         last: steps[handlers.last].offset,
-        has_own_line: nth < first - start,
+        has_own_line: has_own_line[nth],
       }))
     }
   }
@@ -57,6 +65,26 @@ pub fn with_beginnings(steps: [Step]) -> List<Step> {
   }
 
   marked
+}
+
+// Shares out the NOPs among statements that begin together. One has none if it's the `except` part
+// of the `try` around it, or if its body is on its keyword's line.
+fn own_lines(steps: [Step], nest: [Handlers], nop_count: Int) -> List<Bool> {
+  var left = nop_count, given = List<Bool>()
+  for nth, handlers in nest {
+    is_part = nest.get(nth - 1) is some(outer) and is_all_of_body(steps, handlers, outer)
+    has_nop = left > 0 and (not is_part or left == nest.size - nth)
+    if has_nop { left -= 1 }
+    given.push(has_nop)
+  }
+
+  given
+}
+
+fn is_all_of_body(steps: [Step], inner: Handlers, outer: Handlers) -> Bool {
+  steps[inner.start].op is :handle(false)
+    and steps[outer.start].op is :handle(true)
+    and steps.slice(inner.last + 1, outer.start) is some([] | [Step { op: :jump(_, false), .. }])
 }
 
 // Groups the statements by the first step of their bodies, with the outermost first.

@@ -8,6 +8,7 @@ pub type Exit =
   | jump(target: Size)
   | return_constant(Constant)  // A constant is loaded after the clean-up,
   | return_value               // and any other value before it.
+  | overridden                 // A `finally` never ends, so the compiler left out the rest.
 
 // Returns the exit that these steps begin with, and its number of steps.
 pub fn first_exit(code: Code, steps: [Step]) -> (Exit, Size)? {
@@ -15,6 +16,7 @@ pub fn first_exit(code: Code, steps: [Step]) -> (Exit, Size)? {
     [:jump(target, _), ..] if target == code.bytecode.size => (:return_constant(:nothing), 1)
     [:jump(target, _), ..] => (:jump(target), 1)
     [:compute(:load(:constant(constant))), :return_value] => (:return_constant(constant), 2)
+    [:unwind(:finally(exit)), ..] => (exit, 1)
     [:return_value, ..] => (:return_value, 1)
     else => none
   }
@@ -28,6 +30,8 @@ pub fn Exit.ops(self, code: Code, is_written: Bool, is_break: Bool) -> List<Op> 
     :return_constant(:nothing) if not is_return => [:jump(code.bytecode.size, is_written)]
     :return_constant(constant) => [:compute(:load(:constant(constant))), :return_value]
     :return_value => [:return_value]
+    :overridden if is_written => Exit.return_constant(:nothing).ops(code, true, is_break)
+    :overridden => []
   }
 }
 
@@ -42,13 +46,20 @@ pub fn without_unwinding(code: Code, steps: [Step]) -> List<Step> {
 
     // The pops drop the iterators of the loops on the way.
     start = at
-    while steps.get(at)?.op is some(:unwind(_) | :pop) { at += 1 }
-    (exit, count) = first_exit(code, steps[at..]) else {
+    while steps.get(at)?.op is some(:unwind(:with_body | :handler(_)) | :pop) { at += 1 }
+    (found, count) = first_exit(code, steps[at..]) else {
       kept.extend(steps[start..at])
       continue
     }
 
-    is_last = at == start + 1 and steps.get(at + count)?.op is some(:end_with)
+    has_value = kept.last_where(step => step.op is not :nop(_))?.op is some(:compute(_))
+    exit: Exit = if has_value { :return_value } else { found }
+    is_last = match steps.get(at + count)?.op {
+      some(:end_with) => at == start + 1 and steps[at].op is not :unwind(_)
+      some(:handle(true)) => at == start
+      else => false
+    }
+
     origin = take_origin(edit kept, steps[start], exit, is_last)
     is_break = origin.step.position?.width() == "break".size
     for op in exit.ops(code, origin.is_written, is_break) { kept.push(Step { ..origin.step, op }) }
@@ -72,9 +83,14 @@ fn take_origin(edit kept: List<Step>, first: Step, exit: Exit, is_last: Bool) ->
 
   match copy kept.last_items(2) {
     // At the end of the block, a NOP that nothing guards is a `pass` or the compiler's own.
-    [.., last] if last.op is :nop(is_written) and is_last and last.handler is none => {
-      if not is_written { _ = kept.pop() }
-      Origin { step: first, is_written: false }
+    [.., last]
+      if last.op is :nop(true)
+        and is_last
+        and last.handler is none
+        and first.op is :unwind(:with_body) => Origin { step: continued, is_written: false }
+    [.., last] if last.op is :nop(false) and is_last and last.handler is none => {
+      _ = kept.pop()
+      Origin { step: last, is_written: false }
     }
     [before, last] if last.op is :nop(_) or (last.op is :pop and last.line() != before.line()) => {
       _ = kept.pop()

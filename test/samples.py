@@ -10,7 +10,6 @@ def expect(source, *expected):
 
 # Each statement that isn't rebuilt, in each kind of body.
 for statement in [
-    "try: g()\n{0}except E as e: h(e)\n{0}finally: i()",
     "try: g()\n{0}except* E: h()",
     "match g():\n{0} case [h, *i] | {{1: h, **i}} | C(h, j=i): pass",
 ]:
