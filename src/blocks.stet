@@ -24,6 +24,7 @@ fn Reader.landing(self, target: Size, start: Size, region: Region) -> Size? {
 fn Reader.block(edit self, start: Size, region: Region) -> List<Statement> {
   var statements = List<Statement>(), at = start
   while at < region.end {
+    if @op(at) is some(:end_body) { statements = endings.with_last_else(statements) }
     (found, end) = @statement(at, region)
     if end > region.end { fail @stuck(at) }
     if found is some(statement) {
@@ -48,6 +49,7 @@ fn Reader.statement(edit self, start: Size, region: Region) -> (Statement?, Size
       @for_loop(source, run.end, after, is_async, region)
     (some(:enter(is_async)), [:value(manager)]) =>
       @with_statement(manager, run.end, is_async, region)
+    (some(:end_body), []) => (none, start + 1)
     (some(:begin_try(parts)), []) => @try_statement(start, parts, region)
     (some(:jump(target, is_written)), []) =>
       (@jump_statement(start, target, is_written, region), start + 1)

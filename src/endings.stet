@@ -1,7 +1,8 @@
-// Another way to write the end of a function, which has the same instructions.
+// Other ways to write the end of a block, which do the same.
 //
 // The reader flattens an `else` after a `return`, and reads a final `pass` as a `return`. But in a
 // function with a docstring, that changes when None is added to the constants, and so their order.
+// And at the end of a `try` or a `with`, an `else` leaves a NOP.
 import ./syntax { Statement }
 
 // Returns a body whose None comes from running off its end.
@@ -35,4 +36,47 @@ fn with_passes(block: [Statement]) -> List<Statement> {
 // Says whether what follows this statement could have been its `else`.
 fn is_flattened(statement: Statement) -> Bool {
   statement is :branch(_, [.., :return_value(_) | :raise(_, _)], [])
+}
+
+// Makes the last statements the `else` of the nearest one that can only go on to them in that way.
+pub fn with_last_else(block: [Statement]) -> List<Statement> {
+  for at, statement in reverse block {
+    rest = block[at + 1..]
+    joined: Statement = match statement {
+      :branch(test, then, []) if not can_finish(then) => :branch(test, then, rest)
+      :while_loop(test, body, []) if not can_break(body) => :while_loop(test, body, rest)
+      :for_loop(target, source, body, [], is_async) if not can_break(body) =>
+        :for_loop(target, source, body, rest, is_async)
+      else => continue
+    }
+
+    return block[..at] + [joined]
+  }
+
+  block
+}
+
+fn can_finish(block: [Statement]) -> Bool {
+  last = block.last() else return true
+  match last {
+    :return_value(_) | :raise(_, _) | :bare(:break_loop | :continue_loop) => false
+    :assertion(:constant(:boolean(false)), _) => false
+    :branch(_, then, otherwise) => can_finish(then) or can_finish(otherwise)
+    :while_loop(:constant(_), body, _) => can_break(body)
+    :while_loop(_, body, otherwise) | :for_loop(_, _, body, otherwise, _) =>
+      can_break(body) or can_finish(otherwise)
+    :try_block(body, handlers, otherwise, final) => can_finish(final)
+      and ((can_finish(body) and can_finish(otherwise))
+        or handlers.any(each => can_finish(each.body)))
+    else => true
+  }
+}
+
+// Says whether a block has a `break` for the loop around it.
+fn can_break(block: [Statement]) -> Bool {
+  block.any(statement => match statement {
+    :bare(:break_loop) => true
+    :while_loop(_, _, otherwise) | :for_loop(_, _, _, otherwise, _) => can_break(otherwise)
+    else => statement.blocks().any(inner => can_break(inner))
+  })
 }

@@ -83,11 +83,11 @@ fn Reader.try_except(
   after = parts.last + 1
   unhandled = @clause(parts.handlers, after, region)
   body = @try_body(begin, parts, @up_to(parts.body_end, unhandled))
-  otherwise = @clause_body(parts.body_end, unhandled)
+  otherwise = @clause_body(parts.body_end, parts, unhandled)
 
   var handlers = List<Handler>(), at = parts.handlers + 1
   while at < parts.last and @op(at) is not some(:reraise) {
-    (handler, end) = @handler(at, @clause(parts.last, after, region))
+    (handler, end) = @handler(at, parts, @clause(parts.last, after, region))
     handlers.push(handler)
     at = end
   }
@@ -96,7 +96,7 @@ fn Reader.try_except(
 }
 
 fn Reader.try_body(edit self, begin: Size, parts: Try, region: Region) -> List<Statement> {
-  body = @clause_body(begin + 1, region)
+  body = @clause_body(begin + 1, parts, region)
   if parts.has_own_line { body } else { on_one_line(body) }
 }
 
@@ -111,7 +111,7 @@ fn on_one_line(statements: [Statement]) -> List<Statement> {
 }
 
 // Reads one `except` clause. `all` is the region of all those that are left.
-fn Reader.handler(edit self, start: Size, all: Region) -> (Handler, Size) {
+fn Reader.handler(edit self, start: Size, parts: Try, all: Region) -> (Handler, Size) {
   var caught: Expr? = none, at = start, end = all.end
   if @op(start) is not some(:pop) {
     value = @value(start) else fail @stuck(start)
@@ -128,14 +128,15 @@ fn Reader.handler(edit self, start: Size, all: Region) -> (Handler, Size) {
     else => fail @stuck(at)
   }
 
-  (Handler { caught, name, body: @clause_body(at + 1, Region { ..all, end }) }, end)
+  (Handler { caught, name, body: @clause_body(at + 1, parts, Region { ..all, end }) }, end)
 }
 
 // At the end of a function, `pass` compiles as `return None` does, and is as wide as the `None`.
-fn Reader.clause_body(edit self, start: Size, region: Region) -> List<Statement> {
+fn Reader.clause_body(edit self, start: Size, parts: Try, region: Region) -> List<Statement> {
   body = @block(start, region)
   is_pass = body is [:return_value(none)]
     and region.follow == @steps.size
+    and @steps[parts.last].handler is none
     and @steps[start].position?.width() == "pass".size
     and not @adds_none(start)
   if is_pass { [:bare(:pass)] } else { body }

@@ -105,3 +105,19 @@ test "a finally that never ends overrides what its try does" {
     "def f():\n    try:\n        {each("g()", "return g()")}\n    finally:\n        {each("return 3", "raise E(3)")}"
   )
 }
+
+test "an else stays at the end of a guarded body, where it leaves a NOP" {
+  (head, tail) = each(
+    ("with a", ""),
+    ("try", "\nfinally:\n    i()"),
+    ("try", "\nexcept E:\n    h()\nelse:\n    i()"),
+  )
+  first = each("if b:\n        return b", "for x in b:\n        g(x)", "while b:\n        g()")
+  expect_block("{head}:\n    {first}\n    else:\n        g(){tail}")
+}
+
+test "a pass and a return None are told apart inside a with" {
+  expect_block("with a:\n    if b:\n        pass")
+  expect_block("with a:\n    try:\n        return g()\n    except E:\n        return None")
+  expect_block("try:\n    g()\nexcept E:\n    with a, b:\n        pass")
+}

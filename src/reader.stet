@@ -4,6 +4,7 @@ part values, displays, branches, statements, blocks, loops, handlers, comprehens
 
 import ./code { Code, Constant, children }
 import ./condition { Condition }
+import ./endings
 import ./scopes
 import ./steps { Computation, Op, Place, Step, Try }
 import ./syntax {

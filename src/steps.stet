@@ -74,6 +74,7 @@ pub type Op =
   | match_error(next: Size)   // Goes to the next `except` unless this one catches the exception.
   | reraise
   | end_try
+  | end_body       // The NOP after a guarded body whose last statement has blocks of its own.
   | unwind(Block)  // Cleans up on the way out of a block.
   | misplaced      // A part of a supported statement's idiom, without the rest.
   | unsupported
@@ -103,7 +104,7 @@ pub fn decode(all: [Code], id: Size) -> List<Step> {
   if not code.handlers.is_empty() {
     steps = finally.without_copies(code, steps)
     steps = unwinding.without_unwinding(code, steps)
-    steps = tries.with_beginnings(steps)
+    steps = without_implied_ends(tries.with_beginnings(steps))
   }
 
   steps = without_copied_endings(steps, code.bytecode.size)
@@ -426,6 +427,19 @@ fn without_cleanups(steps: [Step], cleanups: [Cleanup]) -> List<Step> {
   var kept = List<Step>()
   for index, step in steps {
     if not dropped.has(index) or step.op is :unsupported { kept.push(step) }
+  }
+
+  kept
+}
+
+// An `:end_body` only says something new where the steps before it end like a simple statement.
+fn without_implied_ends(steps: [Step]) -> List<Step> {
+  targets = Set.of(steps.filter_map(step => step.op.target()))
+  var kept = List<Step>()
+  for step in steps {
+    is_implied =
+      step.op is :end_body and (targets.has(step.offset) or kept.last()?.op is some(:end_with))
+    if not is_implied { kept.push(step) }
   }
 
   kept

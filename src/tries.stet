@@ -32,7 +32,7 @@ pub fn jump_sources(steps: [Step]) -> Map<Size, List<Size>> {
 }
 
 // Puts a `:begin_try` before each body, in place of the NOP that its keyword may have left.
-pub fn with_beginnings(steps: [Step]) -> List<Step> {
+pub fn with_beginnings(take steps: List<Step>) -> List<Step> {
   sources = jump_sources(steps)
   var beginnings = Map<Size, List<Op>>(), dropped = Set<Int>()
   for first, nest in by_first_step(steps) {
@@ -45,7 +45,7 @@ pub fn with_beginnings(steps: [Step]) -> List<Step> {
     has_own_line = own_lines(steps, nest, first - start)
     for nth, handlers in nest {
       body_end = end_of_body(steps, handlers)
-      if steps.get(body_end - 1)?.op is some(:nop(false)) { dropped.add(body_end - 1) }
+      if steps.get(body_end - 1)?.op is some(:nop(false)) { steps[body_end - 1].op = :end_body }
       beginnings.get_or_insert(start, []).push(:begin_try(Try {
         body_end: steps[body_end].offset,
         handlers: steps[handlers.start].offset,

@@ -36,6 +36,7 @@ pub fn Exit.ops(self, code: Code, is_written: Bool, is_break: Bool) -> List<Op> 
 }
 
 pub fn without_unwinding(code: Code, steps: [Step]) -> List<Step> {
+  targets = Set.of(steps.filter_map(step => step.op.target()))
   var kept = List<Step>(), at = 0
   while at < steps.size {
     if steps[at].op is not :unwind(_) {
@@ -52,50 +53,57 @@ pub fn without_unwinding(code: Code, steps: [Step]) -> List<Step> {
       continue
     }
 
+    at += count
     has_value = kept.last_where(step => step.op is not :nop(_))?.op is some(:compute(_))
-    exit: Exit = if has_value { :return_value } else { found }
-    is_last = match steps.get(at + count)?.op {
-      some(:end_with) => at == start + 1 and steps[at].op is not :unwind(_)
-      some(:handle(true)) => at == start
-      else => false
+    if has_value {
+      kept.push(Step { ..steps[start], op: :return_value, position: kept.last()?.position })
+      continue
     }
 
-    origin = take_origin(edit kept, steps[start], exit, is_last)
+    is_last = may_end_block(steps[start..at], steps.get(at)?.op)
+    origin = take_origin(edit kept, steps[start], is_last, targets)
     is_break = origin.step.position?.width() == "break".size
-    for op in exit.ops(code, origin.is_written, is_break) { kept.push(Step { ..origin.step, op }) }
-    at += count
+    for op in found.ops(code, origin.is_written, is_break) { kept.push(Step { ..origin.step, op }) }
   }
 
   kept
+}
+
+// A block that runs to its end leaves just before its handler. The compiler may copy the end of an
+// `except` to there, but no other block's.
+fn may_end_block(way_out: [Step], next: Op?) -> Bool {
+  not way_out[1..].any(step => step.op is :unwind(:with_body | :finally(_)))
+    and (way_out[0].op, next) is (:unwind(:with_body), some(:end_with))
+      | (:unwind(:finally(_)), some(:handle(true)))
 }
 
 // The step that an exit takes the place of, and whether that's a statement or just a block's end.
 data Origin { step: Step, is_written: Bool }
 
 // A handler's clean-up has the line of the statement that leaves it. Any other has a line of its
-// own, so that statement leaves a NOP before it, unless it has another instruction. This takes that
-// away.
-fn take_origin(edit kept: List<Step>, first: Step, exit: Exit, is_last: Bool) -> Origin {
+// own, so that statement leaves a NOP before it, or else a pop. This takes that away.
+fn take_origin(edit kept: List<Step>, first: Step, is_last: Bool, targets: Set<Size>) -> Origin {
   if first.op is :unwind(:handler(is_written)) { return Origin { step: first, is_written } }
 
-  continued = Step { ..first, position: kept.last()?.position }
-  if exit is :return_value { return Origin { step: continued, is_written: true } }
+  block_end = Origin { step: Step { ..first, position: kept.last()?.position }, is_written: false }
+  if targets.has(first.offset) { return block_end }
 
-  match copy kept.last_items(2) {
-    // At the end of the block, a NOP that nothing guards is a `pass` or the compiler's own.
-    [.., last]
-      if last.op is :nop(true)
-        and is_last
-        and last.handler is none
-        and first.op is :unwind(:with_body) => Origin { step: continued, is_written: false }
-    [.., last] if last.op is :nop(false) and is_last and last.handler is none => {
-      _ = kept.pop()
-      Origin { step: last, is_written: false }
-    }
-    [before, last] if last.op is :nop(_) or (last.op is :pop and last.line() != before.line()) => {
-      _ = kept.pop()
-      Origin { step: last, is_written: true }
-    }
-    else => Origin { step: Step { ..continued, shares_line: true }, is_written: not is_last }
+  last = copy kept.last() else return block_end
+  is_own_pop = last.op is :pop and last.line() != kept.get(kept.size - 2)?.line()
+  if last.op is not :nop(_) and not is_own_pop {
+    return Origin { step: Step { ..block_end.step, shares_line: true }, is_written: not is_last }
   }
+
+  // At the end of a `with`, a `pass` differs from a way out in that nothing guards its NOP.
+  if is_last and last.handler is none {
+    if last.op is :nop(false) {
+      kept[kept.size - 1].op = :end_body
+      return block_end
+    }
+
+    if first.op is :unwind(:with_body) { return block_end }
+  }
+
+  _ = kept.pop()
+  Origin { step: last, is_written: true }
 }
