@@ -134,3 +134,25 @@ fn f_string_parts(piece: Expr) -> List<Expr> {
     else => fail Misfit {}
   }
 }
+
+// The compiler turns `'a%-5s' % (b,)` into `f'a{b!s:5}'`. This turns a lone one back, if it can.
+fn Stack.use_percent(edit self) {
+  [:value(:f_string(parts))] = copy @items else return
+  var template = List<u8>(), values = List<Expr>()
+  for part in parts {
+    match part {
+      :constant(:string(text)) => template.extend(text.replace("%", "%%"))
+      :formatted(value, some(letter), none) => {
+        template.extend(['%', letter])
+        values.push(value)
+      }
+      :formatted(value, some(letter), some(:f_string([:constant(:string(width))]))) => {
+        template.extend(concat(["%-", width, [letter]]).replace("->", ""))
+        values.push(value)
+      }
+      else => return
+    }
+  }
+
+  @items = [:value(:binary(:constant(:string(template)), :remainder, :display(:tuple, values)))]
+}

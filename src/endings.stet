@@ -3,7 +3,7 @@
 // The reader flattens an `else` after a `return`, and reads a final `pass` as a `return`. But in a
 // function with a docstring, that changes when None is added to the constants, and so their order.
 // And at the end of a `try` or a `with`, an `else` leaves a NOP.
-import ./syntax { Statement }
+import ./syntax { Handler, Statement }
 
 // Returns a body whose None comes from running off its end.
 pub fn run_off(statements: [Statement]) -> List<Statement> {
@@ -25,6 +25,11 @@ fn with_passes(block: [Statement]) -> List<Statement> {
         passing = with_passes(then)
         if not is_last and passing == then { continue }
         return block[..at] + [:branch(test, passing, with_passes(otherwise + block[at + 1..]))]
+      }
+      :try_block(body, handlers, otherwise, []) if is_last => {
+        guarded = if otherwise.is_empty() { with_passes(body) } else { body }
+        passing = handlers.map(each => Handler { ..each, body: with_passes(each.body) })
+        return block[..at] + [:try_block(guarded, passing, with_passes(otherwise), [])]
       }
       else => {}
     }

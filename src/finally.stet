@@ -40,13 +40,14 @@ fn Remover.remaining(self, start: Size, end: Size) -> List<Step> {
 
 // Every copy begins on the same line, which can't be that of any other step before the handlers.
 fn Remover.remove_copies(edit self, handlers: Handlers) {
-  line = @steps[handlers.start + 1].line() else return
+  (line, skipped) = handlers.first_line(@steps) else return
   own_exits = @exits(handlers.start + 1, handlers.last)
-  for start in copy @by_line[line] {
-    if start >= handlers.start { break }
-    if @dropped.has(start) { continue }
+  for on_line in copy @by_line[line] {
+    if on_line >= handlers.start { break }
+    if @dropped.has(on_line) { continue }
 
-    var end = start + 1
+    start = Size.of(on_line - skipped) else continue
+    var end = on_line + 1
     while end < handlers.start and not @is_back_in_try(end, start, handlers) { end += 1 }
     @steps[start].op = :unwind(:finally(extra_exit(@exits(start, end), own_exits)))
     for at in start + 1..end { @dropped.add(at) }

@@ -96,8 +96,15 @@ fn Reader.try_except(
 }
 
 fn Reader.try_body(edit self, begin: Size, parts: Try, region: Region) -> List<Statement> {
+  // The text of a `%` format has no line of its own, so it takes the keyword's, which leaves no
+  // NOP.
+  is_format = not parts.has_own_line
+    and @op(begin + 1) is some(:compute(:load(:constant(:string(_)))))
+    and @steps[begin + 1].line() != @steps[begin + 2].line()
+  if is_format { @percent_start = begin + 1 }
+
   body = @clause_body(begin + 1, parts, region)
-  if parts.has_own_line { body } else { on_one_line(body) }
+  if parts.has_own_line or is_format { body } else { on_one_line(body) }
 }
 
 fn on_one_line(statements: [Statement]) -> List<Statement> {
@@ -131,21 +138,26 @@ fn Reader.handler(edit self, start: Size, parts: Try, all: Region) -> (Handler, 
   (Handler { caught, name, body: @clause_body(at + 1, parts, Region { ..all, end }) }, end)
 }
 
-// At the end of a function, `pass` compiles as `return None` does, and is as wide as the `None`.
+// At the end of a function, `pass` has the same instructions as `return None`.
 fn Reader.clause_body(edit self, start: Size, parts: Try, region: Region) -> List<Statement> {
   body = @block(start, region)
-  is_pass = body is [:return_value(none)]
+  is_pass = body is [:return_value(none | some(:constant(:nothing)))]
     and region.follow == @steps.size
     and @steps[parts.last].handler is none
-    and @steps[start].position?.width() == "pass".size
-    and not @adds_none(start)
+    and @is_likely_pass(start)
   if is_pass { [:bare(:pass)] } else { body }
 }
 
-// Says whether None has to be written by this step, to come before the constant that follows it.
-fn Reader.adds_none(self, at: Size) -> Bool {
-  nth = @code().constants.find(:nothing) else return false
-  next = @code().constants.get(nth + 1) else return false
-  earlier = loaded_constants(@steps[..at])
-  nth > 0 and not earlier.has(next)
+// Only the `return` adds None to the constants, so their order may tell which it was.
+fn Reader.is_likely_pass(self, at: Size) -> Bool {
+  constants = @code().constants
+  if constants.find(:nothing) is some(nth) and nth > 0 {
+    earlier = loaded_constants(@steps[..at])
+    before = constants[nth - 1]
+    if not earlier.has(before) and loaded_constants(@steps[at..]).has(before) { return true }
+    if constants.get(nth + 1) is some(next) and not earlier.has(next) { return false }
+  }
+
+  // The position of a `return None` is that of its None, which is just as wide.
+  @steps[at].position?.width() == "pass".size and not @returns_values
 }

@@ -121,3 +121,35 @@ test "a pass and a return None are told apart inside a with" {
   expect_block("with a:\n    try:\n        return g()\n    except E:\n        return None")
   expect_block("try:\n    g()\nexcept E:\n    with a, b:\n        pass")
 }
+
+test "a clause can begin with text that the compiler gave no line" {
+  (written, printed) = ("x = 'a%s' % (b,)", `x = f'a{b!s}'`)
+  source = "try:\n    x = '1%% %s %5r %-6.2a' % (a, b, c)\n    if x:\n        X\nexcept E:\n    X\nelse:\n    X\nfinally:\n    X"
+  helpers.expect_rebuilt_as(source.replace("X", written), source.replace("X", printed))
+}
+
+test "a loop that only goes round again from a handler" {
+  retry = "while True:\n    try:\n        g()\n    except E:\n        continue\n"
+    + each("    break", "    h()\n    break", "    except F:\n        break\n    raise G")
+  expect_round_trip("{retry}\ndone()")
+  expect_round_trip("for x in a:\n{retry}".replace("\n", "\n    "))
+}
+
+test "a break that goes through a finally to the head of an outer loop" {
+  inner = "for y in x:\n    try:\n        if y:\n            break\n    finally:\n        g()"
+  expect_round_trip("for x in a:\n{inner}{each("", "\nelse:\n    h()")}".replace("\n", "\n    "))
+}
+
+test "the order of the constants tells a final pass from a return" {
+  handler = each("pass", "return None", "if a:\n            pass\n        else:\n            g(1)")
+  expect_round_trip("""
+    def f():
+        \"\"\"About.\"\"\"
+        try:
+            return g()
+        except E:
+            {handler}
+        except F:
+            g(2)
+    """)
+}

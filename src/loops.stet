@@ -2,11 +2,11 @@
 part of reader
 
 // `continue` jumps to `head`. `exit` is the step after the loop's last, so only a `break` jumps to
-// it or past it.
+// it or past it, or straight on to the head of a loop around it.
 data Loop { head: Size, exit: Size }
 
 fn Region.is_break(self, target: Size) -> Bool {
-  @inside is some(current) and target >= current.exit
+  @inside is some(current) and (target >= current.exit or target < current.head)
 }
 
 // The last step in the region that jumps back to `head`.
@@ -85,7 +85,21 @@ fn Reader.exit_of_unclosed_loop(self, head: Size, region: Region) -> Size? {
     if step.op is :jump(target, true) and last < target <= region.end { return target }
   }
 
-  if last + 1 < region.end and @op(last + 1) is some(:nop(_)) { last + 2 } else { region.end }
+  if last + 1 < region.end and @op(last + 1) is some(:nop(_)) { return last + 2 }
+
+  for at in last + 1..region.end {
+    if @steps[at].position?.width() != "break".size { continue }
+    exit = match @steps[at].op {
+      :nop(true) => at + 1
+      :jump(target, true) if at < target <= region.end => target
+      else => continue
+    }
+
+    is_nested = @steps[at..exit].any(step => step.op.target() is some(back) and last < back <= at)
+    if not is_nested { return exit }
+  }
+
+  region.end
 }
 
 fn Reader.while_body(edit self, start: Size, end: Size, current: Loop) -> List<Statement> {
@@ -114,7 +128,11 @@ fn Reader.endless_test(self, head: Size) -> Constant {
   turn = 1
     + (@code().constants[1..].find_where(constant => added.has(constant))
       else @code().constants.size)
-  is_one_due = one_at <= turn and not earlier.has(one) and added.keys().first() != one
+  is_passed = @code().constants[one_at..]
+    .first_items(max(turn - one_at, 0))
+    .any(each => each != :nothing and earlier.has(each))
+  is_one_due =
+    one_at <= turn and not is_passed and not earlier.has(one) and added.keys().first() != one
   if is_one_due or yes_at > turn { one } else { yes }
 }
 

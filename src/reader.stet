@@ -48,6 +48,7 @@ type Reader {
   inline_bodies: Map<Size, Expr> = Map(),
   sources: Map<Size, List<Size>> = Map(),  // The steps that jump to each step, in order.
   line_break: Size? = none,                // The branch whose operand has to start a line.
+  percent_start: Size? = none,             // The statement that has to begin with a `%` format.
   branching_values: Map<Size, Value?> = Map(),
 }
 
@@ -105,6 +106,7 @@ fn Reader.run(edit self, start: Size) -> Run {
     match copy @op(at) {
       some(:compute(computation)) if operand_count(computation) <= stack.items.size => {
         @compute(edit stack, computation) catch Misfit(_) { fail @stuck(at) }
+        if @percent_start == start and computation is :join(_) { stack.use_percent() }
         at += 1
       }
       some(:branch(_, _, _)) => {

@@ -6,6 +6,13 @@ import ./steps { Op, Step, Try, index_of }
 // `finally`. One that has both is compiled as one inside another.
 pub data Handlers { start: Size, last: Size }
 
+// Also returns how many steps come before that line. The text in `'a%s' % (b,)` has no line of its
+// own.
+pub fn Handlers.first_line(self, steps: [Step]) -> (Int, Size)? {
+  skipped = try steps[@start + 1..@last].find_where(step => step.position is not none)
+  (try steps[@start + 1 + skipped].line(), skipped)
+}
+
 // Returns each one after all that are inside its statement.
 pub fn find_handlers(steps: [Step]) -> List<Handlers> {
   var open = List<Size>(), found = List<Handlers>()
@@ -111,13 +118,18 @@ fn by_first_step(steps: [Step]) -> Map<Size, List<Handlers>> {
 
 // An `else` is compiled before the handlers, but it's written after them.
 fn last_of_body(steps: [Step], handlers: Handlers) -> Size? {
-  clause = try steps[handlers.start + 1].line()
-  steps[..handlers.start].find_last_where(step => step.line() is some(line) and line < clause)
+  (clause, _) = try handlers.first_line(steps)
+  steps[..handlers.start].find_last_where(step => {
+    step.op is not :compute(_) and step.line() is some(line) and line < clause
+  })
 }
 
 fn end_of_body(steps: [Step], handlers: Handlers) -> Size {
   var end = 1 + (last_of_body(steps, handlers) else panic("only a try with a body is grouped"))
-  while end < handlers.start and steps[end].position is none { end += 1 }
+  while end < handlers.start and steps[end].position is none and steps[end].op is not :compute(_) {
+    end += 1
+  }
+
   end
 }
 

@@ -63,7 +63,11 @@ pub fn without_unwinding(code: Code, steps: [Step]) -> List<Step> {
     is_last = may_end_block(steps[start..at], steps.get(at)?.op)
     origin = take_origin(edit kept, steps[start], is_last, targets)
     is_break = origin.step.position?.width() == "break".size
-    for op in found.ops(code, origin.is_written, is_break) { kept.push(Step { ..origin.step, op }) }
+
+    // After a `finally`, a `break` may go straight to an outer loop's head, and it's no `continue`.
+    is_threaded = is_break and found is :jump(target) and target < origin.step.offset
+    is_written = origin.is_written and not is_threaded
+    for op in found.ops(code, is_written, is_break) { kept.push(Step { ..origin.step, op }) }
   }
 
   kept
@@ -71,7 +75,7 @@ pub fn without_unwinding(code: Code, steps: [Step]) -> List<Step> {
 
 // A block that runs to its end leaves just before its handler. The compiler may copy the end of an
 // `except` to there, but no other block's.
-fn may_end_block(way_out: [Step], next: Op?) -> Bool {
+fn may_end_block(way_out: [Step], next: read Op?) -> Bool {
   not way_out[1..].any(step => step.op is :unwind(:with_body | :finally(_)))
     and (way_out[0].op, next) is (:unwind(:with_body), some(:end_with))
       | (:unwind(:finally(_)), some(:handle(true)))
