@@ -1,6 +1,6 @@
 // The compiler copies a `finally` body to each way out of its `try`. This keeps only the last copy,
 // which runs after an exception, and makes each of the others one step. Targets are still offsets.
-import ./code { Code }
+import ./code { Code, Constant }
 import ./steps { Step, index_of }
 import ./tries { Handlers }
 import ./unwinding { Exit }
@@ -27,6 +27,7 @@ type Remover {
   steps: List<Step>,
   by_line: Map<Int, List<Size>> = Map(),
   dropped: Set<Size> = Set(),
+  last_dead: Int = 0,  // The index of the latest constant that `dead_constant` gave.
 }
 
 fn Remover.remaining(self, start: Size, end: Size) -> List<Step> {
@@ -49,7 +50,9 @@ fn Remover.remove_copies(edit self, handlers: Handlers) {
     start = Size.of(on_line - skipped) else continue
     var end = on_line + 1
     while end < handlers.start and not @is_back_in_try(end, start, handlers) { end += 1 }
-    @steps[start].op = :unwind(:finally(extra_exit(@exits(start, end), own_exits)))
+    exit = extra_exit(@exits(start, end), own_exits)
+      else :overridden(@steps[handlers.last].offset + 1, @dead_constant(start, end) else :nothing)
+    @steps[start].op = :unwind(:finally(exit))
     for at in start + 1..end { @dropped.add(at) }
     @steps[handlers.start].op = :handle(true)
   }
@@ -104,10 +107,24 @@ fn Remover.exits(self, start: Size, end: Size) -> List<Exit> {
 }
 
 // Of a copy's exits, the one that isn't the body's own is the one that it was copied for.
-fn extra_exit(take exits: List<Exit>, own: [Exit]) -> Exit {
+fn extra_exit(take exits: List<Exit>, own: [Exit]) -> Exit? {
   for exit in own {
     if exits.find(exit) is some(nth) { _ = exits.remove(nth) }
   }
 
-  exits.pop() else :overridden
+  exits.pop()
+}
+
+// Nothing loads the constant of a `return` that's overridden, but it takes its turn after the
+// copy's.
+fn Remover.dead_constant(edit self, start: Size, end: Size) -> Constant? {
+  is_statement = @steps.get(start - 1)?.op is some(:nop(true) | :unwind(_))
+  if not is_statement or @code.kind() is not :function { return none }
+
+  loads = @code.instructions.filter(each => each.name is "LOAD_CONST" | "KW_NAMES")
+  earlier = loads.filter(load => load.offset < @steps[end].offset).filter_map(load => load.argument)
+  turn = 1 + max(@last_dead, earlier.max() else 0)
+  if loads.any(load => load.argument == turn) { return none }
+  @last_dead = turn
+  @code.constants.get(turn)
 }

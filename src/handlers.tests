@@ -153,3 +153,17 @@ test "the order of the constants tells a final pass from a return" {
             g(2)
     """)
 }
+
+test "a finally that never ends can follow handlers, and override a constant" {
+  expect_round_trip("""
+    def f(a):
+        try:
+            if a:
+                return 1
+            g(2)
+        except E:
+            h(4)
+        finally:
+            {each("return 3", "return a", "raise F")}
+    """)
+}

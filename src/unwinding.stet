@@ -8,7 +8,8 @@ pub type Exit =
   | jump(target: Size)
   | return_constant(Constant)  // A constant is loaded after the clean-up,
   | return_value               // and any other value before it.
-  | overridden                 // A `finally` never ends, so the compiler left out the rest.
+  // A `finally` never ends, so the compiler left out the rest.
+  | overridden(after_try: Size, dead: Constant)
 
 // Returns the exit that these steps begin with, and its number of steps.
 pub fn first_exit(code: Code, steps: [Step]) -> (Exit, Size)? {
@@ -30,8 +31,8 @@ pub fn Exit.ops(self, code: Code, is_written: Bool, is_break: Bool) -> List<Op> 
     :return_constant(:nothing) if not is_return => [:jump(code.bytecode.size, is_written)]
     :return_constant(constant) => [:compute(:load(:constant(constant))), :return_value]
     :return_value => [:return_value]
-    :overridden if is_written => Exit.return_constant(:nothing).ops(code, true, is_break)
-    :overridden => []
+    :overridden(_, dead) if is_written => Exit.return_constant(dead).ops(code, true, is_break)
+    :overridden(after_try, _) => [:jump(after_try, false)]
   }
 }
 
