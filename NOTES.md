@@ -38,7 +38,7 @@
   `else` after a `return` is usually flattened, and `self.__x` stays mangled as `self._A__x`.
 - A listing gives a function's docstring on one line, with single spaces between its words.
 - A line is broken inside an expression or a parameter list only where the bytecode depends on it.
-  The same goes for putting a statement on its keyword's line, or after a semicolon.
+  A statement is put on its keyword's line, or after a semicolon, only where it was in the lost source.
 - A file that no compiler could have written may be refused whole: one with an index out of range,
   bytes hidden in an instruction's cache, a variable that's both local and free, or a constant such
   as a list. So is one with a constant that nests more than 100 deep, which can't be passed from

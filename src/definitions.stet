@@ -148,6 +148,9 @@ fn Reader.add_statement(self, edit statements: List<Statement>, take statement: 
     return statements.push(:annotate(name, @annotation(written), value))
   }
 
+  // The `pass` of an `if` gives its line to the end of the block around it, and leaves no NOP.
+  if statement is :bare(:pass) and statements.last() is some(:branch(_, [], [])) { return }
+
   statements.push(statement)
 }
 

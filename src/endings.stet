@@ -46,19 +46,28 @@ fn is_flattened(statement: Statement) -> Bool {
 // Makes the last statements the `else` of the nearest one that can only go on to them in that way.
 pub fn with_last_else(block: [Statement]) -> List<Statement> {
   for at, statement in reverse block {
-    rest = block[at + 1..]
-    joined: Statement = match statement {
-      :branch(test, then, []) if not can_finish(then) => :branch(test, then, rest)
-      :while_loop(test, body, []) if not can_break(body) => :while_loop(test, body, rest)
-      :for_loop(target, source, body, [], is_async) if not can_break(body) =>
-        :for_loop(target, source, body, rest, is_async)
-      else => continue
+    is_only_way = match statement {
+      :branch(_, then, _) => not can_finish(then)
+      :while_loop(_, body, _) | :for_loop(_, _, body, _, _) => not can_break(body)
+      else => false
     }
 
-    return block[..at] + [joined]
+    if is_only_way and with_else(statement, block[at + 1..]) is some(joined) {
+      return block[..at] + [joined]
+    }
   }
 
   block
+}
+
+pub fn with_else(statement: Statement, otherwise: [Statement]) -> Statement? {
+  match statement {
+    :branch(test, then, []) => :branch(test, then, otherwise)
+    :while_loop(test, body, []) => :while_loop(test, body, otherwise)
+    :for_loop(target, source, body, [], is_async) =>
+      :for_loop(target, source, body, otherwise, is_async)
+    else => none
+  }
 }
 
 fn can_finish(block: [Statement]) -> Bool {

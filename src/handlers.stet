@@ -24,8 +24,13 @@ fn Reader.with_statement(
 
   var items: List<WithItem> = [item], body = @block(start, @clause(end, end + 1, region))
 
-  // On a line of its own, a `pass` would have left a NOP.
-  if body.is_empty() { body = on_one_line(body) }
+  // On a line of its own, a body may leave a NOP.
+  line = @steps[enter].line()
+  if body.is_empty()
+      or (line is not none
+        and @steps[start..end].all(step => step.position is none or step.line() == line)) {
+    body = on_one_line(body)
+  }
 
   // `with a, b:` is a `with` inside another, on the same line.
   if copy body is [:with_block(others, inner, inner_is_async)]
@@ -57,20 +62,29 @@ fn Reader.try_statement(edit self, begin: Size, parts: Try, region: Region) -> (
     return (@try_except(begin, parts, region, []), after)
   }
 
-  final = @block(parts.handlers + 1, @up_to(parts.last, region))
+  final = @final_body(parts, region)
 
   // With `except` clauses too, it's one `try` around another that has no line of its own.
   guarded = @clause(parts.handlers, after, region)
   if copy @op(begin + 1) is some(:begin_try(inner))
       and not inner.has_own_line
       and @op(inner.handlers) is some(:handle(false))
-      and inner.last + 2 >= guarded.end
+      and inner.last + 3 >= guarded.end
       and @block(inner.last + 1, guarded).is_empty() {
     whole = Try { ..inner, has_own_line: parts.has_own_line }
     return (@try_except(begin + 1, whole, guarded, final), after)
   }
 
   (:try_block(@try_body(begin, parts, guarded), [], [], final), after)
+}
+
+// In the copy that's read, only its column shows whether a last `pass` is in an `else`.
+fn Reader.final_body(edit self, parts: Try, region: Region) -> List<Statement> {
+  body = @block(parts.handlers + 1, @up_to(parts.last, region))
+  [.., before, :bare(:pass)] = body else return body
+  columns = @steps[parts.handlers..parts.last].filter_map(step => try step.position?.column)
+  if columns.last() == columns.min() { return body }
+  body[..body.size - 2] + [endings.with_else(before, [:bare(:pass)]) else return body]
 }
 
 fn Reader.try_except(
@@ -109,6 +123,8 @@ fn Reader.try_body(edit self, begin: Size, parts: Try, region: Region) -> List<S
 
 fn on_one_line(statements: [Statement]) -> List<Statement> {
   if statements.is_empty() { return [:same_line, :bare(:pass)] }
+  if statements.any(each => not each.blocks().is_empty()) { return statements }
+
   var joined = List<Statement>()
   for statement in statements {
     if statement is not :same_line { joined.append([:same_line, statement]) }

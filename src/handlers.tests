@@ -18,7 +18,14 @@ test "each way out of a with" {
 }
 
 test "a body stays on the line of its with" {
-  expect_block(each("with a: pass", "with a, b: return 1", "with a:\n    g(); return 1"))
+  expect_block(
+    each(
+      "with a: pass",
+      "with a: g(); assert b",
+      "with a, b: return 1",
+      "with a:\n    g(); return 1",
+    )
+  )
   expect_round_trip("for x in a:\n    with x: {each("break", "continue")}\n    h()")
 }
 
@@ -166,4 +173,22 @@ test "a finally that never ends can follow handlers, and override a constant" {
         finally:
             {each("return 3", "return a", "raise F")}
     """)
+}
+
+test "a guarded body and a finally can end with a pass, or with an and" {
+  last = each("if b:\n        pass", "b and g()")
+  expect_block("{each("with a", "async with a", "try:\n    g()\nfinally")}:\n    {last}")
+}
+
+test "a with and a finally can end with an else that only passes" {
+  head = each("with a", "try:\n    g()\nfinally")
+  expect_block("{head}:\n    if b:\n        g()\n    else:\n        pass")
+}
+
+test "a try's body can end with an and" {
+  expect_block("try:\n    b and g()\nexcept E:\n    h(){each("", "\nelse:\n    i()")}")
+}
+
+test "a with's one line can return from inside an if" {
+  expect_block("if a:\n    with b: return\ng()")
 }

@@ -50,7 +50,12 @@ fn Reader.while_loop(edit self, test: Test, head: Size, region: Region) -> (Stat
     return none
   }
 
-  body = @while_body(test.end, body_end, Loop { head, exit })
+  body = if body_end == test.end {
+    on_one_line([])
+  } else {
+    @while_body(test.end, body_end, Loop { head, exit })
+  }
+
   (otherwise, end) = @loop_else(test.end, exit, region)
   (:while_loop(test.jumps_if.written(false), body, otherwise), end)
 }

@@ -375,3 +375,5 @@ test "async for in a comprehension" {
 test "while True is told from an earlier while 1" {
   expect_round_trip("while 1:\n    if g(2):\n        break\nwhile True:\n    g(3)")
 }
+
+test "a pass stays on the line of its while" { expect_block("while a: pass\ng()") }

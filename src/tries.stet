@@ -91,7 +91,8 @@ fn own_lines(steps: [Step], nest: [Handlers], nop_count: Int) -> List<Bool> {
 fn is_all_of_body(steps: [Step], inner: Handlers, outer: Handlers) -> Bool {
   steps[inner.start].op is :handle(false)
     and steps[outer.start].op is :handle(true)
-    and steps.slice(inner.last + 1, outer.start) is some([] | [Step { op: :jump(_, false), .. }])
+    and steps.slice(inner.last + 1, outer.start) is some(between)
+    and between.all(step => step.op is :end_body | :jump(_, false))
 }
 
 // Groups the statements by the first step of their bodies, with the outermost first.
@@ -126,10 +127,12 @@ fn last_of_body(steps: [Step], handlers: Handlers) -> Size? {
 
 fn end_of_body(steps: [Step], handlers: Handlers) -> Size {
   var end = 1 + (last_of_body(steps, handlers) else panic("only a try with a body is grouped"))
-  while end < handlers.start and steps[end].position is none and steps[end].op is not :compute(_) {
+  (clause, _) = handlers.first_line(steps) else panic("that's how the body was found")
+  while end < handlers.start and not (steps[end].line() is some(line) and line > clause) {
     end += 1
   }
 
+  while steps[end - 1].op is :compute(_) { end -= 1 }
   end
 }
 

@@ -28,11 +28,15 @@ pub fn Exit.ops(self, code: Code, is_written: Bool, is_break: Bool) -> List<Op> 
   is_return = is_written and not is_break and code.kind() is :function
   match self {
     :jump(target) => [:jump(target, is_written)]
-    :return_constant(:nothing) if not is_return => [:jump(code.bytecode.size, is_written)]
-    :return_constant(constant) => [:compute(:load(:constant(constant))), :return_value]
+    :overridden(after_try, _) if not is_written => [:jump(after_try, false)]
+    :return_constant(:nothing) | :overridden(_, :nothing) if not is_return => [
+      :jump(code.bytecode.size, is_written),
+    ]
+    :return_constant(constant) | :overridden(_, constant) => [
+      :compute(:load(:constant(constant))),
+      :return_value,
+    ]
     :return_value => [:return_value]
-    :overridden(_, dead) if is_written => Exit.return_constant(dead).ops(code, true, is_break)
-    :overridden(after_try, _) => [:jump(after_try, false)]
   }
 }
 
@@ -61,7 +65,7 @@ pub fn without_unwinding(code: Code, steps: [Step]) -> List<Step> {
       continue
     }
 
-    is_last = may_end_block(steps[start..at], steps.get(at)?.op)
+    is_last = may_end_block(code, steps[start..at], found, steps[at..])
     origin = take_origin(edit kept, steps[start], is_last, targets)
     is_break = origin.step.position?.width() == "break".size
 
@@ -76,10 +80,15 @@ pub fn without_unwinding(code: Code, steps: [Step]) -> List<Step> {
 
 // A block that runs to its end leaves just before its handler. The compiler may copy the end of an
 // `except` to there, but no other block's.
-fn may_end_block(way_out: [Step], next: read Op?) -> Bool {
-  not way_out[1..].any(step => step.op is :unwind(:with_body | :finally(_)))
-    and (way_out[0].op, next) is (:unwind(:with_body), some(:end_with))
-      | (:unwind(:finally(_)), some(:handle(true)))
+fn may_end_block(code: Code, way_out: [Step], exit: Exit, rest: [Step]) -> Bool {
+  if way_out[1..].any(step => step.op is :unwind(:with_body | :finally(_))) { return false }
+  if way_out[0].op is :unwind(:finally(_)) { return rest.first()?.op is some(:handle(true)) }
+
+  // The end of a `with` leads to the same place as an exception that it swallows.
+  [Step { op: :end_with, offset, .. }, ..] = rest else return false
+  if exit is :jump(target) and target > offset { return true }
+  next = rest[1..].find_where(step => step.op is not :unwind(:handler(_))) else return false
+  first_exit(code, rest[1 + next..])?.0 == exit
 }
 
 // The step that an exit takes the place of, and whether that's a statement or just a block's end.
@@ -94,7 +103,8 @@ fn take_origin(edit kept: List<Step>, first: Step, is_last: Bool, targets: Set<S
   if targets.has(first.offset) { return block_end }
 
   last = copy kept.last() else return block_end
-  is_own_pop = last.op is :pop and last.line() != kept.get(kept.size - 2)?.line()
+  is_own_pop =
+    last.op is :pop and last.line() is some(line) and line != kept.get(kept.size - 2)?.line()
   if last.op is not :nop(_) and not is_own_pop {
     return Origin { step: Step { ..block_end.step, shares_line: true }, is_written: not is_last }
   }
