@@ -70,7 +70,7 @@ pub fn with_else(statement: Statement, otherwise: [Statement]) -> Statement? {
   }
 }
 
-fn can_finish(block: [Statement]) -> Bool {
+pub fn can_finish(block: [Statement]) -> Bool {
   last = block.last() else return true
   match last {
     :return_value(_) | :raise(_, _) | :bare(:break_loop | :continue_loop) => false

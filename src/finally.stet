@@ -51,7 +51,7 @@ fn Remover.remove_copies(edit self, handlers: Handlers) {
     var end = on_line + 1
     while end < handlers.start and not @is_back_in_try(end, start, handlers) { end += 1 }
     exit = extra_exit(@exits(start, end), own_exits)
-      else :overridden(@steps[handlers.last].offset + 1, @dead_constant(start, end) else :nothing)
+      else :overridden(@steps[handlers.start].offset, @dead_constant(start, end) else :nothing)
     @steps[start].op = :unwind(:finally(exit))
     for at in start + 1..end { @dropped.add(at) }
     @steps[handlers.start].op = :handle(true)

@@ -63,9 +63,10 @@ fn Reader.try_statement(edit self, begin: Size, parts: Try, region: Region) -> (
   }
 
   final = @final_body(parts, region)
+  guarded =
+    @clause(parts.handlers, if endings.can_finish(final) { after } else { parts.handlers }, region)
 
   // With `except` clauses too, it's one `try` around another that has no line of its own.
-  guarded = @clause(parts.handlers, after, region)
   if copy @op(begin + 1) is some(:begin_try(inner))
       and not inner.has_own_line
       and @op(inner.handlers) is some(:handle(false))
@@ -160,7 +161,12 @@ fn Reader.clause_body(edit self, start: Size, parts: Try, region: Region) -> Lis
   is_pass = body is [:return_value(none | some(:constant(:nothing)))]
     and region.follow == @steps.size
     and @steps[parts.last].handler is none
-    and @is_likely_pass(start)
+    and if @op(parts.handlers) is some(:handle(true)) {
+      @is_as_wide_as_pass(start)
+    } else {
+      @is_likely_pass(start)
+    }
+
   if is_pass { [:bare(:pass)] } else { body }
 }
 
@@ -174,6 +180,8 @@ fn Reader.is_likely_pass(self, at: Size) -> Bool {
     if constants.get(nth + 1) is some(next) and not earlier.has(next) { return false }
   }
 
-  // The position of a `return None` is that of its None, which is just as wide.
-  @steps[at].position?.width() == "pass".size and not @returns_values
+  @is_as_wide_as_pass(at) and not @returns_values
 }
+
+// A `return None` is too, since its position is that of its None.
+fn Reader.is_as_wide_as_pass(self, at: Size) -> Bool { @steps[at].position?.width() == "pass".size }

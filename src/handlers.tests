@@ -192,3 +192,18 @@ test "a try's body can end with an and" {
 test "a with's one line can return from inside an if" {
   expect_block("if a:\n    with b: return\ng()")
 }
+
+test "a finally that never ends can be the last thing in another block" {
+  (head, body, final) = each(
+    ("with a", "g()", "raise E"),
+    ("for x in a", "g()", "continue"),
+    ("for x in a", "break", "break"),
+  )
+  expect_round_trip("{head}:\n    try:\n        {body}\n    finally:\n        {final}\ndone()")
+}
+
+test "a 1 in a finally doesn't turn while True into while 1" {
+  expect_round_trip(
+    "def f():\n    try:\n        if a:\n            return\n        while True:\n            g(3)\n    finally:\n        g(1)"
+  )
+}

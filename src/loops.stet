@@ -125,7 +125,7 @@ fn Reader.endless_test(self, head: Size) -> Constant {
   yes_at = @code().constants.find(yes) else return one
 
   // Several idioms add None with no step that loads it, so its place says nothing.
-  earlier = Set.of(loaded_constants(@steps[..head]) + [:nothing])
+  earlier = Set.of(@constants_before(head) + [:nothing])
   if yes_at < one_at and not earlier.has(yes) { return yes }
 
   // The constants that come before any new one are there already. The first may be a docstring.
@@ -139,6 +139,13 @@ fn Reader.endless_test(self, head: Size) -> Constant {
   is_one_due =
     one_at <= turn and not is_passed and not earlier.has(one) and added.keys().first() != one
   if is_one_due or yes_at > turn { one } else { yes }
+}
+
+// This counts the copies of a `finally` too, which have no steps.
+fn Reader.constants_before(self, at: Size) -> List<Constant> {
+  loads = @code().instructions
+    .filter(each => each.name == "LOAD_CONST" and each.offset < @steps[at].offset)
+  loads.filter_map(load => load.argument).map(nth => copy @code().constants[nth])
 }
 
 fn loaded_constants(steps: [Step]) -> List<Constant> {

@@ -9,7 +9,7 @@ pub type Exit =
   | return_constant(Constant)  // A constant is loaded after the clean-up,
   | return_value               // and any other value before it.
   // A `finally` never ends, so the compiler left out the rest.
-  | overridden(after_try: Size, dead: Constant)
+  | overridden(end_of_try: Size, dead: Constant)
 
 // Returns the exit that these steps begin with, and its number of steps.
 pub fn first_exit(code: Code, steps: [Step]) -> (Exit, Size)? {
@@ -28,10 +28,10 @@ pub fn Exit.ops(self, code: Code, is_written: Bool, is_break: Bool) -> List<Op> 
   is_return = is_written and not is_break and code.kind() is :function
   match self {
     :jump(target) => [:jump(target, is_written)]
-    :overridden(after_try, _) if not is_written => [:jump(after_try, false)]
-    :return_constant(:nothing) | :overridden(_, :nothing) if not is_return => [
-      :jump(code.bytecode.size, is_written),
-    ]
+    :overridden(end_of_try, _) if not is_written => [:jump(end_of_try, false)]
+    // It was a `break` or a `continue`, and either will do. A jump to the top is read as one.
+    :overridden(_, _) if code.kind() is not :function => [:jump(0, true)]
+    :return_constant(:nothing) if not is_return => [:jump(code.bytecode.size, is_written)]
     :return_constant(constant) | :overridden(_, constant) => [
       :compute(:load(:constant(constant))),
       :return_value,
