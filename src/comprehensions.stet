@@ -7,7 +7,7 @@ fn Reader.comprehension_body(edit self) -> Expr {
   var clauses = List<Clause>(), run = @run(0)
   while @op(run.end) is some(:next_item(exit, is_async)) {
     source = run.stack.pop() catch Misfit(_) { fail @stuck(run.end) }
-    (target, start) = @target(run.end + 1)
+    (target, start) = @target_on_any_line(run.end + 1)
     run = @run(start)
 
     var filter: Expr? = none

@@ -17,7 +17,7 @@ fn Reader.with_statement(
   end = @end_of_with(enter, region) else fail @stuck(enter)
   var item = WithItem { manager }, start = enter + 2
   if @op(enter + 1) is not some(:pop) {
-    (target, after) = @target(enter + 1)
+    (target, after) = @target_on_any_line(enter + 1)
     item.target = target
     start = after
   }

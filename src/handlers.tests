@@ -207,3 +207,13 @@ test "a 1 in a finally doesn't turn while True into while 1" {
     "def f():\n    try:\n        if a:\n            return\n        while True:\n            g(3)\n    finally:\n        g(1)"
   )
 }
+
+test "an async target stays below the first line of its statement" {
+  expect_block(
+    each(
+      "async with a as x, b as (\n        y):\n    g()",
+      "async for (\n        x) in a:\n    g()",
+      "x = [i async for (\n        (i, j)) in a if j]",
+    )
+  )
+}

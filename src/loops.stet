@@ -28,7 +28,7 @@ fn Reader.for_loop(
   is_async: Bool,
   region: Region,
 ) -> (Statement, Size) {
-  (target, start) = @target(head + 1)
+  (target, start) = @target_on_any_line(head + 1)
   exit = @landing(after, start, region) else fail @stuck(head)
   body = @block(start, Region { end: exit, follow: head, inside: Loop { head, exit } })
   (otherwise, end) = @loop_else(start, exit, region)

@@ -117,6 +117,15 @@ fn Reader.target(edit self, start: Size) -> (Expr, Size) {
   found
 }
 
+// In an `async for` or an `async with`, a target that's below the statement's first line has a NOP
+// before it.
+fn Reader.target_on_any_line(edit self, start: Size) -> (Expr, Size) {
+  if @op(start) is not some(:nop(_)) { return @target(start) }
+
+  (target, end) = @target(start + 1)
+  (:on_new_line(target), end)
+}
+
 fn Reader.targets(edit self, start: Size, count: Int) -> (List<Expr>, Size) {
   var targets = List<Expr>(), at = start
   for _ in 0..count {
