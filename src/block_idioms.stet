@@ -50,10 +50,10 @@ fn Decoder.past_with_handler(self, at: Size) -> Size? {
   @past(@past(called, async_exit) else called, swallowing)
 }
 
-// An `except` drops the exception or tests it, before any other handler begins. A `finally` that
+// An `except` drops the exception or tests it, before any handler begins or ends. A `finally` that
 // begins by leaving drops it too, and is only known by its copies.
 fn Decoder.begins_finally(self) -> Bool {
   rest = @shapes[@at + 1..]
-  next = rest.first_where(shape => shape is "CHECK_EXC_MATCH" | "PUSH_EXC_INFO")
+  next = rest.first_where(shape => shape is "CHECK_EXC_MATCH" | "PUSH_EXC_INFO" | "POP_EXCEPT")
   rest.first() != "POP_TOP" and next != "CHECK_EXC_MATCH"
 }

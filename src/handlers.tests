@@ -196,6 +196,7 @@ test "a with's one line can return from inside an if" {
 test "a finally that never ends can be the last thing in another block" {
   (head, body, final) = each(
     ("with a", "g()", "raise E"),
+    ("with a", "pass", "raise E"),
     ("for x in a", "g()", "continue"),
     ("for x in a", "break", "break"),
   )
@@ -215,5 +216,11 @@ test "an async target stays below the first line of its statement" {
       "async for (\n        x) in a:\n    g()",
       "x = [i async for (\n        (i, j)) in a if j]",
     )
+  )
+}
+
+test "a finally that has no copies isn't taken for the except after it" {
+  expect_block(
+    "try:\n    g()\nexcept E:\n    try:\n        raise\n    finally:\n        h()\nexcept F:\n    i()"
   )
 }

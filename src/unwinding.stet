@@ -72,7 +72,12 @@ pub fn without_unwinding(code: Code, steps: [Step]) -> List<Step> {
     // After a `finally`, a `break` may go straight to an outer loop's head, and it's no `continue`.
     is_threaded = is_break and found is :jump(target) and target < origin.step.offset
     is_written = origin.is_written and not is_threaded
-    for op in found.ops(code, is_written, is_break) { kept.push(Step { ..origin.step, op }) }
+
+    // Outside a function, a lone NOP before a `finally` that never ends may as well be a `pass`.
+    is_pass =
+      is_last and not is_break and origin.step.op is :nop(_) and code.kind() is not :function
+    exit: Exit = if is_pass and found is :overridden(end, _) { :jump(end) } else { found }
+    for op in exit.ops(code, is_written, is_break) { kept.push(Step { ..origin.step, op }) }
   }
 
   kept
