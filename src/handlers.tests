@@ -224,3 +224,17 @@ test "a finally that has no copies isn't taken for the except after it" {
     "try:\n    g()\nexcept E:\n    try:\n        raise\n    finally:\n        h()\nexcept F:\n    i()"
   )
 }
+
+test "a handler can end in a way that gets its clean-up copied" {
+  last = each(
+    "if 0 < a < 9:\n        h()",
+    "try:\n        h()\n    except F:\n        if a:\n            i()",
+  )
+  expect_block("try:\n    g()\nexcept {each("E", "E as e")}:\n    {last}")
+}
+
+test "the NOP after a body isn't taken for that of a try in the else" {
+  expect_block(
+    "try:\n    if a:\n        raise E\nexcept E:\n    g()\nelse:\n    try: h()\n    except F:\n        i()"
+  )
+}

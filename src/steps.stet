@@ -125,6 +125,7 @@ fn decode_idioms(all: [Code], id: Size) -> (List<Step>, List<Cleanup>) {
     children: codes.children(all, id),
     instructions,
     shapes: instructions.map(shape),
+    has_columns: instructions.any(each => each.position is some(Position { column: some(_), .. })),
   }
 
   for index, instruction in instructions {
@@ -165,6 +166,7 @@ type Decoder {
   children: List<Size>,
   instructions: [Instruction],
   shapes: List<Text>,
+  has_columns: Bool,
   sources: Map<Size, List<Size>> = Map(),  // The jumps to each instruction.
   at: Size = 0,
   steps: List<Step> = [],
@@ -264,7 +266,7 @@ fn Decoder.single_op(self) -> Op? {
     "COPY 1" => :duplicate
     "SWAP 2" | "SWAP 3" => :swap(count)
     "POP_TOP" => :pop
-    "NOP" => :nop(@is_written())
+    "NOP" => :nop(@steps.is_empty() or @is_written())
     "LIST_APPEND" | "SET_ADD" | "MAP_ADD" => :collect
     "RETURN_VALUE" => :return_value
     "RAISE_VARARGS" => :raise(count)
@@ -395,9 +397,10 @@ fn Decoder.is_ending(self) -> Bool {
 }
 
 // Guesses whether the next instruction comes from a statement of its own. One that the compiler
-// added has no position, or that of an instruction which leads to it.
+// added has no position, or only a line, or the position of an instruction which leads to it.
 fn Decoder.is_written(self) -> Bool {
   position = @instructions[@at].position else return false
+  if @has_columns and position.column is none { return false }
 
   // A `break` or a `return` begins by dropping the iterators of the loops that it leaves.
   var start = @at
@@ -417,11 +420,15 @@ fn without_cleanups(steps: [Step], cleanups: [Cleanup]) -> List<Step> {
   var dropped = Set<Int>()
   for cleanup in cleanups {
     at = index_of(steps, cleanup.offset)
-    dropped.add(at - 1)
+    var first = at - 1, last = at - 1
     if cleanup.is_in_test {
-      dropped.add(at)
-      if steps.get(at - 2)?.op is some(:branch(_, false, _)) { dropped.add(at + 1) }
+      // Either jump may have become a copy of a handler's end.
+      while steps.get(first - 1)?.op is some(:unwind(_)) { first -= 1 }
+      last = if steps.get(first - 1)?.op is some(:branch(_, false, _)) { at + 1 } else { at }
+      while steps.get(last)?.op is some(:unwind(_)) { last += 1 }
     }
+
+    for index in first..=last { dropped.add(index) }
   }
 
   var kept = List<Step>()

@@ -143,7 +143,7 @@ fn follows_keyword(
   start: Size,
   outermost: Handlers,
 ) -> Bool {
-  some(Step { op: :nop(_), handler: none, position: some(position), .. }) =
+  some(Step { op: :nop(true), handler: none, position: some(position), .. }) =
     steps.get(start - 1) else return false
   is_skipped = sources.get(start) is some(all) and all.any(at => at < start or at > outermost.last)
   is_continued = sources.get(start - 1) is some(all)
