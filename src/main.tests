@@ -69,3 +69,18 @@ test "the exit code says whether everything was recovered" with scenarios {
     expect listed.exit_code == 1 and listed.stdout.contains("MATCH_SEQUENCE  <-- unsupported")
   })
 }
+
+test "source that has a try is refused, and so are older and empty files" with scenarios {
+  cases: List<(Text, Text)> = [
+    ("try:\n    import json\nexcept ImportError:\n    json = None\n", "refused"),
+    ("o\r\r\n{"\u{0}".repeat(12)}N", "3.10"),
+    ("U\r\r\n{"\u{0}".repeat(12)}N", "3.8"),
+    ("", "refused"),
+  ]
+  (contents, reason) = each(cases)
+  with_tool(() => {
+    write_file("lost.pyc", contents)
+    result = run_command("lost.pyc")
+    expect result.exit_code == 2 and result.stdout == "" and result.stderr.contains(reason)
+  })
+}

@@ -122,6 +122,15 @@ def check_stub(code, body):
         assert re.match(r"@|(import|from|global|nonlocal|def|async def|class) |(\w+ = )+None$", ast.unparse(statement))
 
 
+def check_stubs_escape(node, is_guarded=False):
+    """No stub may run on import inside a `try` or a `with`."""
+    if isinstance(node, ast.Raise):
+        assert not (is_guarded and "wasn't recovered" in ast.unparse(node)), ast.unparse(node)
+    elif not isinstance(node, (ast.FunctionDef, ast.AsyncFunctionDef, ast.expr)):
+        for child in ast.iter_child_nodes(node):
+            check_stubs_escape(child, is_guarded or isinstance(node, (ast.Try, ast.With)))
+
+
 class Output:
     def __init__(self, printed):
         self.verdicts = []  # Each code object, and what's said of it.
@@ -197,6 +206,7 @@ def audit(source, name="lost.py", optimize=0):
         assert run.returncode in (0, 1), run.stderr
         output = Output(run.stdout)
         is_verified = output.check(module, compile(run.stdout, "rebuilt.py", "exec", dont_inherit=True))
+        check_stubs_escape(output.tree)
         assert run.returncode == (0 if is_verified else 1)
 
         functions = [verdict for code, verdict in output.verdicts if kind(code) == "function"]

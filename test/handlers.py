@@ -1,0 +1,143 @@
+#!/usr/bin/env python3
+"""Runs the program on `try`, `with` and `async for`, and imports what it prints."""
+import importlib.util
+import marshal
+import os
+import subprocess
+from pathlib import Path
+
+from audit import audit
+
+
+def run(module, exit_code):
+    Path("lost.pyc").write_bytes(importlib.util.MAGIC_NUMBER + bytes(12) + marshal.dumps(module))
+    result = subprocess.run([os.environ["PROGRAM"], "lost.pyc"], capture_output=True, text=True)
+    assert result.returncode == exit_code, result.stdout + result.stderr
+    return result.stdout
+
+
+def rebuilt(source, exit_code):
+    audit(source)
+    return run(compile(source, "lost.py", "exec"), exit_code)
+
+
+def verified(count, source):
+    output = rebuilt(source, 0)
+    assert f"Functions: {count} verified, 0 not recovered" in output, output
+    return output
+
+
+output = verified(1, """
+try:
+    import no_such_module as json
+except ImportError:
+    import json
+LIMIT = 10
+def load(path, limit=LIMIT):
+    try:
+        with open(path) as f:
+            rows = json.load(f)
+    except (OSError, ValueError) as e:
+        raise LookupError(path) from e
+    else:
+        return rows[:limit]
+    finally:
+        print('done')
+""")
+assert output.count("print('done')") == 1 and "e = None" not in output and "del e" not in output
+names = {}
+exec(output, names)
+assert names["LIMIT"] == 10
+
+output = verified(1, """
+def f(items, lock):
+    for x in items:
+        try:
+            with lock, x.open() as (a, b):
+                if a:
+                    continue
+                if b:
+                    break
+                return x
+        finally:
+            x.close()
+""")
+assert output.count("x.close()") == 1
+
+verified(2, """
+def f():
+    try: g()
+    except: pass
+def h():
+    try:
+        g()
+    except:
+        pass
+""")
+
+output = verified(1, """
+async def f(db):
+    async with db.begin() as t:
+        async for row in t.rows():
+            if row:
+                break
+        else:
+            return [x async for x in t.rest()]
+""")
+assert "listcomp" not in output
+
+output = verified(2, """
+def f(a):
+    try:
+        if a:
+            return 1
+        a()
+    finally:
+        def done():
+            return 2
+        done()
+""")
+assert output.count("def done():") == 1 and output.count("# VERIFIED: function f.<locals>.done") == 1
+
+# The same instructions aren't verified once fewer of them are guarded.
+source = """
+def f(a):
+    try:
+        return int(a)
+    except ValueError as e:
+        return None
+"""
+verified(1, source)
+module = compile(source, "lost.py", "exec")
+function, *others = module.co_consts
+table = bytearray(function.co_exceptiontable)
+table[1] -= 5  # This is the first range's length, in pairs of bytes.
+output = run(module.replace(co_consts=(function.replace(co_exceptiontable=bytes(table)), *others)), 1)
+assert "# NOT RECOVERED: function f," in output and "An exception from offset 4 up to 22 is handled at 34." in output
+
+output = rebuilt("""
+def f(a):
+    with a:
+        match a:
+            case [x]:
+                return x
+""", 1)
+assert "unsupported instructions (MATCH_SEQUENCE, GET_LEN)" in output and "MATCH_SEQUENCE  <-- unsupported" in output
+assert "  BEFORE_WITH\n" in output and "  WITH_EXCEPT_START\n" in output
+
+output = rebuilt("""
+try:
+    class A:
+        match []:
+            case [x]:
+                pass
+except Exception:
+    A = None
+""", 1)
+assert "# NOT RECOVERED: module <module>," in output and "# NOT RECOVERED: class A," in output
+try:
+    exec(output, {})
+except NotImplementedError:
+    pass
+else:
+    raise AssertionError("the stub's error was swallowed")
