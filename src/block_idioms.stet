@@ -17,11 +17,20 @@ fn Decoder.block_idiom(self) -> (Op, Size)? {
   // A value that's being returned is first swapped out of the way.
   start = @past(@at, ["SWAP 2"]) else @at
   if @past_manager_exit(start) is some(end) { return (:unwind(:with_body), end - @at) }
-  if @past_handler_exit(start) is some(end) { return (:unwind(:handler(@is_written())), end - @at) }
+  if @past_handler_exit(start) is some(end) {
+    return (:unwind(:handler(@is_exit_written())), end - @at)
+  }
+
   if @past(@at, restoring) is some(end) { return (:end_try, end - @at) }
   if @past(@at, async_enter) is some(end) { return (:enter(true), end - @at) }
   if @past_with_handler(@at) is some(end) { return (:end_with, end - @at) }
   none
+}
+
+// The compiler may give a copy of a handler's end a line, but no columns.
+fn Decoder.is_exit_written(self) -> Bool {
+  is_only_line = @instructions[@at].position is some(Position { column: none, .. })
+  @is_written() and not (@has_columns and is_only_line)
 }
 
 // Returns the index after these instructions, if they're the ones at `at`.

@@ -92,7 +92,14 @@ fn Reader.exit_of_unclosed_loop(self, head: Size, region: Region) -> Size? {
 
   if last + 1 < region.end and @op(last + 1) is some(:nop(_)) { return last + 2 }
 
-  for at in last + 1..region.end {
+  // Any later `break` can be read as a jump over an `else`, unless it leaves a `try` or a `with`.
+  has_handler = @steps[last..region.end].any(step => step.op is :end_try | :end_with)
+  if has_handler { @first_break(last, region) else region.end } else { region.end }
+}
+
+// Returns where the first `break` after `start` goes, apart from those of loops that begin later.
+fn Reader.first_break(self, start: Size, region: Region) -> Size? {
+  for at in start + 1..region.end {
     if @steps[at].position?.width() != "break".size { continue }
     exit = match @steps[at].op {
       :nop(true) => at + 1
@@ -100,11 +107,12 @@ fn Reader.exit_of_unclosed_loop(self, head: Size, region: Region) -> Size? {
       else => continue
     }
 
-    is_nested = @steps[at..exit].any(step => step.op.target() is some(back) and last < back <= at)
+    is_nested = @steps[start..at].any(step => step.op is :next_item(after, _) and after > at)
+      or @steps[at..exit].any(step => step.op.target() is some(back) and start < back <= at)
     if not is_nested { return exit }
   }
 
-  region.end
+  none
 }
 
 fn Reader.while_body(edit self, start: Size, end: Size, current: Loop) -> List<Statement> {
@@ -128,16 +136,22 @@ fn Reader.endless_test(self, head: Size) -> Constant {
   earlier = Set.of(@constants_before(head) + [:nothing])
   if yes_at < one_at and not earlier.has(yes) { return yes }
 
-  // The constants that come before any new one are there already. The first may be a docstring.
   added = Set.of(loaded_constants(@steps[head..]).filter(constant => not earlier.has(constant)))
+
+  // An earlier `while 1` has had its turn, and a True that nothing loads comes next.
+  if one_at < yes_at
+      and earlier.has(@code().constants[yes_at - 1])
+      and @code().constants[yes_at - 1] != :nothing
+      and not earlier.has(yes)
+      and not added.has(yes) {
+    return yes
+  }
+
+  // The constants that come before any new one are there already. The first may be a docstring.
   turn = 1
     + (@code().constants[1..].find_where(constant => added.has(constant))
       else @code().constants.size)
-  is_passed = @code().constants[one_at..]
-    .first_items(max(turn - one_at, 0))
-    .any(each => each != :nothing and earlier.has(each))
-  is_one_due =
-    one_at <= turn and not is_passed and not earlier.has(one) and added.keys().first() != one
+  is_one_due = one_at <= turn and not earlier.has(one) and added.keys().first() != one
   if is_one_due or yes_at > turn { one } else { yes }
 }
 

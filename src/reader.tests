@@ -377,3 +377,21 @@ test "while True is told from an earlier while 1" {
 }
 
 test "a pass stays on the line of its while" { expect_block("while a: pass\ng()") }
+
+test "while 1 is kept after a True, and after a tuple that the compiler adds last" {
+  expect_round_trip("def f(a):\n    g(**a)\n    g(True)\n    while 1:\n        g()")
+}
+
+test "an inner loop's break doesn't end a loop that never gets to its own end" {
+  expect_round_trip("""
+    def f(a):
+        while True:
+            if a:
+                continue
+            for x in a:
+                break
+            else:
+                g()
+            return a
+    """)
+}

@@ -397,10 +397,9 @@ fn Decoder.is_ending(self) -> Bool {
 }
 
 // Guesses whether the next instruction comes from a statement of its own. One that the compiler
-// added has no position, or only a line, or the position of an instruction which leads to it.
+// added has no position, or that of an instruction which leads to it.
 fn Decoder.is_written(self) -> Bool {
   position = @instructions[@at].position else return false
-  if @has_columns and position.column is none { return false }
 
   // A `break` or a `return` begins by dropping the iterators of the loops that it leaves.
   var start = @at
