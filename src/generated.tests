@@ -55,6 +55,63 @@ test "any mix of expressions, branches and loops is verified" (seed: u32) {
   expect output.contains("# VERIFIED: module")
 }
 
+// The clauses of a statement that has blocks.
+const compound_statements: List<List<Text>> = [
+  ["if a"],
+  ["if a", "else"],
+  ["for x in a"],
+  ["while a"],
+  ["async for x in a", "else"],
+  ["with a"],
+  ["with a as x, b"],
+  ["async with a as (x, y)"],
+  ["try", "except"],
+  ["try", "except E as e", "except (F, G)", "else"],
+  ["try", "finally"],
+  ["try", "except E", "finally"],
+  ["try", "except E as e", "except", "else", "finally"],
+]
+
+// Each call to `mark` has a number of its own. Only an `if` leaves early, so there's no dead code.
+fn guarded_block(
+  edit rng: Rng,
+  depth: Int,
+  indent: Str,
+  is_in_loop: Bool,
+  edit marks: Int,
+) -> Text {
+  var text = ""
+  for _ in 0..=rng.below(2) {
+    match rng.below(if depth == 0 { 2 } else { 5 }) {
+      0 => {
+        text.add("{indent}{["", "await ", "x = "][rng.below(3)]}mark({marks})\n")
+        marks += 1
+      }
+      1 => {
+        exits = ["raise E", "return", "return 's'", "return x", "break", "continue"]
+        text.add("{indent}if b:\n{indent} {exits[rng.below(if is_in_loop { 6 } else { 4 })]}\n")
+      }
+      else => for head in compound_statements[rng.below(compound_statements.size)] {
+        loops = is_in_loop or head.contains("for ") or head.contains("while ")
+        text.add(
+          "{indent}{head}:\n{guarded_block(edit rng, depth - 1, "{indent} ", loops, edit marks)}"
+        )
+      }
+    }
+  }
+
+  text
+}
+
+test "any mix of try, with and loops is verified, with each statement printed once" (seed: u32) {
+  var rng = random.new(seed), marks = 0
+  output =
+    helpers.rebuilt("async def f(a, b):\n{guarded_block(edit rng, 3, " ", false, edit marks)}")
+  expect output.contains("# VERIFIED: module")
+  for mark in 0..marks { expect output.count("mark({mark})") == 1 }
+  expect not output.contains("del e")
+}
+
 // The last loads an empty tuple, which is added after all the others.
 fn constant(edit rng: Rng) -> Str {
   ["1", "2", "True", "'s'", "(1, 's')", "g(**a)"][rng.below(6)]
@@ -164,12 +221,28 @@ const sample = """
       return b
   """
 
+const guarded_sample = """
+  async def f(a):
+      async for x in a:
+          try:
+              with x as y, a:
+                  if y:
+                      return 1
+          except E as e:
+              continue
+          else:
+              break
+          finally:
+              if x:
+                  return [x for x in a]
+  """
+
 type Changes = List<(u16, u8)> where 1 <= it.size <= 3
 
 test "a function whose bytecode was changed is refused, listed in full or rebuilt exactly" (
   changes: Changes,
 ) {
-  var marshaled = Python.compile(sample)
+  var marshaled = Python.compile(each(sample, guarded_sample))
   original = Python.load(marshaled)[1]
   start = marshaled.find_bytes(original.bytecode) else panic("marshal keeps bytecode as it is")
   for (place, byte) in changes {
@@ -184,6 +257,25 @@ test "a function whose bytecode was changed is refused, listed in full or rebuil
   } else {
     expect output.count("# NOT RECOVERED: ") == 2
     expect codes[1].instructions.all(each => output.contains(" {each.offset}  {each.name}"))
+  }
+}
+
+test "a function whose handlers were changed is listed, unless each instruction keeps its own" (
+  changes: Changes,
+) {
+  var marshaled = Python.compile(guarded_sample)
+  rows = Python.load(marshaled)[1].exception_table
+  start = marshaled.find_bytes(rows) else panic("marshal keeps the table as it is")
+  for (place, byte) in changes { marshaled[start + Int(place) % rows.size] = byte }
+
+  codes = python.load_checked(marshaled)
+  output = rebuild.rebuild(codes).source
+  if output.contains("# VERIFIED: function f\n") {
+    expect python.compile_and_load(output)[1].instructions.map(each => each.handler)
+      == codes[1].instructions.map(each => each.handler)
+  } else {
+    expect output.count("An exception from offset") == codes[1].handlers.size
+    expect not output.contains("had to be stopped")
   }
 }
 
