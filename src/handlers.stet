@@ -155,9 +155,12 @@ fn Reader.handler(edit self, start: Size, parts: Try, all: Region) -> (Handler, 
   (Handler { caught, name, body: @clause_body(at + 1, parts, Region { ..all, end }) }, end)
 }
 
-// At the end of a function, `pass` has the same instructions as `return None`.
+// At the end of a function, `pass` has the same instructions as `return None`, and at the end of a
+// `for` loop as `continue`.
 fn Reader.clause_body(edit self, start: Size, parts: Try, region: Region) -> List<Statement> {
   body = @block(start, region)
+  if body is [:bare(:continue_loop)] and @is_as_wide_as_pass(start) { return [:bare(:pass)] }
+
   is_pass = body is [:return_value(none | some(:constant(:nothing)))]
     and region.follow == @steps.size
     and @steps[parts.last].handler is none

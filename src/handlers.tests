@@ -238,3 +238,9 @@ test "the NOP after a body isn't taken for that of a try in the else" {
     "try:\n    if a:\n        raise E\nexcept E:\n    g()\nelse:\n    try: h()\n    except F:\n        i()"
   )
 }
+
+test "a handler that ends a loop keeps its pass or its continue" {
+  expect_block(
+    "for x in a:\n    try:\n        g()\n    except E:\n        {each("pass", "continue")}"
+  )
+}
