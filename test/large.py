@@ -17,11 +17,13 @@ Path("large.py").write_text("\n".join([
     *(f" elif a == {n}: g({n})" for n in range(900)),
     "def guard(a):",
     *(f" if a == {n}: return {n}" for n in range(2000)),
+    "def handle(a):",
+    *(f" try:\n  with a: return {n}\n except E as e: g(e)\n finally: h()" for n in range(300)),
     "total = " + " + ".join(["a"] * 2000),
     "table = {" + ", ".join(f"{n}: g({n})" for n in range(5000)) + "}",
 ]))
 py_compile.compile("large.py", "large.pyc", doraise=True)
 
 run = subprocess.run([os.environ["PROGRAM"], "large.pyc"], capture_output=True, text=True, check=True)
-assert "Functions: 2002 verified, 0 not recovered" in run.stdout, run.stderr
+assert "Functions: 2003 verified, 0 not recovered" in run.stdout, run.stderr
 assert not os.path.exists("ran")
