@@ -3,14 +3,42 @@
 Rebuilds readable source from a `.pyc` file that Python 3.11 wrote, without running it. Each
 function comes out as verified source, or as an annotated listing of what couldn't be recovered.
 Verified means that the printed text was compiled again, and gave the same instructions, names and
-constants.
+constants, with every instruction guarded by the same handler.
 
-It rebuilds expressions, assignments, calls, imports, branches, `for` and `while` loops,
-comprehensions, functions and classes. A function that has `try`, `with`, `match` or `async for` is
-listed. So is the odd one where dead code, a constant test or a line break left a trace, such as
-`if 0:`, `assert 0`, or a `nonlocal` or an `x: int` for a name that's never assigned. A few rare
-shapes are listed too, among them `for x in [y]` inside a comprehension, `*args: *T`, and a `global`
-that only hides an outer function's variable.
+It rebuilds expressions, assignments, calls, imports, branches, `for`, `async for` and `while` loops,
+`try`, `with`, `async with`, comprehensions, functions and classes.
+
+**A handler can catch a stub's error.** Code that only calls a listed function is still verified,
+and an `except` or a `with` in it may swallow the NotImplementedError, so that the call seems to
+have failed in an ordinary way. Rewrite the listed functions before you rely on their callers.
+
+## How much it recovers
+These are Python 3.11.7's own 734 modules, without tests or installed packages, as
+slow/whole_library.py counts them.
+
+| | In all | Listed before `try`, `with` and `async for` were rebuilt | Listed now |
+|-|-:|-:|-:|
+| Functions | 16,539 | 2,441 | 26 |
+| Classes' own statements | 2,700 | 2 | 2 |
+| Modules' own statements | 734 | 107 | 0 |
+
+So 98.9% of those functions and all of those modules came back. 717 files are whole, where 346 were.
+
+These shapes are still listed:
+- `match` and `except*`.
+- Dead code, a constant test or a line break that left a trace, which is most of the 26. Examples
+  are `if 0:`, `if __debug__:`, `assert 0`, the `else` of a `try` whose body always raises, and a
+  `nonlocal` or an `x: int` for a name that's never assigned.
+- A module or class whose own `try` or `with` encloses a listed class, since it could swallow that
+  stub's error on import.
+- Every function in a file where a definition or a parameter has a name that source can't spell, as
+  in an obfuscated or damaged one.
+- A `try` in a file whose line numbers were stripped.
+- A few rare nests, such as a `finally` that ends with an `else` after a `return`, inside another
+  `try`, or `try: g(); return` on one line inside a `with`.
+- A few other rare shapes, among them `while True: g()` on one line, some loops that never get to
+  the end of their body, some `%` formats, `f(k=a, **{'j': b})`, `for x in [y]` inside a
+  comprehension, `*args: *T`, and a `global` that only hides an outer function's variable.
 
 ## Running it
 Build it with `stet release -o out/rebuild`, which needs a C compiler, and Python 3.11 as `python3`.
@@ -45,6 +73,8 @@ written.
 Python loads, prints and compiles, in a sandbox with no access to your files or the network
 (src/python.py). The rest is Stet. `steps` and `reader` propose statements, `rebuild` tries each
 function by itself and falls back on `stubs` and `listing`, and `accept` checks the finished text.
+Before the steps are read, `finally` and `unwinding` take out the compiler's copies and clean-up, and
+`tries` marks where each `try` begins.
 Loading the file and reading each body have limits on time and memory, which NOTES.md gives.
 Code is compared both as the glue describes it and as marshal writes it, so that a slip in one of
 those can't get wrong source verified.
@@ -85,6 +115,8 @@ enforced at run time.
   that the right instructions are marked, and that the summary is right. test/audit.py checks those,
   and recompiles the output, with none of this program's code. It's run on part of Python's own
   library, and on samples of what that lacks.
+- That a `finally` body is printed once, and that no stub runs on import inside a `try` or a `with`
+  that encloses it.
 - That a name in the file can't add code to the output.
 - That a small file can't keep the program busy for good or fill the memory, and that a function
   which is too involved is listed without costing the others (test/costly.py).
