@@ -1,9 +1,9 @@
 # Notes
 
 ## Open questions
-- **Does a `try` enclose a class in its `except`, `else` or `finally`?** We take it that it does, so
-  a listed class in any clause gets the module or class around it listed. From most of those places
-  the stub's error couldn't be swallowed, so that code could be partly recovered instead.
+- **Should `--into` ever replace a file?** We take it that it shouldn't, because of rule 5: the file
+  may be a module that you've since mended by hand, or the compiled file itself. So if `NAME.py` is
+  already there with other contents, it's left alone and the exit code is 3. Remove it to save again.
 
 ## Rules that must always hold
 1. A function is marked verified only if the very text that I'm given compiles to the same
@@ -16,14 +16,16 @@
 7. Verified code catches just what the lost code caught: every instruction is guarded by the same
    handler as in my file.
 8. What an earlier version of this program verified is still verified.
+9. A saved module is exactly the text that was compiled again and compared.
+10. I never get half a module: it's saved whole or not at all.
 
 ## Other rules
 - A NOP is an instruction, so the bytecode has to be the same byte for byte. A function can be
   listed although its rebuilt source would have behaved the same.
 - A listing marks and names only what's unsupported. The instructions of `try`, `with` and
   `async for` aren't, even where `except*` uses them.
-- A module or class is listed if its own `try` or `with` encloses a listed class, directly or through
-  other classes. A listed function there only makes it partly recovered.
+- A module or class is listed if its own `try` or `with` encloses a listed class, in any clause,
+  directly or through other classes. A listed function there only makes it partly recovered.
 - A `finally` body is printed once, so a definition in it has one label and is counted once. The
   compiler's own clean-up, such as clearing an `as` name, isn't printed.
 - A function with a listed function inside it is listed too, since one of its constants differs.
@@ -50,3 +52,6 @@
   When a limit or a crash stops some work, a report of that comes first on standard error.
 - Code with a relative import that goes up more than 255 packages is listed.
 - Control characters in a comment are printed as U+FFFD.
+- With `--into`, a name that begins with a dot is refused before the file is read.
+- If the module can't be saved, there's no summary, just as when printed output is lost. Folders that
+  were created for it stay.
