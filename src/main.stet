@@ -1,6 +1,6 @@
-// rebuild FILE.pyc
+// rebuild [--into FOLDER] FILE.pyc
 //
-// Prints the source that can be rebuilt from a file that Python 3.11 compiled.
+// Prints or saves the source that can be rebuilt from a file that Python 3.11 compiled.
 import cli
 import io
 import system
@@ -9,11 +9,15 @@ import ./header
 import ./python { Python }
 import ./rebuild
 import ./report
+import ./saving
 
 // Rebuilds source from a file that Python 3.11 compiled, and lists what it can't recover.
-data Options { file: cli.File }
+data Options {
+  file: cli.File,
+  into: cli.File?,  // save it as FOLDER/NAME.py instead of printing it, but never replace a file
+}
 
-Options is cli.Cli { file as "FILE.pyc" }
+Options is cli.Cli { file as "FILE.pyc", into as "--into FOLDER" }
 
 fn refuse(file: cli.File, reason: Str) -> u8 {
   io.report(2, "rebuild: {file} is refused: {system.unquoted_line(reason)}")
@@ -66,9 +70,14 @@ fn main() -> u8 {
   claim after header.strip(_) returned _ { python.load_checked called }
   claim after python.load_checked(_) returned _ { rebuild.rebuild returned _ }
 
-  claim never uses files except [files.read]
+  claim never uses files except [files.read, io.make_folders, io.save_new]
 
   options = cli.read<Options>("rebuild") catch e { return cli.report(e) }
+  name = saving.own_name(options.file.setting().path_text())
+  if options.into is not none and name.starts_with(".") {
+    return refuse(options.file, "its name begins with a dot")
+  }
+
   file = io.read(options.file.path()) catch e { return io.report(2, "rebuild: {e}") }
   marshaled = header.strip(file) catch e { return refuse(options.file, "{e}") }
   codes = python.load_checked(marshaled) catch e {
@@ -76,9 +85,18 @@ fn main() -> u8 {
   }
 
   accepted = rebuild.rebuild(codes)
-  io.write_stdout(accepted.source) catch e { return io.report(3, "rebuild: output was lost: {e}") }
-
   summary = system.unquoted_line(report.summary(codes, accepted.statuses))
-  is_whole = accepted.statuses.all(status => status is :verified)
-  io.report(if is_whole { 0 } else { 1 }, "rebuild: {summary}")
+  exit_code: u8 = if accepted.statuses.all(status => status is :verified) { 0 } else { 1 }
+  if options.into is some(folder) {
+    path = saving.save(folder.path(), name, accepted.source) catch e {
+      return io.report(3, "rebuild: the module wasn't saved: {e}")
+    }
+
+    Log.line("rebuild: {summary}")
+    shown = path.display().replace("//", "/")  // A shell completes a folder's name with a slash.
+    return io.report(exit_code, "rebuild: saved {system.unquoted_line(shown)}")
+  }
+
+  io.write_stdout(accepted.source) catch e { return io.report(3, "rebuild: output was lost: {e}") }
+  io.report(exit_code, "rebuild: {summary}")
 }

@@ -1,4 +1,5 @@
-import server/scenarios { CommandResult, run_command, write_file }
+import io
+import server/scenarios { CommandResult, main_host, read_file, run_command, write_file }
 import ./python { Python }
 
 fn with_tool(scene: fn()) { scenarios.run(main, autostart: false, scene) }
@@ -82,5 +83,132 @@ test "source that has a try is refused, and so are older and empty files" with s
     write_file("lost.pyc", contents)
     result = run_command("lost.pyc")
     expect result.exit_code == 2 and result.stdout == "" and result.stderr.contains(reason)
+  })
+}
+
+const double = "def double(n=1):\n    return 2 * n\n"
+
+const summary_of_double =
+  "rebuild: Functions: 1 verified, 0 not recovered. Other code objects not recovered: 0.\n"
+
+fn all_files() -> List<Text> { main_host().edit_disk(disk => disk.files.keys().sorted()) }
+
+fn has_folder(path: Str) -> Bool { main_host().run_function(() => io.exists("./{path}")) }
+
+test "a module is saved as it's printed, under its compiled file's name" with scenarios {
+  cases: List<(Text, Text, Text)> = [
+    ("out", "lost.pyc", "out/lost.py"),
+    ("out/", "lost", "out/lost.py"),
+    ("out", "__pycache__/lost.cpython-311.pyc", "out/lost.py"),
+    ("out", "./.a/b.c/lost.cpython-311.opt-1.pyc", "out/lost.py"),
+    ("new/.my shop", "café 2.pyc", "new/.my shop/café 2.py"),
+  ]
+  (folder, file, saved) = each(cases)
+  contents = compiled(double)
+  with_tool(() => {
+    write_file(file, contents)
+    printed = run_command("'{file}'").stdout
+    expect run_command("--into '{folder}' '{file}'")
+      == CommandResult { stderr: "{summary_of_double}rebuild: saved {saved}\n" }
+    expect read_file(saved) == printed
+    expect all_files().size == 2
+  })
+}
+
+test "a package's modules are saved side by side" with scenarios {
+  contents = compiled(double)
+  with_tool(() => {
+    for file in ["__init__.cpython-311.opt-1.pyc", "cart.cpython-311.pyc"] {
+      write_file("__pycache__/{file}", contents)
+      expect run_command("--into new/shop __pycache__/{file}").exit_code == 0
+    }
+
+    expect all_files()[2..] == ["new/shop/__init__.py", "new/shop/cart.py"]
+  })
+}
+
+test "a module with a listing is saved too, with exit code 1" with scenarios {
+  contents = compiled("def f(a):\n    match a:\n        case [x]:\n            return x\n")
+  with_tool(() => {
+    write_file("kinds.pyc", contents)
+    printed = run_command("kinds.pyc")
+    expect printed.stdout.contains("# NOT RECOVERED: function f")
+    expect run_command("--into out kinds.pyc")
+      == CommandResult { exit_code: 1, stderr: "{printed.stderr}rebuild: saved out/kinds.py\n" }
+    expect read_file("out/kinds.py") == printed.stdout
+  })
+}
+
+test "a name that begins with a dot is refused, but only for saving" with scenarios {
+  (file, contents) = (each(".pyc", "a/.lost.pyc"), compiled(double))
+  with_tool(() => {
+    write_file(file, contents)
+    stderr = "rebuild: {file} is refused: its name begins with a dot\n"
+    expect run_command("--into other {file}") == CommandResult { exit_code: 2, stderr }
+    expect not has_folder("other")
+    expect run_command(file).exit_code == 0
+  })
+}
+
+test "nothing is created for a file that's unreadable or refused" with scenarios {
+  cases: List<(Text, Text, Text)> = [
+    ("out", "source.pyc", "refused"),
+    ("out", "__pycache__/lost.cpython-310.pyc", "3.10"),
+    ("out/shop", "empty.pyc", "refused"),
+    ("out", "missing.pyc", "missing.pyc"),
+    ("out", "damaged.pyc", "can't be loaded"),
+    ("out", "__pycache__/", "folder"),
+  ]
+  (folder, file, reason) = each(cases)
+  with_tool(() => {
+    write_file("source.pyc", double)
+    write_file("__pycache__/lost.cpython-310.pyc", concat(["o\r\r\n", [u8(0); 12], "N"]))
+    write_file("empty.pyc", "")
+    write_file("damaged.pyc", concat([[0xa7, 0x0d], "\r\n", [u8(0); 12]]))
+    result = run_command("--into {folder} {file}")
+    expect result.exit_code == 2 and result.stdout == "" and result.stderr.contains(reason)
+    expect result == run_command(file)
+    expect not has_folder("out")
+  })
+}
+
+fn not_saved(path: Str, reason: Str) -> CommandResult {
+  CommandResult { exit_code: 3, stderr: "rebuild: the module wasn't saved: \"{path}\": {reason}\n" }
+}
+
+test "a folder that can't be made gives exit code 3" with scenarios {
+  contents = compiled(double)
+  with_tool(() => {
+    write_file("lost.pyc", contents)
+    expect run_command("--into /dev/null/out lost.pyc")
+      == not_saved("/dev/null/out", "it isn't a folder")
+  })
+}
+
+test "a file that's already there is never replaced" with scenarios {
+  contents = compiled(double)
+  with_tool(() => {
+    write_file("lost.pyc", contents)
+    printed = run_command("lost.pyc").stdout
+    mine = each("", printed.replace("2 * n", "3 * n"), printed + "# Mended by hand.\n")
+    write_file("out/lost.py", mine)
+    expect run_command("--into out lost.pyc") == not_saved("out/lost.py", "it already exists")
+    expect read_file("out/lost.py") == mine
+    expect all_files() == ["lost.pyc", "out/lost.py"]
+  })
+}
+
+test "a compiled file isn't replaced by its own source" with scenarios {
+  contents = compiled(double)
+  with_tool(() => {
+    write_file("out/lost.py", contents)
+    expect run_command("--into out out/lost.py") == not_saved("out/lost.py", "it already exists")
+    expect scenarios.read_file_bytes("out/lost.py") == contents
+  })
+}
+
+test "the help describes --into" with scenarios {
+  with_tool(() => {
+    expect run_command("--help").stdout.contains("--into FOLDER  save it as")
   })
 }
