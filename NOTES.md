@@ -53,5 +53,7 @@
 - Code with a relative import that goes up more than 255 packages is listed.
 - Control characters in a comment are printed as U+FFFD.
 - With `--into`, a name that begins with a dot is refused before the file is read.
+- If `NAME.py` already holds just the text that would be saved, it isn't written again, and counts as
+  saved.
 - If the module can't be saved, there's no summary, just as when printed output is lost. Folders that
   were created for it stay.

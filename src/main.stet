@@ -70,7 +70,7 @@ fn main() -> u8 {
   claim after header.strip(_) returned _ { python.load_checked called }
   claim after python.load_checked(_) returned _ { rebuild.rebuild returned _ }
 
-  claim never uses files except [files.read, io.make_folders, io.save_new]
+  claim never uses files except [files.read, io.make_folders, io.save_new, io.sync, io.sync_parent]
 
   options = cli.read<Options>("rebuild") catch e { return cli.report(e) }
   name = saving.own_name(options.file.setting().path_text())

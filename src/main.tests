@@ -198,6 +198,17 @@ test "a file that's already there is never replaced" with scenarios {
   })
 }
 
+test "saving the same module again succeeds" with scenarios {
+  contents = compiled(double)
+  with_tool(() => {
+    write_file("lost.pyc", contents)
+    first = run_command("--into out lost.pyc")
+    expect first.exit_code == 0 and run_command("--into out lost.pyc") == first
+    expect read_file("out/lost.py") == run_command("lost.pyc").stdout
+    expect all_files() == ["lost.pyc", "out/lost.py"]
+  })
+}
+
 test "a compiled file isn't replaced by its own source" with scenarios {
   contents = compiled(double)
   with_tool(() => {

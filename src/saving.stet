@@ -13,6 +13,18 @@ pub fn save(folder: Path, compiled_name: Str, source: [u8]) -> Path {
   (stem, _) = compiled_name.cut('.')
   path: Path = "{folder}/{stem}.py"
   io.make_folders(folder)
-  io.save_new(path, source)
+  io.save_new(path, source) catch e {
+    if e.reason is not :exists or not holds(path, source) { fail e }
+
+    // An earlier run has saved it, but may have been stopped before that was durable.
+    io.sync(path)
+    io.sync_parent(path)
+  }
+
   path
+}
+
+// Whatever can't be read, such as a broken link, isn't known to hold the source.
+fn holds(path: Path, source: [u8]) -> Bool {
+  (io.stat(path)?.kind == :file and io.read(path, source.size) == source) catch _ { false }
 }
