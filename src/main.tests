@@ -223,3 +223,30 @@ test "the help describes --into" with scenarios {
     expect run_command("--help").stdout.contains("--into FOLDER  save it as")
   })
 }
+
+test "whatever fails, a module is saved whole or not at all" with scenarios {
+  contents = compiled(double)
+  with_tool(() => {
+    write_file("lost.pyc", contents)
+    scenarios.check_all_or_nothing("--into new/shop lost.pyc")
+  })
+}
+
+test "a disk that fills up leaves no part of the module" with scenarios {
+  contents = compiled(double)
+  with_tool(() => {
+    write_file("lost.pyc", contents)
+    main_host().edit_disk(disk => { disk.free_bytes = 100 })
+    expect run_command("--into out lost.pyc") == not_saved("out/lost.py", "the disk is full")
+    expect all_files() == ["lost.pyc"]
+  })
+}
+
+test "two runs that save under one name act as if one came first" with scenarios {
+  (ours, theirs) = (compiled(double), compiled(each(double, "x = 1")))
+  with_tool(() => {
+    write_file("a/lost.pyc", ours)
+    write_file("b/lost.pyc", theirs)
+    scenarios.check_concurrent("--into out a/lost.pyc", "--into out b/lost.pyc")
+  })
+}

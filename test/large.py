@@ -26,4 +26,7 @@ py_compile.compile("large.py", "large.pyc", doraise=True)
 
 run = subprocess.run([os.environ["PROGRAM"], "large.pyc"], capture_output=True, text=True, check=True)
 assert "Functions: 2003 verified, 0 not recovered" in run.stdout, run.stderr
+
+subprocess.run([os.environ["PROGRAM"], "--into", "out", "large.pyc"], capture_output=True, check=True)
+assert Path("out/large.py").read_text() == run.stdout
 assert not os.path.exists("ran")
