@@ -51,26 +51,52 @@ fn main() -> u8 {
     }
   }
 
-  // Unless it's lost, that text is all that's printed, and 0 means that all of it is verified.
-  claim every rebuild.rebuild(_) returned accepted {
-    is_verified = every status in accepted.statuses { status is :verified }
-    result == 3
-      or (io.printed() == accepted.source.bytes and result == if is_verified { 0 } else { 1 })
+  // So is the text that's saved.
+  claim before io.save_new(_, text) {
+    any python.load_checked(_) returned codes {
+      any accept.accept(original, _, _) returned accepted {
+        original == codes and text == accepted.source.bytes
+      }
+    }
   }
 
-  claim (result == 3) == io.write_stdout failed _
+  // Unless it's lost, that text is all that's printed. With --into, it's saved instead.
+  claim every cli.read<Options>(_, _, _, _, _) returned options {
+    if options.into is none {
+      every rebuild.rebuild(_) returned accepted {
+        result == 3 or io.printed() == accepted.source.bytes
+      }
+    } else {
+      io.printed() == "".bytes and after rebuild.rebuild(_) returned accepted {
+        result == 3 or any saving.save(_, _, text) returned _ { text == accepted.source.bytes }
+      }
+    }
+  }
+
+  // Either way, 0 means that all of it is verified.
+  claim every rebuild.rebuild(_) returned accepted {
+    is_verified = every status in accepted.statuses { status is :verified }
+    result == 3 or result == if is_verified { 0 } else { 1 }
+  }
+
+  claim (result == 3) == (io.write_stdout failed _ or saving.save failed _)
 
   // A file that's refused gets nothing but the reason.
   claim every header.strip(_) failed _ { result == 2 }
   claim every python.load_checked(_) failed _ { result == 2 }
-  claim if result == 2 { io.write_stdout never called }
+  claim if result == 2 { io.write_stdout never called and saving.save never called }
 
   // A file that gets through one stage goes on to the next.
-  claim after io.read(_, _) returned _ { header.strip called }
+  claim io.read never returned _ or header.strip called
   claim after header.strip(_) returned _ { python.load_checked called }
   claim after python.load_checked(_) returned _ { rebuild.rebuild returned _ }
 
-  claim never uses files except [files.read, io.make_folders, io.save_new, io.sync, io.sync_parent]
+  // Without --into, files are only read.
+  claim before saving.save(_, _, _) {
+    any cli.read<Options>(_, _, _, _, _) returned options { options.into is not none }
+  }
+
+  claim never uses files except [files.read, saving.save]
 
   options = cli.read<Options>("rebuild") catch e { return cli.report(e) }
   name = saving.own_name(options.file.setting().path_text())

@@ -10,6 +10,14 @@ pub fn own_name(path: Str) -> Str {
 // Saves a module under its compiled file's name, as lost.py for lost.cpython-311.pyc, and returns
 // where it is. It's saved whole or not at all, and never replaces a file.
 pub fn save(folder: Path, compiled_name: Str, source: [u8]) -> Path {
+  // Nothing here can replace or remove a file, or write a part of one.
+  claim never uses files except [files.read, io.make_folders, io.save_new, io.sync, io.sync_parent]
+
+  claim if succeeds {
+    (any io.save_new(at, text) returned _ { at.bytes == result.bytes and text == source })
+      or any io.read(at, _) returned text { at.bytes == result.bytes and text == source }
+  }
+
   (stem, _) = compiled_name.cut('.')
   path: Path = "{folder}/{stem}.py"
   io.make_folders(folder)
