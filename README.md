@@ -69,10 +69,25 @@ It exits with 0 if everything is verified, 1 if anything is listed, 2 if the fil
 damaged, too costly to load or from another version of Python, and 3 if the output couldn't be
 written.
 
+### Saving into a folder
+
+    out/rebuild --into shop __pycache__/cart.cpython-311.pyc
+
+That saves the same text as shop/cart.py, whole or not at all, and prints nothing on standard output.
+Standard error has the summary, and then `rebuild: saved shop/cart.py`.
+- The module's name is the file's own name, up to its first dot. A name that begins with a dot is
+  refused, with exit code 2.
+- The folder is created if it's missing, with any above it. Nothing is created for a file that's
+  unreadable or refused.
+- If the module can't be saved, the exit code is 3, and standard error gives the path and the reason.
+- **No file is ever replaced.** If shop/cart.py is already there with other contents, it's left alone
+  and the exit code is 3. Remove it first if you want the rebuilt one.
+
 ## How it works
 Python loads, prints and compiles, in a sandbox with no access to your files or the network
 (src/python.py). The rest is Stet. `steps` and `reader` propose statements, `rebuild` tries each
 function by itself and falls back on `stubs` and `listing`, and `accept` checks the finished text.
+For `--into`, `saving` puts that text in its folder.
 Before the steps are read, `finally` and `unwinding` take out the compiler's copies and clean-up, and
 `tries` marks where each `try` begins.
 Loading the file and reading each body have limits on time and memory, which NOTES.md gives.
@@ -92,12 +107,16 @@ gets recovered, or that the program can't panic.
   parameter counts and flags are all the same, and so is marshal's own form of the code object
   without its positions.
 - Unless the output is lost, which gives exit code 3, all that's printed is the very text that was
-  recompiled. The exit code is then 0 if every code object is verified, and 1 if not.
+  recompiled. With `--into`, nothing is printed, and that very text is saved, or found to be there
+  already. The exit code is then 0 if every code object is verified, and 1 if not. The saved file's
+  name is only tested.
 - A label begins with the words for its status, and the counts for the summary are those of the
   statuses. Putting them in the text is only tested.
 - A listing has a row for each instruction, in order, which names it, and marks it if it was found
   to be unsupported. Finding those is only tested.
-- The Stet code only reads files.
+- Without `--into`, or when the exit code is 2, the Stet code only reads files. Otherwise it may also
+  make folders, sync, and call Stet's `io.save_new`, with no text but the one that was recompiled.
+  That this call saves a whole file or none, and replaces nothing, is only tested.
 
 ## What's checked on every run
 It's proved that no source is printed unless these hold of the recompiled text:
@@ -106,7 +125,7 @@ It's proved that no source is printed unless these hold of the recompiled text:
 - What stands in for a listed module, class or function has no instruction that returns.
 
 Finding the recompiled code object that stands for each original is only tested. Python's sandbox is
-enforced at run time.
+enforced at run time, and so is the limit that files are only written in the folder that `--into` names.
 
 ## What's only tested
 - The Python side: that it describes code objects faithfully, tells 1 from 1.0 and True, and runs
@@ -117,6 +136,8 @@ enforced at run time.
   library, and on samples of what that lacks.
 - That a `finally` body is printed once, and that no stub runs on import inside a `try` or a `with`
   that encloses it.
+- That a kill, a power cut, a failing disk or a second run leaves a module whole or absent, and that
+  no file, link or pipe with its name is replaced (src/main.tests and test/saving.py).
 - That a name in the file can't add code to the output.
 - That a small file can't keep the program busy for good or fill the memory, and that a function
   which is too involved is listed without costing the others (test/costly.py).
