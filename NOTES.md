@@ -57,5 +57,7 @@
   saved.
 - If the module can't be saved, there's no summary, just as when printed output is lost. Folders that
   were created for it stay.
+- A run that's killed while it saves may leave a hidden file that ends in `.saving~`, which Python
+  won't import.
 - A compiled file can't be read through a symbolic link that's inside the `--into` folder and leads out
   of it, since the program's limits forbid that. The exit code is 2. Name the link's target instead.
