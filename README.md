@@ -97,35 +97,46 @@ those can't get wrong source verified.
 ## What's proved
 The proofs are about the Stet code, and stop where Python takes over. None of them says how much
 gets recovered, or that the program can't panic.
-- A file is loaded only if it begins with Python 3.11's header, and every whole header with that
-  version's number is let through. Nothing else is given to marshal, except what Python has just
-  compiled. A file that's refused gets exit code 2, and no source. Every file that's loaded is
-  rebuilt. Which files Python manages to load is only tested.
-- Every code object that Python reports is kept, and a file is refused if any byte of its bytecode,
-  other than a zero, lies outside the instructions that dis lists.
-- The comparison finds no difference exactly when the bytecode, exception table, names, constants,
-  parameter counts and flags are all the same, and so is marshal's own form of the code object
-  without its positions.
-- Unless the output is lost, which gives exit code 3, all that's printed is the very text that was
-  recompiled. With `--into`, nothing is printed, and that very text is saved, or found to be there
-  already. The exit code is then 0 if every code object is verified, and 1 if not. The saved file's
-  name is only tested.
-- A label begins with the words for its status, and the counts for the summary are those of the
-  statuses. Putting them in the text is only tested.
-- A listing has a row for each instruction, in order, which names it, and marks it if it was found
-  to be unsupported. Finding those is only tested.
-- Without `--into`, or when the exit code is 2, the Stet code only reads files. Otherwise it may also
-  make folders, sync, and call Stet's `io.save_new`, with no text but the one that was recompiled.
-  That this call saves a whole file or none, and replaces nothing, is only tested.
+- **Other versions are refused.** A file is loaded only if it begins with Python 3.11's header, and
+  no such header is turned away. That a sound file then loads is only tested.
+- **A file that's refused for its contents gets exit code 2,** and no source is printed or saved.
+  The same for an unreadable file, or a name that begins with a dot, is only tested.
+- **Nothing is dropped on loading.** Every module, class and function that Python finds in the file
+  is kept. A file is refused if its bytecode has anything but zeros outside the instructions that
+  dis shows.
+- **The comparison is exact.** Two pieces of code match just when they have the same bytecode,
+  exception handlers, names, constants, parameter counts and flags, and marshal writes them alike,
+  apart from line positions and stack size.
+- **You get the very text that was compiled again.** It's all that goes to standard output. With
+  `--into`, nothing goes there, and the text is saved, or found to be there already. The saved
+  file's name is only tested.
+- **The exit code tells you the result.** Once a file is rebuilt, it's 3 if the text couldn't be
+  printed or saved. Otherwise it's 0 if all the code is verified, and 1 if not.
+- **The labels and counts agree with the verdicts,** which are verified, partly recovered or listed.
+- **A listing names every instruction, in order,** and marks those that were found to be
+  unsupported. Finding those, and the rest of each row, are only tested.
+- **Files are only read without `--into`, or when the exit code is 2.** Otherwise the program may also
+  make folders and save that text as a new file. That the file is saved whole or not at all, and
+  replaces nothing, is only tested.
+
+Putting the labels, counts and listings into the text, each in its right place, is only tested.
 
 ## What's checked on every run
-It's proved that no source is printed unless these hold of the recompiled text:
-- Every code object in the file has a status. It's "verified" only if the code object, and all inside
-  it, equal recompiled ones, and "partly recovered" only if it isn't a function and equals one itself.
-- What stands in for a listed module, class or function has no instruction that returns.
+The finished text is compiled again, and it's proved that nothing is printed or saved unless:
+- All the code in your file has a verdict.
+- Whatever is verified matches recompiled code, and so does everything inside it.
+- Whatever is partly recovered isn't a function, and its own statements match.
+- The stub for a listed module, class or function can never return. Which error it raises is only
+  tested.
 
-Finding the recompiled code object that stands for each original is only tested. Python's sandbox is
-enforced at run time, and so is the limit that files are only written in the folder that `--into` names.
+Finding the part of the text that stands for each piece of your file is only tested, and a stub that
+isn't found isn't checked.
+
+A function's defaults, annotations and decorators, and a class's decorators and bases, belong to the
+code around it. If that code is listed, they're unchecked, even under a VERIFIED label, which says so.
+
+Two limits are enforced as the program runs: Python stays in its sandbox, and files are only written
+in the folder that `--into` names.
 
 ## What's only tested
 - The Python side: that it describes code objects faithfully, tells 1 from 1.0 and True, and runs
@@ -134,8 +145,8 @@ enforced at run time, and so is the limit that files are only written in the fol
   that the right instructions are marked, and that the summary is right. test/audit.py checks those,
   and recompiles the output, with none of this program's code. It's run on part of Python's own
   library, and on samples of what that lacks.
-- That a `finally` body is printed once, and that no stub runs on import inside a `try` or a `with`
-  that encloses it.
+- That a `finally` body is printed once, and that no class's stub runs on import inside a `try` or a
+  `with` that encloses it. A function's stub can, if it's called there.
 - That a kill, a power cut, a failing disk or a second run leaves a module whole or absent, and that
   no file, link or pipe with its name is replaced (src/main.tests and test/saving.py).
 - That a name in the file can't add code to the output.
