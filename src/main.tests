@@ -87,6 +87,7 @@ test "source that has a try is refused, and so are older and empty files" with s
 }
 
 const double = "def double(n=1):\n    return 2 * n\n"
+const with_match = "def f(a):\n    match a:\n        case [x]:\n            return x\n"
 
 const summary_of_double =
   "rebuild: Functions: 1 verified, 0 not recovered. Other code objects not recovered: 0.\n"
@@ -128,7 +129,7 @@ test "a package's modules are saved side by side" with scenarios {
 }
 
 test "a module with a listing is saved too, with exit code 1" with scenarios {
-  contents = compiled("def f(a):\n    match a:\n        case [x]:\n            return x\n")
+  contents = compiled(with_match)
   with_tool(() => {
     write_file("kinds.pyc", contents)
     printed = run_command("kinds.pyc")
@@ -248,5 +249,67 @@ test "two runs that save under one name act as if one came first" with scenarios
     write_file("a/lost.pyc", ours)
     write_file("b/lost.pyc", theirs)
     scenarios.check_concurrent("--into out a/lost.pyc", "--into out b/lost.pyc")
+  })
+}
+
+fn move_first(reason: Str) -> CommandResult {
+  advice = "Move the compiled file elsewhere first."
+  CommandResult { exit_code: 3, stderr: "rebuild: the module wasn't saved: {reason}. {advice}\n" }
+}
+
+fn would_overwrite(path: Str) -> CommandResult {
+  move_first("something in it is listed, and Python could overwrite \"{path}\" with its stubs")
+}
+
+test "a stub isn't saved where Python would overwrite its compiled file" with scenarios {
+  (folder, cache) = each(("shop", "shop/__pycache__"), (".", "__pycache__"))
+  name = each("cart.cpython-311.pyc", "cart.cpython-311.opt-1.pyc")
+  contents = compiled(with_match)
+  with_tool(() => {
+    write_file("{cache}/{name}", contents)
+    expect run_command("--into {folder} {cache}/{name}")
+      == would_overwrite("{folder}/__pycache__/{name}")
+    expect all_files() == ["{cache}/{name}"]
+  })
+}
+
+test "a stub is saved once its compiled file is moved, and then counts as saved" with scenarios {
+  contents = compiled(with_match)
+  with_tool(() => {
+    write_file("kept/cart.cpython-311.pyc", contents)
+    write_file("shop/__pycache__/carts.cpython-311.pyc", contents)
+    first = run_command("--into shop kept/cart.cpython-311.pyc")
+    expect first.exit_code == 1 and first.stderr.ends_with("rebuild: saved shop/cart.py\n")
+    expect read_file("shop/cart.py") == run_command("kept/cart.cpython-311.pyc").stdout
+
+    write_file("shop/__pycache__/cart.cpython-311.pyc", "what importing it wrote")
+    expect run_command("--into shop kept/cart.cpython-311.pyc") == first
+  })
+}
+
+test "a module with nothing listed is saved beside its compiled file" with scenarios {
+  contents = compiled(double)
+  with_tool(() => {
+    write_file("shop/__pycache__/cart.cpython-311.pyc", contents)
+    expect run_command("--into shop shop/__pycache__/cart.cpython-311.pyc")
+      == CommandResult { stderr: "{summary_of_double}rebuild: saved shop/cart.py\n" }
+  })
+}
+
+test "a file that can't be rebuilt is refused, whatever __pycache__ holds" with scenarios {
+  cases: List<(Text, Text)> = [
+    ("--into shop shop/__pycache__/cart.cpython-310.pyc", "3.10"),
+    ("--into shop shop/__pycache__/cart.cpython-311.pyc", "refused"),
+    ("--into shop kept/cart.cpython-311.pyc", "kept/cart.cpython-311.pyc"),
+    ("--into . __pycache__/.cpython-311.pyc", "dot"),
+  ]
+  (command, reason) = each(cases)
+  with_tool(() => {
+    write_file("shop/__pycache__/cart.cpython-310.pyc", concat(["o\r\r\n", [u8(0); 12], "N"]))
+    write_file("shop/__pycache__/cart.cpython-311.pyc", "")
+    write_file("__pycache__/.cpython-311.pyc", "")
+    result = run_command(command)
+    expect result.exit_code == 2 and result.stdout == "" and result.stderr.contains(reason)
+    expect all_files().size == 3
   })
 }
