@@ -1,9 +1,7 @@
 # Notes
 
 ## Open questions
-- **Should `--into` ever replace a file?** We take it that it shouldn't, because of rule 5: the file
-  may be a module that you've since mended by hand, or the compiled file itself. So if `NAME.py` is
-  already there with other contents, it's left alone and the exit code is 3. Remove it to save again.
+None.
 
 ## Rules that must always hold
 1. A function is marked verified only if the very text that I'm given compiles to the same
@@ -18,6 +16,7 @@
 8. What an earlier version of this program verified is still verified.
 9. A saved module is exactly the text that was compiled again and compared.
 10. I never get half a module: it's saved whole or not at all.
+11. Saving a module with anything listed never sets Python up to overwrite my compiled file.
 
 ## Other rules
 - A NOP is an instruction, so the bytecode has to be the same byte for byte. A function can be
@@ -53,8 +52,9 @@
 - Code with a relative import that goes up more than 255 packages is listed.
 - Control characters in a comment are printed as U+FFFD.
 - With `--into`, a name that begins with a dot is refused before the file is read.
-- If `NAME.py` already holds just the text that would be saved, it isn't written again, and counts as
-  saved.
+- If `NAME.py` already holds just the text that would be saved, it isn't written again.
+- A `__pycache__` can't be looked into if it's a plain file, or a link that leads out of the `--into`
+  folder. One that's missing holds nothing.
 - If the module can't be saved, there's no summary, just as when printed output is lost. Folders that
   were created for it stay.
 - A run that's killed while it saves may leave a hidden file that ends in `.saving~`, which Python

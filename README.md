@@ -70,8 +70,11 @@ damaged, too costly to load or from another version of Python, and 3 if the outp
 written.
 
 ### Saving into a folder
+**Keep a copy of the compiled files before you put any module back,** whether by `--into` or by
+redirecting the output. When Python imports shop/cart.py, it overwrites
+`shop/__pycache__/cart.cpython-311.pyc`, which may be the only copy of whatever was listed.
 
-    out/rebuild --into shop __pycache__/cart.cpython-311.pyc
+    out/rebuild --into shop kept/cart.cpython-311.pyc
 
 That saves the same text as shop/cart.py, whole or not at all, and prints nothing on standard output.
 Standard error has the summary, and then `rebuild: saved shop/cart.py`.
@@ -81,7 +84,14 @@ Standard error has the summary, and then `rebuild: saved shop/cart.py`.
   unreadable or refused.
 - If the module can't be saved, the exit code is 3, and standard error gives the path and the reason.
 - **No file is ever replaced.** If shop/cart.py is already there with other contents, it's left alone
-  and the exit code is 3. Remove it first if you want the rebuilt one.
+  and the exit code is 3. Remove it first if you want the rebuilt one. If it holds the same text, it
+  counts as saved, whatever `__pycache__` holds.
+- **A stub isn't saved where Python would overwrite its compiled file.** If anything is listed, and
+  `shop/__pycache__` holds a file named `cart.*.pyc` or can't be looked into, nothing is saved and the
+  exit code is 3. Standard error names that path. Move the compiled file elsewhere first. Redirection
+  has no such check.
+- A saved lost.py hides a lost.pyc beside it. Python then imports the rebuilt module, stubs and all,
+  in place of the compiled one.
 
 ## How it works
 Python loads, prints and compiles, in a sandbox with no access to your files or the network
@@ -118,6 +128,8 @@ gets recovered, or that the program can't panic.
 - **Files are only read without `--into`, or when the exit code is 2.** Otherwise the program may also
   make folders and save that text as a new file. That the file is saved whole or not at all, and
   replaces nothing, is only tested.
+- **A module with anything listed is only written after `__pycache__` has passed its check.** That the
+  check looks in the right place, and finds the compiled file, is only tested.
 
 Putting the labels, counts and listings into the text, each in its right place, is only tested.
 
@@ -149,6 +161,8 @@ in the folder that `--into` names.
   `with` that encloses it. A function's stub can, if it's called there.
 - That a kill, a power cut, a failing disk or a second run leaves a module whole or absent, and that
   no file, link or pipe with its name is replaced (src/main.tests and test/saving.py).
+- That importing a module which was saved with a listing overwrites no compiled file
+  (test/putting_back.py).
 - That a name in the file can't add code to the output.
 - That a small file can't keep the program busy for good or fill the memory, and that a function
   which is too involved is listed without costing the others (test/costly.py).

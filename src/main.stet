@@ -68,8 +68,15 @@ fn main() -> u8 {
       }
     } else {
       io.printed() == "".bytes and after rebuild.rebuild(_) returned accepted {
-        result == 3 or any saving.save(_, _, text) returned _ { text == accepted.source.bytes }
+        result == 3 or any saving.save(_, _, text, _) returned _ { text == accepted.source.bytes }
       }
+    }
+  }
+
+  // Saving is told whether anything is listed, so that it can protect the compiled file.
+  claim before saving.save(_, _, _, has_listing) {
+    every rebuild.rebuild(_) returned accepted {
+      has_listing == any status in accepted.statuses { status is not :verified }
     }
   }
 
@@ -92,7 +99,7 @@ fn main() -> u8 {
   claim after python.load_checked(_) returned _ { rebuild.rebuild returned _ }
 
   // Without --into, files are only read.
-  claim before saving.save(_, _, _) {
+  claim before saving.save(_, _, _, _) {
     any cli.read<Options>(_, _, _, _, _) returned options { options.into is not none }
   }
 
@@ -114,13 +121,12 @@ fn main() -> u8 {
   summary = system.unquoted_line(report.summary(codes, accepted.statuses))
   exit_code: u8 = if accepted.statuses.all(status => status is :verified) { 0 } else { 1 }
   if options.into is some(folder) {
-    path = saving.save(folder.path(), name, accepted.source) catch e {
+    path = saving.save(folder.path(), name, accepted.source, has_listing: exit_code != 0) catch e {
       return io.report(3, "rebuild: the module wasn't saved: {e}")
     }
 
     Log.line("rebuild: {summary}")
-    shown = path.display().replace("//", "/")  // A shell completes a folder's name with a slash.
-    return io.report(exit_code, "rebuild: saved {system.unquoted_line(shown)}")
+    return io.report(exit_code, "rebuild: saved {system.unquoted_line(saving.shown(path))}")
   }
 
   io.write_stdout(accepted.source) catch e { return io.report(3, "rebuild: output was lost: {e}") }

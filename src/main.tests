@@ -253,12 +253,12 @@ test "two runs that save under one name act as if one came first" with scenarios
 }
 
 fn move_first(reason: Str) -> CommandResult {
-  advice = "Move the compiled file elsewhere first."
-  CommandResult { exit_code: 3, stderr: "rebuild: the module wasn't saved: {reason}. {advice}\n" }
+  message = "something in it is listed, and {reason}. Move the compiled file elsewhere first."
+  CommandResult { exit_code: 3, stderr: "rebuild: the module wasn't saved: {message}\n" }
 }
 
 fn would_overwrite(path: Str) -> CommandResult {
-  move_first("something in it is listed, and Python could overwrite \"{path}\" with its stubs")
+  move_first("Python could overwrite {path} with its stubs")
 }
 
 test "a stub isn't saved where Python would overwrite its compiled file" with scenarios {
@@ -270,6 +270,45 @@ test "a stub isn't saved where Python would overwrite its compiled file" with sc
     expect run_command("--into {folder} {cache}/{name}")
       == would_overwrite("{folder}/__pycache__/{name}")
     expect all_files() == ["{cache}/{name}"]
+  })
+}
+
+test "only a name like NAME.*.pyc keeps a stub from being saved" with scenarios {
+  cases: List<(Text, Bool)> = [
+    ("cart.cpython-312.pyc", true),
+    ("cart.cpython-311-pytest-8.0.pyc", true),
+    ("cart..pyc", true),
+    ("cart.pyc", false),
+    ("cart.cpython-311.pyc.bak", false),
+    ("my.cart.cpython-311.pyc", false),
+  ]
+  ((name, is_at_risk), contents) = (each(cases), compiled(with_match))
+  with_tool(() => {
+    write_file("cart.pyc", contents)
+    write_file("shop/__pycache__/{name}", "")
+    result = run_command("--into shop/ cart.pyc")
+    expect (result == would_overwrite("shop/__pycache__/{name}")) == is_at_risk
+    expect (read_file("shop/cart.py") is none) == is_at_risk
+  })
+}
+
+test "a __pycache__ that can't be looked into only keeps a stub from being saved" with scenarios {
+  (file, reason) =
+    each(("shop/__pycache__/other", "access is denied"), ("shop/__pycache__", "it isn't a folder"))
+  (partial, whole) = (compiled(with_match), compiled(double))
+  with_tool(() => {
+    write_file("cart.pyc", partial)
+    write_file("whole.pyc", whole)
+    write_file(file, "")
+    if file.ends_with("other") {
+      main_host().edit_disk(disk => { disk.denied = ["shop/__pycache__"] })
+    }
+
+    error = "\"shop/__pycache__\": {reason}"
+    expect run_command("--into shop cart.pyc")
+      == move_first("its compiled file may be in a folder that can't be looked into ({error})")
+    expect read_file("shop/cart.py") is none
+    expect run_command("--into shop whole.pyc").exit_code == 0
   })
 }
 

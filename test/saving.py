@@ -79,3 +79,11 @@ assert os.listdir("short") == []
 
 assert rebuild("--into", "never/made", "mine.py").returncode == 2
 assert not os.path.exists("never")
+
+# A name in __pycache__ that isn't UTF-8 neither keeps a stub from being saved, nor hides its compiled file.
+Path("cart.py").write_text("match a:\n case []: pass")
+py_compile.compile("cart.py", "cart.pyc", doraise=True)
+for folder, name, exit_code in [(b"odd", b"\xff.cpython-311.pyc", 1), (b"odder", b"cart.\xff.pyc", 3)]:
+    os.makedirs(folder + b"/__pycache__")
+    open(folder + b"/__pycache__/" + name, "x").close()
+    assert rebuild("--into", folder, "cart.pyc").returncode == exit_code
