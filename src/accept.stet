@@ -1,6 +1,6 @@
 // The last word on what's verified. The rest of the program proposes a text, with a status for each
 // code object, and this compiles that very text and checks every status against the original.
-import ./code { Code, children }
+import ./code { Code, Instruction, children }
 import ./compare { is_same_code, is_same_family }
 import ./python { Python }
 
@@ -20,6 +20,29 @@ pub type Accepted {
   pub readonly twins: List<Size?>,
 }
 
+// A stub reaches a `raise`, outside any handler, before it imports or defines anything. So no
+// decorator, default, annotation, base or class body is worked out either.
+spec fn raises_first(stub: [Instruction]) -> Bool {
+  any end, last in stub {
+    last.name == "RAISE_VARARGS"
+      and last.handler is none
+      and every at in 0..end { may_come_before_raise(stub, at) }
+  }
+}
+
+fn may_come_before_raise(stub: [Instruction], at: Size) -> Bool {
+  instruction = stub[at]
+  if instruction.handler is not none or instruction.name == "MAKE_FUNCTION" { return false }
+  if instruction.name == "IMPORT_NAME" { return instruction.meaning == "__future__" }
+
+  // The only branch is on a list of one item, so it's never taken.
+  instruction.target is none
+    or (instruction.name == "POP_JUMP_FORWARD_IF_FALSE"
+      and stub[..at].last() is some(test)
+      and test.name == "BUILD_LIST"
+      and test.argument == 1)
+}
+
 spec fn is_borne_out(
   original: [Code],
   id: Int,
@@ -32,8 +55,9 @@ spec fn is_borne_out(
 
   // What stands in for a listed module, class or function can't pass for working code.
   if status is :listed {
+    stub = recompiled[other].instructions
     return original[id].is_inline()
-      or every instruction in recompiled[other].instructions { instruction.name != "RETURN_VALUE" }
+      or (raises_first(stub) and every instruction in stub { instruction.name != "RETURN_VALUE" })
   }
 
   if status is :own_code_matches {
@@ -86,14 +110,26 @@ fn bears_out(original: [Code], id: Size, status: Status, recompiled: [Code], twi
   match (status, twin) {
     (_, none) => status is :listed
     (:listed, some(other)) => {
-      can_return = recompiled[other].instructions.any(each => each.name == "RETURN_VALUE")
-      original[id].is_inline() or not can_return
+      stub = recompiled[other].instructions
+      can_return = stub.any(each => each.name == "RETURN_VALUE")
+      original[id].is_inline() or (begins_by_raising(stub) and not can_return)
     }
     (:verified, some(other)) =>
       compare.family_difference(code.family(original, id), code.family(recompiled, other)) is none
     (:own_code_matches, some(other)) => not original[id].has(:optimized)
       and compare.difference(original[id], recompiled[other]) is none
   }
+}
+
+fn begins_by_raising(stub: [Instruction]) -> Bool {
+  claim result == raises_first(stub)
+
+  for at, instruction in stub {
+    if instruction.name == "RAISE_VARARGS" and instruction.handler is none { return true }
+    if not may_come_before_raise(stub, at) { return false }
+  }
+
+  false
 }
 
 // Children pair up in order. What stands in for listed code keeps the functions and classes that it

@@ -49,3 +49,18 @@ test "what's listed can't be left as code that returns" {
     expect check(shapes.replace("return 1", body), statuses) fails Overstated { ids: [2] }
   }
 }
+
+fn check_stub(source: Str) {
+  _ = accept(python.compile_and_load("a = 1"), source, [:listed])
+}
+
+test "what's listed has to raise before it imports or defines anything" {
+  work = each("import os", "@print\ndef f(): pass", "class A: pass")
+  for start in ["raise E", "if [1]: raise E", "from __future__ import annotations\nraise E"] {
+    expect check_stub("{start}\n{work}\nraise E") succeeds
+  }
+
+  for start in ["", "if a: raise E", "if []: raise E", "try: raise E\nexcept: pass"] {
+    expect check_stub("{start}\n{work}\nraise E") fails Overstated { ids: [0] }
+  }
+}

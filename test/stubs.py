@@ -1,10 +1,13 @@
 #!/usr/bin/env python3
 """Imports and calls stubs, which may only raise NotImplementedError."""
+import itertools
 import os
 import py_compile
 import subprocess
 import sys
 import tempfile
+import textwrap
+from concurrent.futures import ThreadPoolExecutor
 from pathlib import Path
 
 from audit import audit
@@ -91,3 +94,55 @@ async def f(a):
         case [x]: pass
 """)
 expect_raises(out, "import asyncio, lost\ncall = lost.f(1)\nasyncio.run(call)")
+
+# Each kind of body, and how its callers would run it.
+BODIES = [
+    ("{}", "import lost"),
+    ("class A:\n{}", "import lost"),
+    ("def f():\n{}", "import lost\nlost.f()"),
+    ("def f():\n yield\n{}", "import lost\nlist(lost.f())"),
+    ("async def f():\n{}", "import asyncio, lost\ncall = lost.f()\nasyncio.run(call)"),
+    ("async def f():\n yield\n{}", "import lost\nanext(lost.f()).send(None)"),
+]
+
+# All that a stub may keep. Each would print something, or raise another error, if it ran.
+KEPT = [
+    "import this\nfrom no_such_module import a",
+    "@print\ndef g(): pass",
+    "a = 1\ndef g(b=a.real): return a",
+    "async def g(*, b=print()): pass",
+    "def g(b: print()) -> print(): pass",
+    "class B(print(), metaclass=print): pass",
+    "class B: print()",
+    "class B:\n @print\n def g(): pass\n match a:\n  case []: pass",
+    "def NotImplementedError(message): print()",
+]
+
+MATCH = "match a:\n case []: pass"
+CASES = [
+    (body.format(textwrap.indent(f"{kept}\n{MATCH}", "" if body == "{}" else " ")), use)
+    for (body, use), kept in itertools.product(BODIES, KEPT)
+]
+
+# Each way for the code around a stub to give the error's name another meaning.
+CASES += [
+    (f"{head}\n{textwrap.indent(MATCH, '  ')}", f"import lost\n{use}")
+    for head, use in [
+        ("def f(NotImplementedError=print):", "lost.f()"),
+        ("class NotImplementedError(Exception): pass\ndef f():", "lost.f()"),
+        ("from builtins import print as NotImplementedError\nclass A:\n def f():", "lost.A.f()"),
+        ("def g():\n global NotImplementedError\n NotImplementedError = print\ng()\ndef f():", "lost.f()"),
+    ]
+]
+
+
+def check(source, use):
+    try:
+        expect_raises(saved(source)[0], use)
+    except AssertionError as error:
+        return f"{source}\n{error}\n"
+
+
+with ThreadPoolExecutor(4) as pool:
+    failures = list(filter(None, pool.map(check, *zip(*CASES))))
+assert not failures, f"{len(failures)} of {len(CASES)} stubs did something else:\n" + "\n".join(failures)
