@@ -17,6 +17,7 @@ None.
 9. A saved module is exactly the text that was compiled again and compared.
 10. I never get half a module: it's saved whole or not at all.
 11. Saving a module with anything listed never sets Python up to overwrite my compiled file.
+12. A stub raises NotImplementedError, and does nothing else.
 
 ## Other rules
 - A NOP is an instruction, so the bytecode has to be the same byte for byte. A function can be
@@ -31,8 +32,12 @@ None.
 - Defaults, annotations, decorators and bases belong to the code around a definition. If that's
   listed, they're printed where they can be read, and the label says that they're unchecked and
   may be missing. That goes for a lambda or a comprehension among them too, which is also listed.
-- A listed module or class raises at the end of its stub, so the output can't be imported until
-  someone rewrites that part.
+- A listed module's or class's stub raises as soon as it's reached, so the output can't be imported
+  until someone rewrites that part.
+- An async generator's stub ends with a `yield`, so it raises when its first item is awaited. Any
+  other generator's stub raises when it's called, unless a default that it keeps has a `yield`.
+- If the file binds the name NotImplementedError anywhere, its stubs write
+  `__import__('builtins').NotImplementedError`. What an `import *` or another module binds isn't seen.
 - A lambda or a comprehension has no label of its own, unless the code around it is listed.
 - A function's stack size isn't compared, since it's no instruction, name or constant.
 - Where two spellings compile alike, either may be printed: `if a: if b:` becomes `if a and b:`, an

@@ -65,6 +65,11 @@ That prints a module, and repeats its second line on standard error:
 | PARTLY RECOVERED | A module's or a class's own statements match, but something inside it is listed. |
 | NOT RECOVERED | The reason and every instruction follow as comments, and then a stub that raises NotImplementedError. |
 
+A stub raises before anything else in it runs, and an `async` function's does so when it's awaited. It
+still shows the imports and definitions that you need to finish it by hand, but none of them runs,
+apart from a `from __future__` import. They come after `if ['stub']: raise …`, whose test is always
+true, because Python would drop them after a plain `raise`, and they couldn't be verified.
+
 It exits with 0 if everything is verified, 1 if anything is listed, 2 if the file is unreadable,
 damaged, too costly to load or from another version of Python, and 3 if the output couldn't be
 written.
@@ -138,8 +143,9 @@ The finished text is compiled again, and it's proved that nothing is printed or 
 - All the code in your file has a verdict.
 - Whatever is verified matches recompiled code, and so does everything inside it.
 - Whatever is partly recovered isn't a function, and its own statements match.
-- The stub for a listed module, class or function can never return. Which error it raises is only
-  tested.
+- The stub for a listed module, class or function reaches a `raise` before it imports or defines
+  anything, apart from a `from __future__` import, and can never return. Which error it raises, and
+  that nothing else comes before that, are only tested (test/stubs.py and test/audit.py).
 
 Finding the part of the text that stands for each piece of your file is only tested, and a stub that
 isn't found isn't checked.

@@ -11,7 +11,7 @@ import ./python { Rejected }
 import ./reader { Stuck }
 import ./report { Outcome }
 import ./stubs { Surroundings }
-import ./syntax { Body, Statement }
+import ./syntax { Body, Expr, Statement }
 
 pub fn rebuild(codes: [Code]) -> Accepted {
   claim result.is_true_of(codes)
@@ -42,12 +42,19 @@ fn reject(edit rejected: Set<Size>, codes: [Code], ids: [Size]) {
   }
 }
 
-type Draft { codes: [Code], rejected: Set<Size>, bodies: List<Body>, outcomes: List<Outcome> }
+type Draft {
+  codes: [Code],
+  rejected: Set<Size>,
+  stub_error: Expr,
+  bodies: List<Body>,
+  outcomes: List<Outcome>,
+}
 
 fn Draft.new(codes: [Code], take rejected: Set<Size>) -> Draft {
   Draft {
     codes,
     rejected,
+    stub_error: stubs.error_class(codes),
     bodies: List.filled(codes.size, Body {}),
     outcomes: List.filled(codes.size, Outcome.only_listed),
   }
@@ -159,14 +166,14 @@ fn Draft.check(self, id: Size, depth: Size) {
 fn Draft.use_stub(edit self, id: Size, take reason: Reason) {
   codes = @codes
   @outcomes[id] = :stubbed(reason)
-  for stub in take stubs.candidates(codes, id) {
+  for stub in take stubs.candidates(codes, id, @stub_error) {
     @bodies[id].statements = stub
     _ = @compile() catch _ { continue }
     return
   }
 
   // Something here has a name that source can't spell, as in an obfuscated file.
-  @bodies[id].statements = [stubs.failure(codes[id])]
+  @bodies[id].statements = stubs.ending(codes[id], @stub_error)
   for child in children(codes, id) { @set_family(child, :only_listed) }
 }
 

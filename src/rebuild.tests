@@ -73,8 +73,10 @@ test "a name that source can't spell stays in comments" {
 test "a module's imports and definitions are kept when its top level isn't recovered" {
   output = rebuilt("try: import os\nexcept* E: pass\n@cache\ndef f(a=1): return os.getcwd()")
   expect labels(output) == ["NOT RECOVERED: module <module>", "VERIFIED: function f"]
-  expect output.contains("but not the conditions around them.\n\nimport os\n")
+  expect output.contains("but not the conditions around them.\n\nif ['stub']:\n")
   expect without_comments(output) == """
+    if ['stub']:
+        raise NotImplementedError("<module> wasn't recovered")
     import os
     @cache
     def f(a=1):
@@ -218,4 +220,10 @@ test "a stub that can't raise inside a with on import leaves the module partly r
 test "code that only calls a listed function is verified" {
   expect labels(rebuilt("def g():\n with a: f()\n" + around_match(["def f()"])))[1..]
     == ["VERIFIED: function g", "NOT RECOVERED: function f"]
+}
+
+test "a module or a class whose flags were damaged doesn't get an async generator's stub" {
+  var codes = python.compile_and_load(around_match(["class A"]))
+  for edit each in codes { each.flags |= code.Flag.async_generator.bit }
+  expect not rebuild(codes).source.contains("yield")
 }

@@ -9,7 +9,8 @@ Hazard is Shown {
   fn text(self) -> LogLine {
     reason: LogLine = match self {
       :compiled_file(path) => "Python could overwrite {path} with its stubs"
-      :unreadable_cache(error) => "its compiled file may be in a folder that can't be looked into ({error})"
+      :unreadable_cache(error) =>
+        "its compiled file may be in a folder that can't be looked into ({error})"
     }
 
     "something in it is listed, and {reason}. Move the compiled file elsewhere first."

@@ -25,6 +25,11 @@ pub fn global_names(codes: [Code], id: Size) -> List<Text> {
   names.difference(used_by(family(codes, id)[1..], writes)).keys()
 }
 
+pub fn is_bound_anywhere(codes: [Code], name: Str) -> Bool {
+  codes.any(code => code.variable_names.has(name))
+    or used_by(codes, ["STORE_NAME", "STORE_GLOBAL"]).has(name)
+}
+
 fn used_by(codes: [Code], operations: [Str]) -> Set<Text> {
   var names = Set<Text>()
   for code in codes {

@@ -1,5 +1,5 @@
-// What stands in for a body that wasn't recovered. A stub gives the functions inside it the
-// surroundings that they need to compile as they did, and then raises an error.
+// What stands in for a body that wasn't recovered. A stub raises an error at once. Below that, it
+// gives the functions inside it the surroundings that they need to compile as they did.
 import tasks
 import ./code { Code, defined_children, family }
 import ./limited
@@ -35,17 +35,17 @@ fn declared(codes: [Code], id: Size) -> Surroundings {
   Surroundings { id, globals: scopes.global_names(codes, id), free: code.free_names, cells }
 }
 
-fn Surroundings.statements(self) -> List<Statement> {
+fn Surroundings.declarations(self) -> List<Statement> {
   if @postpones_annotations {
     return [:import_from("__future__", [Alias { name: "annotations" }], 0)]
   }
 
-  var statements = scopes.declare(:global, @globals) + scopes.declare(:nonlocal, @free)
-  if not @cells.is_empty() {
-    statements.push(:assign(@cells.map(name => Expr.name(name)), :constant(:nothing)))
-  }
+  scopes.declare(:global, @globals) + scopes.declare(:nonlocal, @free)
+}
 
-  statements
+fn Surroundings.bindings(self) -> List<Statement> {
+  if @cells.is_empty() { return [] }
+  [:assign(@cells.map(name => Expr.name(name)), :constant(:nothing))]
 }
 
 // Nothing is salvaged from a body that's too involved.
@@ -81,7 +81,8 @@ pub fn Surroundings.for_trial(
   }
 
   imports = used.filter(name => @imported.has(name)).map(name => Alias { name })
-  narrowed.statements()
+  narrowed.declarations()
+    + narrowed.bindings()
     + imports.map(alias => Statement.import_modules([alias]))
     + [:define(reader.bare_definition(codes, child))]
 }
@@ -100,7 +101,7 @@ fn is_ordinary_import(statement: Statement) -> Bool {
 }
 
 // Returns stubs from the most informative to the least, since any of them may fail to compile.
-pub fn candidates(codes: [Code], id: Size) -> List<List<Statement>> {
+pub fn candidates(codes: [Code], id: Size, error: Expr) -> List<List<Statement>> {
   bare = defined_children(codes, id).map(child => reader.bare_definition(codes, child))
   statements = salvage(codes, id)
   imports = statements.filter(each => codes[id].kind() is :module and is_ordinary_import(each))
@@ -110,20 +111,53 @@ pub fn candidates(codes: [Code], id: Size) -> List<List<Statement>> {
   }
 
   full = bare.map(definition => salvaged.get(definition.id) else definition)
-  [stub(codes, id, imports, full), stub(codes, id, imports, bare), stub(codes, id, [], bare)]
+  [
+    stub(codes, id, error, imports, full),
+    stub(codes, id, error, imports, bare),
+    stub(codes, id, error, [], bare),
+  ]
 }
 
 fn stub(
   codes: [Code],
   id: Size,
+  error: Expr,
   imports: [Statement],
   definitions: [Definition],
 ) -> List<Statement> {
-  defined = definitions.map(definition => Statement.define(definition))
-  declared(codes, id).statements() + imports + defined + [failure(codes[id])]
+  own = declared(codes, id)
+  var kept = own.bindings() + imports + definitions.map(definition => Statement.define(definition))
+  if not kept.is_empty() {
+    // The compiler would drop the definitions after a plain `raise`, and then they couldn't be
+    // compared. It doesn't know that a list with an item is always true.
+    always = Expr.display(:list, [string("stub")])
+    kept.insert(0, :branch(always, [failure(codes[id], error)], []))
+  }
+
+  own.declarations() + kept + ending(codes[id], error)
 }
 
-pub fn failure(code: Code) -> Statement {
-  message = "{code.qualified_name} wasn't recovered"
-  :raise(:call(:name("NotImplementedError"), [:constant(:string(message.into_bytes()))], []), none)
+// This is a whole stub, where there's nothing to keep.
+pub fn ending(code: Code, error: Expr) -> List<Statement> {
+  var statements: List<Statement> = [failure(code, error)]
+
+  // Without a `yield`, an `async for` over the stub would raise TypeError and never run it.
+  if code.kind() is :function and code.has(:async_generator) {
+    statements.push(:evaluate(:suspend(:give, none)))
+  }
+
+  statements
+}
+
+fn failure(code: Code, error: Expr) -> Statement {
+  :raise(:call(error, [string("{code.qualified_name} wasn't recovered")], []), none)
+}
+
+fn string(text: Str) -> Expr { :constant(:string(copy text.bytes)) }
+
+// How this file's stubs name Python's NotImplementedError. The file may have one of its own.
+pub fn error_class(codes: [Code]) -> Expr {
+  name = "NotImplementedError"
+  if not scopes.is_bound_anywhere(codes, name) { return :name(name) }
+  :attribute(:call(:name("__import__"), [string("builtins")], []), name)
 }

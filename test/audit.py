@@ -4,6 +4,7 @@ import dis
 import importlib.util
 import inspect
 import io
+import itertools
 import marshal
 import os
 import re
@@ -114,12 +115,18 @@ def check_listing(code, entry):
 
 
 def check_stub(code, body):
-    """A stub only binds names, and then raises."""
-    *bindings, last = body
+    """A stub only declares names before it raises. Whatever else it keeps only binds names, and it ends by raising too."""
     message = f"{code.co_qualname} wasn't recovered"
-    assert ast.unparse(last) == f"raise NotImplementedError({message!r})"
-    for statement in bindings:
-        assert re.match(r"@|(import|from|global|nonlocal|def|async def|class) |(\w+ = )+None$", ast.unparse(statement))
+    statements = [ast.unparse(statement) for statement in body]
+    if code.co_flags & inspect.CO_ASYNC_GENERATOR:
+        assert statements.pop() == "yield"
+    last = statements.pop()
+    assert last.replace("__import__('builtins').", "", 1) == f"raise NotImplementedError({message!r})"
+
+    kept = list(itertools.dropwhile(re.compile("(global|nonlocal|from __future__) ").match, statements))
+    assert not kept or kept.pop(0) == f"if ['stub']:\n    {last}"
+    for statement in kept:
+        assert re.match(r"@|(import|from|def|async def|class) |(\w+ = )+None$", statement)
 
 
 def check_stubs_escape(node, is_guarded=False):
