@@ -1,9 +1,11 @@
 #!/usr/bin/env python3
 """What's verified can be imported by a plain python3, however deeply it nests."""
+import bisect
 import os
 import subprocess
 import sys
 import tempfile
+from concurrent.futures import ThreadPoolExecutor
 from pathlib import Path
 
 if sys.version_info[:2] != (3, 11):
@@ -41,3 +43,38 @@ for count in (2900, 3000):
         assert exit_code == 0 and python(out, "-c", "import lost; print(lost.f(1))").stdout == "None\n"
     else:
         assert exit_code == 1 and "# NOT RECOVERED: function f," in text
+
+
+def chain(indent, count):
+    return f"{indent}if a: g()\n" + f"{indent}elif a: g()\n" * count
+
+
+# Each nests once more for each n, and is printed just as deeply as it's written.
+SHAPES = {
+    "a sum": lambda n: f"def f(a): return a{' + a' * n}",
+    "attributes in a method": lambda n: f"class A:\n def f(a): return a{'.b' * n}",
+    "calls in a lambda": lambda n: f"f = lambda a: a{'()' * n}",
+    "a default": lambda n: f"a = 1\ndef f(b=a{'.real' * n}): pass",
+    "a chain of elif": lambda n: f"def f(a):\n{chain(' ', n)} g()",
+    "a sum at the end of a chain": lambda n: f"def f(a):\n{chain(' ', 500)} else: a{' + a' * n}\n g()",
+    "a function at the end of a chain": lambda n: f"a = 0\n{chain('', 500)}else:\n def f(): a{' + a' * n}\na = 1",
+}
+
+
+def check_edge(name, shape):
+    """The deepest that Python imports is verified. One more is listed, and costs no other function."""
+    fits = bisect.bisect(range(4000), False, key=lambda n: python(with_source(shape(n)), "-c", "import lost").returncode != 0) - 1
+    assert 2000 < fits < 3000, (name, fits)
+    for depth, expected in [(fits, 0), (fits + 1, 1)]:
+        exit_code, text, out = rebuild(f"{shape(depth)}\ndef other(): pass")
+        error = python(out, "-c", "import lost").stderr.splitlines()[-1:]
+        assert error in ([], ["NotImplementedError: <module> wasn't recovered"] * expected), (name, depth, error)
+        assert exit_code == expected and "# VERIFIED: function other\n" in text, (name, depth, exit_code)
+
+
+with ThreadPoolExecutor(4) as pool:
+    list(pool.map(check_edge, SHAPES, SHAPES.values()))
+
+# The compiler writes a postponed annotation's number in decimal, which has a limit too.
+_, _, out = rebuild(f"from __future__ import annotations\na: 0x{'f' * 5000}", "-X", "int_max_str_digits=0")
+assert python(out, "-c", "import lost").stderr.endswith("NotImplementedError: <module> wasn't recovered\n")
