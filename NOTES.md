@@ -13,11 +13,12 @@ None.
 6. What wasn't recovered can't pass for working code: it's a comment, or it raises an error.
 7. Verified code catches just what the lost code caught: every instruction is guarded by the same
    handler as in my file.
-8. What an earlier version of this program verified is still verified.
+8. What an earlier version of this program verified is still verified, unless that breaks rule 13.
 9. A saved module is exactly the text that was compiled again and compared.
 10. I never get half a module: it's saved whole or not at all.
 11. Saving a module with anything listed never sets Python up to overwrite my compiled file.
 12. A stub raises NotImplementedError, and does nothing else.
+13. What's called verified is text that Python can compile as it comes.
 
 ## Other rules
 - A NOP is an instruction, so the bytecode has to be the same byte for byte. A function can be
@@ -54,6 +55,9 @@ None.
 - A module, class or function is listed if the search for its source takes more than 10 s of
   processor time or 1 GB of memory, or runs out of stack, as for an `or` with 40,000 operands.
   When a limit or a crash stops some work, a report of that comes first on standard error.
+- How deep is too deep goes by `python3 -c 'import lost'`. An import from further down the stack has
+  three levels less for each frame. If a function is only too deep together with the statements
+  around it, the code around it is what's listed.
 - Code with a relative import that goes up more than 255 packages is listed.
 - Control characters in a comment are printed as U+FFFD.
 - With `--into`, a name that begins with a dot is refused before the file is read.

@@ -33,6 +33,8 @@ These shapes are still listed:
   stub's error on import.
 - Every function in a file where a definition or a parameter has a name that source can't spell, as
   in an obfuscated or damaged one.
+- Code whose source would nest too deeply for Python to compile at its default settings, which is
+  about 2,970 levels. In a file without column numbers, that many `if …: return` lines count.
 - A `try` in a file whose line numbers were stripped.
 - A few rare nests, such as a `finally` that ends with an `else` after a `return`, inside another
   `try`, or `try: g(); return` on one line inside a `with`.
@@ -169,6 +171,8 @@ in the folder that `--into` names.
   no file, link or pipe with its name is replaced (src/main.tests and test/saving.py).
 - That importing a module which was saved with a listing overwrites no compiled file
   (test/putting_back.py).
+- That the text is compiled under the same limits as for a plain `python3 -c 'import lost'`, to the
+  level (test/deep.py).
 - That a name in the file can't add code to the output.
 - That a small file can't keep the program busy for good or fill the memory, and that a function
   which is too involved is listed without costing the others (test/costly.py).

@@ -29,6 +29,10 @@ sys.set_int_max_str_digits(0)
 # ast.unparse takes three frames for each level of a tree, and Python compiles 3,000 levels.
 sys.setrecursionlimit(10_000)
 
+# The compiler allows three levels for each frame that's left below the recursion limit. That's 1,000
+# by default, and `python3 -c 'import lost'` has used eight of them by the time it calls the compiler.
+FRAMES_LEFT_ON_IMPORT = 1000 - 8
+
 # By default, Python refuses a decimal literal of more than 4,300 digits.
 MAX_DECIMAL_BITS = 14_000
 
@@ -43,7 +47,7 @@ MAX_CONSTANT_DEPTH = 100
 # A local variable, a cell, a parameter that's a cell, and a free variable.
 VARIABLE_KINDS = {0x20, 0x40, 0x60, 0x80}
 
-# The limits belong to the whole process.
+# The limits belong to the whole process, so work that changes or needs them takes turns.
 LIMITS_LOCK = threading.Lock()
 
 
@@ -71,7 +75,8 @@ def limits(file_size):
 
 def load(marshaled):
     try:
-        return describe_module(marshaled)
+        with LIMITS_LOCK:
+            return describe_module(marshaled)
     except Exception as error:
         raise rejected(error)
 
@@ -88,7 +93,8 @@ def load_untrusted(marshaled):
 
 def unparse(tokens):
     try:
-        source = ast.unparse(build_tree(tokens)).replace("@" + MARK + "#", "#")
+        with LIMITS_LOCK:
+            source = ast.unparse(build_tree(tokens)).replace("@" + MARK + "#", "#")
         return "\n".join(map(break_line, join_lines(source).split("\n")))
     except (SyntaxError, ValueError, RecursionError, MemoryError) as error:
         raise rejected(error)
@@ -96,9 +102,36 @@ def unparse(tokens):
 
 def compile(source):
     try:
-        return marshal.dumps(builtins.compile(source, "<rebuilt>", "exec", dont_inherit=True, optimize=0))
+        return marshal.dumps(compile_as_import_would(source))
     except (SyntaxError, ValueError, RecursionError, MemoryError) as error:
         raise rejected(error)
+
+
+def compile_as_import_would(source):
+    """The limits that this module lifts are put back, so that it only compiles what a plain Python can."""
+    with LIMITS_LOCK:
+        frames, digits = sys.getrecursionlimit(), sys.get_int_max_str_digits()
+        try:
+            sys.set_int_max_str_digits(sys.int_info.default_max_str_digits)
+            sys.setrecursionlimit(frames_in_use() + FRAMES_LEFT_ON_IMPORT)
+
+            # importlib unpacks the arguments too. A plain call takes a frame less once Python has specialized it.
+            return builtins.compile(*(source, "<rebuilt>", "exec"), **{"dont_inherit": True, "optimize": 0})
+        finally:
+            sys.setrecursionlimit(frames)
+            sys.set_int_max_str_digits(digits)
+
+
+def frames_in_use():
+    """Counts the caller's frames, including those in C, by the lowest recursion limit that Python accepts."""
+    before = sys.getrecursionlimit()
+    for limit in range(1, before):
+        try:
+            sys.setrecursionlimit(limit)
+        except RecursionError:
+            continue
+        sys.setrecursionlimit(before)
+        return limit - 3  # One each for this function and its call, and one to spare.
 
 
 def describe_module(marshaled):

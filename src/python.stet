@@ -27,7 +27,8 @@ pub port Python {
   // Builds a tree from the tokens, and prints it.
   unparse(tokens: [Token]) readonly -> Text fails Rejected
 
-  // Compiles a module without running it, and marshals the result.
+  // Compiles a module without running it, and marshals the result. It refuses whatever a plain
+  // `python3 -c 'import lost'` would refuse to compile.
   compile(source: Str) readonly -> List<u8> fails Rejected
 }
 

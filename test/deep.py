@@ -60,16 +60,19 @@ SHAPES = {
     "a function at the end of a chain": lambda n: f"a = 0\n{chain('', 500)}else:\n def f(): a{' + a' * n}\na = 1",
 }
 
+# There are enough of these for Python to specialize the glue's code, which changes how it counts frames.
+OTHERS = "def other(): pass\n" * 100
+
 
 def check_edge(name, shape):
     """The deepest that Python imports is verified. One more is listed, and costs no other function."""
     fits = bisect.bisect(range(4000), False, key=lambda n: python(with_source(shape(n)), "-c", "import lost").returncode != 0) - 1
     assert 2000 < fits < 3000, (name, fits)
     for depth, expected in [(fits, 0), (fits + 1, 1)]:
-        exit_code, text, out = rebuild(f"{shape(depth)}\ndef other(): pass")
+        exit_code, text, out = rebuild(f"{OTHERS}{shape(depth)}")
         error = python(out, "-c", "import lost").stderr.splitlines()[-1:]
         assert error in ([], ["NotImplementedError: <module> wasn't recovered"] * expected), (name, depth, error)
-        assert exit_code == expected and "# VERIFIED: function other\n" in text, (name, depth, exit_code)
+        assert exit_code == expected and text.count("# VERIFIED: function other\n") == 100, (name, depth, exit_code)
 
 
 with ThreadPoolExecutor(4) as pool:
