@@ -142,6 +142,17 @@ test "annotated variables" {
   )
 }
 
+test "an annotated assignment to an attribute or an item" {
+  expect_round_trip("""
+    import types
+    app = types.SimpleNamespace()
+    app.cache: dict = \{}
+    rows = [0]
+    class A:
+        rows[0]: int = 1
+    """)
+}
+
 test "and, or and conditional expressions" {
   expect_round_trip(
     "x = " + each(
