@@ -210,6 +210,47 @@ test "what a module defines is verified even if its top level is listed" (seed: 
   expect code.defined_children(codes, 0).all(id => statuses[id] == :verified)
 }
 
+fn one_of(edit rng: Rng, choices: [Text]) -> Text { choices[rng.below(choices.size)] }
+
+// Annotated assignments, among statements that compile much like their halves.
+fn annotated_block(edit rng: Rng, depth: Int, indent: Str) -> Text {
+  var text = ""
+  for _ in 0..=rng.below(2) {
+    target = one_of(edit rng, ["a.b", "g().b.c", "a[0]", "a[1:, b or c]"])
+    value = one_of(edit rng, ["1", "g()", "a or b", "a if b else c", "(x := 1)", "lambda: 1"])
+    annotation = one_of(edit rng, ["T", "'T'", "None", "list[T] | None", "g(1)", "T or U"])
+    match rng.below(if depth == 0 { 5 } else { 8 }) {
+      0 => text.add("{indent}{target} = g()\n{indent}{one_of(edit rng, ["T", "g(1)"])}\n")
+      1 => text.add("{indent}x: {annotation} = 1\n")
+      2..=4 => text.add("{indent}{target}: {annotation} = {value}\n")
+      else => {
+        heads = compound_statements[rng.below(compound_statements.size)]
+        for head in heads {
+          inner = annotated_block(edit rng, depth - 1, "{indent} ")
+          text.add("{indent}{head.trim_prefix("async ")}:\n{inner}")
+        }
+      }
+    }
+  }
+
+  text
+}
+
+// A loop's `else` may be flattened, but that leaves these lines in order.
+fn simple_lines(source: Str) -> List<Text> {
+  source.lines().filter(line => not line.ends_with(":")).map(line => Text(line.trim()))
+}
+
+test "annotated assignments come back as written, anywhere in a module or a class" (seed: u32) {
+  var rng = random.new(seed)
+  for (head, indent) in [("", ""), ("class C:\n", " ")] {
+    source = "{head}{annotated_block(edit rng, 2, indent)}"
+    output = helpers.rebuilt(source)
+    expect output.contains("# VERIFIED: module")
+    expect simple_lines(helpers.without_comments(output)) == simple_lines(source)
+  }
+}
+
 const sample = """
   def f(a, b=1):
       while a and 0 < b < 9:
