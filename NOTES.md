@@ -43,6 +43,8 @@ None.
 - A function's stack size isn't compared, since it's no instruction, name or constant.
 - Where two spellings compile alike, either may be printed: `if a: if b:` becomes `if a and b:`, an
   `else` after a `return` is usually flattened, and `self.__x` stays mangled as `self._A__x`.
+- `a.b: T = x` compiles as `a.b = x; T` does. Where the file's positions don't tell them apart, it's
+  printed with the annotation, unless T is a call and that module or class also annotates a name.
 - A listing gives a function's docstring on one line, with single spaces between its words.
 - A line is broken inside an expression or a parameter list only where the bytecode depends on it.
   A statement is put on its keyword's line, or after a semicolon, only where it was in the lost source.

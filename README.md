@@ -36,6 +36,19 @@ These shapes are still listed:
 - Code whose source would nest too deeply for Python to compile at its default settings, which is
   about 2,970 levels. In a file without column numbers, that many `if …: return` lines count.
 - A `try` in a file whose line numbers were stripped.
+- An annotated assignment to an attribute or an item, outside a function, where the compiled file
+  doesn't hold the whole line: one with no value, as in `a.b: int`, or one under
+  `from __future__ import annotations`. Its module or class may be listed, or else the line comes back
+  without its annotation, or as bare expressions.
+- A module that was compiled with `-OO`, and had both a docstring and a `from __future__` import. The
+  figures above are for files compiled without `-O`.
+- A `for` that ends with `if a:`, which holds `if b: g()` and an `else:` with a `with` in it.
+- A `for` that ends with an `if` and an `else`, where the `if` holds a `try` with `return g(x)` and
+  `except E: pass`.
+- A function that ends with an `if` and an `else`, where the `if` holds a `try` around a `try` around
+  an `if`.
+- `if a is b is not None:`.
+- In a `with`, `return (p and q)` with an operand on each line, as formatters write it.
 - A few rare nests, such as a `finally` that ends with an `else` after a `return`, inside another
   `try`, or `try: g(); return` on one line inside a `with`.
 - A few other rare shapes, among them `while True: g()` on one line, some loops that never get to

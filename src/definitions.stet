@@ -145,13 +145,21 @@ fn Reader.add_statement(self, edit statements: List<Statement>, take statement: 
       _ = statements.pop()
     }
 
-    return statements.push(:annotate(name, @annotation(written), value))
+    return statements.push(:annotate(:name(name), @annotation(written), value))
   }
 
   // The `pass` of an `if` gives its line to the end of the block around it, and leaves no NOP.
   if statement is :bare(:pass) and statements.last() is some(:branch(_, [], [])) { return }
 
   statements.push(statement)
+}
+
+// Reads the annotation of an attribute or an item, if that comes after the assignment to it.
+fn Reader.dropped_annotation(edit self, target: Expr, start: Size) -> Value? {
+  if not @has_annotations or @sources.has(start) { return none }
+  if target is not :attribute(_, _) | :subscript(_, _) { return none }
+  value = try @value(start)
+  if @op(value.end) is some(:drop_annotation) { value } else { none }
 }
 
 fn Reader.lambda_body(edit self) -> Expr {

@@ -119,7 +119,15 @@ fn Reader.try_body(edit self, begin: Size, parts: Try, region: Region) -> List<S
   if is_format { @percent_start = begin + 1 }
 
   body = @clause_body(begin + 1, parts, region)
-  if parts.has_own_line or is_format { body } else { on_one_line(body) }
+  if parts.has_own_line or is_format or @is_below_setup(begin) { body } else { on_one_line(body) }
+}
+
+// SETUP_ANNOTATIONS has the line of a module's first statement, so a `try` there leaves no NOP.
+fn Reader.is_below_setup(self, begin: Size) -> Bool {
+  [_, setup, ..] = @code().instructions else return false
+  setup.name == "SETUP_ANNOTATIONS"
+    and @steps[begin].offset == @steps[0].offset
+    and @steps[begin].line() != setup.position?.line
 }
 
 fn on_one_line(statements: [Statement]) -> List<Statement> {

@@ -312,11 +312,11 @@ fn Writer.statement(edit self, statement: Statement) {
       @tokens.push(:number(level))
       @node("ImportFrom", 3)
     }
-    :annotate(name, annotation, value) => {
-      @expr(:name(name))
+    :annotate(target, annotation, value) => {
+      @expr(target)
       @expr(annotation)
       @optional(value)
-      @tokens.push(:number(1))  // The name isn't in parentheses.
+      @tokens.push(:number(if target is :name(_) { 1 } else { 0 }))  // Whether it's a plain name.
       @node("AnnAssign", 4)
     }
     :declare(scope, names) => {

@@ -53,7 +53,7 @@ type Reader {
 }
 
 fn Reader.new(codes: [Code], id: Size) -> Reader {
-  has_annotations = codes[id].instructions.any(each => each.name == "SETUP_ANNOTATIONS")
+  has_annotations = codes[id].has_annotations()
   var reader = Reader { codes, id, steps: steps.decode(codes, id), has_annotations }
   if codes[id].kind() is :comprehension {
     reader.line_break = filter_on_new_line(reader.steps)

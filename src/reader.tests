@@ -153,6 +153,12 @@ test "an annotated assignment to an attribute or an item" {
     """)
 }
 
+test "a try that begins a module with annotations keeps its layout" {
+  expect_round_trip(
+    each("try:\n    a: T = 1", "try:\n    a.b: T = 1", "try: a.b: T = 1") + "\nexcept E:\n    g()"
+  )
+}
+
 test "and, or and conditional expressions" {
   expect_round_trip(
     "x = " + each(

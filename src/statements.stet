@@ -18,7 +18,7 @@ fn Reader.finish_statement(edit self, edit stack: Stack, at: Size) -> (Statement
     :nop(_) if stack.items is [:value(_)] and @op(at + 1) is some(:return_value) =>
       (:return_value(@value_before_nop(stack.pop(), at)), at + 2)
     :nop(_) => (:bare(:pass), at + 1)
-    :pop => (:evaluate(stack.pop()), at + 1)
+    :pop | :drop_annotation => (:evaluate(stack.pop()), at + 1)
     :return_value => (@return_statement(stack.pop()), at + 1)
     :delete(place) => (:delete(stack.pop_place(place)), at + 1)
     :store(_) | :unpack(_, _) => @assignment(edit stack, at)
@@ -76,7 +76,10 @@ fn Reader.assignment(edit self, edit stack: Stack, at: Size) -> (Statement, Size
   }
 
   (target, end) = @finish_target(edit stack, at)
-  if stack.items.size == 1 { return (assign([target], stack.pop()), end) }
+  if stack.items.size == 1 {
+    annotation = @dropped_annotation(target, end) else return (assign([target], stack.pop()), end)
+    return (:annotate(target, annotation.expr, stack.pop()), annotation.end + 1)
+  }
 
   // For `a, b = x, y` with local variables, the compiler stores from right to left.
   values = stack.pop_many(max(stack.items.size, 2))

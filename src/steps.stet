@@ -57,6 +57,7 @@ pub type Op =
   | duplicate
   | swap(count: Size)
   | pop
+  | drop_annotation  // Ends `a.b: T = x`, whose T is worked out last and isn't kept.
   | nop(is_written: Bool)
   | collect  // Adds to a comprehension's result.
   | return_value
@@ -126,6 +127,7 @@ fn decode_idioms(all: [Code], id: Size) -> (List<Step>, List<Cleanup>) {
     instructions,
     shapes: instructions.map(shape),
     has_columns: instructions.any(each => each.position is some(Position { column: some(_), .. })),
+    evaluates_annotations: code.has_annotations() and not code.has(:future_annotations),
   }
 
   for index, instruction in instructions {
@@ -167,6 +169,7 @@ type Decoder {
   instructions: [Instruction],
   shapes: List<Text>,
   has_columns: Bool,
+  evaluates_annotations: Bool,
   sources: Map<Size, List<Size>> = Map(),  // The jumps to each instruction.
   at: Size = 0,
   steps: List<Step> = [],
@@ -265,7 +268,7 @@ fn Decoder.single_op(self) -> Op? {
     "UNPACK_EX" => :unpack(count % 256 + 1 + count / 256, count % 256)
     "COPY 1" => :duplicate
     "SWAP 2" | "SWAP 3" => :swap(count)
-    "POP_TOP" => :pop
+    "POP_TOP" => if @drops_annotation() { :drop_annotation } else { :pop }
     "NOP" => :nop(@steps.is_empty() or @is_written())
     "LIST_APPEND" | "SET_ADD" | "MAP_ADD" => :collect
     "RETURN_VALUE" => :return_value
@@ -400,6 +403,9 @@ fn Decoder.is_ending(self) -> Bool {
 // added has no position, or that of an instruction which leads to it.
 fn Decoder.is_written(self) -> Bool {
   position = @instructions[@at].position else return false
+  if @steps.last() is some(last) and last.op is :drop_annotation and last.position == position {
+    return false
+  }
 
   // A `break` or a `return` begins by dropping the iterators of the loops that it leaves.
   var start = @at
@@ -408,6 +414,30 @@ fn Decoder.is_written(self) -> Bool {
 
   sources = @sources.get(start) else return true
   not sources.any(source => @instructions[source].position == position)
+}
+
+// Guesses whether the POP_TOP that comes next ends `a.b: T = x`. That compiles as `a.b = x` and
+// then `T` do, except that the pop has the position of the whole statement.
+fn Decoder.drops_annotation(self) -> Bool {
+  if not @evaluates_annotations { return false }
+  at = @steps.find_last_where(step => step.op is not :compute(_) | :branch(_, _, _) | :jump(_, _))
+    else return false
+  (store, annotation) = (@steps[at], @steps[at + 1..])
+  if store.op is not :store(:attribute(_) | :subscript) { return false }
+  if annotation.first()?.op is not some(:compute(_)) { return false }
+
+  pop = @instructions[@at]
+  if annotation.any(step => step.op.target() is some(to) and to > pop.offset) { return false }
+  if store.position is some(target) {
+    whole = pop.position else return false
+    if whole.line != target.line { return whole.line < target.line }
+    if whole.column is some(start) and target.column is some(column) { return start <= column }
+  }
+
+  // Positions don't tell. A call is likelier to be a statement, so long as an annotated name
+  // explains why the body has annotations.
+  annotation.last()?.op is not some(:compute(:call(_, _) | :call_unpacked(_)))
+    or not @code.names.has("__annotations__")
 }
 
 pub fn index_of(steps: [Step], offset: Size) -> Size {

@@ -52,7 +52,7 @@ pub type Statement =
   | evaluate(Expr)
   | assign(targets: List<Expr>, Expr)
   | augment(target: Expr, Operator, Expr)
-  | annotate(Text, annotation: Expr, value: Expr?)
+  | annotate(target: Expr, annotation: Expr, value: Expr?)
   | delete(Expr)
   | return_value(Expr?)
   | raise(Expr?, cause: Expr?)
