@@ -2,8 +2,8 @@
 
 Rebuilds readable source from a `.pyc` file that Python 3.11 wrote, without running it. Each
 function comes out as verified source, or as an annotated listing of what couldn't be recovered.
-Verified means that the printed text was compiled again, and gave the same instructions, names and
-constants, with every instruction guarded by the same handler.
+Verified means that the printed text was compiled again, at Python's default settings, and gave the
+same instructions, names and constants, with every instruction guarded by the same handler.
 
 It rebuilds expressions, assignments, calls, imports, branches, `for`, `async for` and `while` loops,
 `try`, `with`, `async with`, comprehensions, functions and classes.
@@ -158,9 +158,10 @@ The finished text is compiled again, and it's proved that nothing is printed or 
 - All the code in your file has a verdict.
 - Whatever is verified matches recompiled code, and so does everything inside it.
 - Whatever is partly recovered isn't a function, and its own statements match.
-- The stub for a listed module, class or function reaches a `raise` before it imports or defines
-  anything, apart from a `from __future__` import, and can never return. Which error it raises, and
-  that nothing else comes before that, are only tested (test/stubs.py and test/audit.py).
+- The stub for a listed module, class or function can never return. It has a `raise` that no branch
+  can skip and no handler guards, before any definition, and any import but `from __future__`. Which
+  error it raises, and that nothing else comes before that, are only tested (test/stubs.py and
+  test/audit.py).
 
 Finding the part of the text that stands for each piece of your file is only tested, and a stub that
 isn't found isn't checked.
