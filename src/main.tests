@@ -1,5 +1,6 @@
 import io
 import server/scenarios { CommandResult, main_host, read_file, run_command, write_file }
+import ./helpers { without_comments }
 import ./python { Python }
 
 fn with_tool(scene: fn()) { scenarios.run(main, autostart: false, scene) }
@@ -140,6 +141,44 @@ test "a module with a listing is saved too, with exit code 1" with scenarios {
   })
 }
 
+test "an async generator's stub is printed and saved, in a file that hides its error"
+    with scenarios {
+  contents = compiled("""
+    class NotImplementedError(Exception):
+        pass
+    async def f(a):
+        def g():
+            return a
+        match a:
+            case [x]:
+                yield x
+    """)
+  summary =
+    "rebuild: Functions: 1 verified, 1 not recovered. Other code objects not recovered: 0.\n"
+  with_tool(() => {
+    write_file("lost.pyc", contents)
+    printed = run_command("lost.pyc")
+    expect printed.exit_code == 1 and printed.stderr == summary
+    expect printed.stdout.contains("# VERIFIED: class NotImplementedError\n")
+    expect printed.stdout.contains("# VERIFIED: function f.<locals>.g\n")
+    expect without_comments(printed.stdout) == """
+      class NotImplementedError(Exception):
+          pass
+      async def f(a):
+          if ['stub']:
+              raise __import__('builtins').NotImplementedError("f wasn't recovered")
+          def g():
+              return a
+          raise __import__('builtins').NotImplementedError("f wasn't recovered")
+          yield
+      """
+
+    expect run_command("--into a//b/ lost.pyc")
+      == CommandResult { exit_code: 1, stderr: "{summary}rebuild: saved a/b/lost.py\n" }
+    expect read_file("a/b/lost.py") == printed.stdout
+  })
+}
+
 test "a name that begins with a dot is refused, but only for saving" with scenarios {
   (file, contents) = (each(".pyc", "a/.lost.pyc"), compiled(double))
   with_tool(() => {
@@ -220,8 +259,24 @@ test "a compiled file isn't replaced by its own source" with scenarios {
 }
 
 test "the help describes --into" with scenarios {
+  help = """
+    usage: rebuild [options] FILE.pyc
+    Rebuilds source from a file that Python 3.11 compiled, and lists what it can't recover.
+      --into FOLDER  save it as FOLDER/NAME.py instead of printing it, but never replace a file
+      -h, --help
+    """
   with_tool(() => {
-    expect run_command("--help").stdout.contains("--into FOLDER  save it as")
+    expect run_command("--help") == CommandResult { stdout: "{help}\n" }
+    expect all_files().is_empty()
+  })
+}
+
+test "only one file is rebuilt at a time" with scenarios {
+  with_tool(() => {
+    for file in ["a.pyc", "b.pyc"] { write_file(file, "") }
+    result = run_command("--into out a.pyc b.pyc")
+    expect result.exit_code == 2 and result.stdout == "" and result.stderr.contains("many")
+    expect all_files() == ["a.pyc", "b.pyc"] and not has_folder("out")
   })
 }
 

@@ -41,6 +41,10 @@ for positions, other in itertools.product(["columns", "lines", "none"], ["", "si
     exec(text, names)
     assert (names["app"].cache, names["rows"]) == ({}, [1])
 
+# Without columns, the statements after an annotated one aren't taken for another.
+source = "size: int = 1\napp.cache: dict = {}\napp.name = 'x'\nprint(size)\n"
+assert rebuilt(source, "lines").endswith(f"\n\n{source}")
+
 # A formatter may put the annotation on a line of its own.
 for positions, head in itertools.product(["columns", "lines"], ["for a in b", "with a"]):
     text = rebuilt(f"{head}:\n a.b: (\n  T | None\n ) = None", positions)
