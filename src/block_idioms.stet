@@ -1,5 +1,5 @@
 // The instructions that enter and leave a `with` or a handler.
-part of steps
+part of decoder
 
 const awaiting: List<Text> = ["LOAD_CONST", "SEND", "YIELD_VALUE", "JUMP_NO_INTERRUPT"]
 const async_enter: List<Text> = ["BEFORE_ASYNC_WITH", "GET_AWAITABLE 1"] + awaiting

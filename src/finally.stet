@@ -1,9 +1,9 @@
 // The compiler copies a `finally` body to each way out of its `try`. This keeps only the last copy,
 // which runs after an exception, and makes each of the others one step. Targets are still offsets.
 import ./code { Code, Constant }
-import ./steps { Step, index_of }
+import ./steps { Exit, Step, index_of }
 import ./tries { Handlers }
-import ./unwinding { Exit }
+import ./unwinding
 
 pub fn without_copies(code: Code, take steps: List<Step>) -> List<Step> {
   var remover = Remover { code, sources: tries.jump_sources(steps), steps }

@@ -1,7 +1,7 @@
 // The annotated listing of a code object that couldn't be recovered.
 import ./code { Code, Instruction }
 import ./compare { Difference }
-import ./steps
+import ./decoder
 
 pub type Reason =
   | unsupported
@@ -46,7 +46,7 @@ pub fn list(codes: [Code], id: Size, reason: Reason) -> List<Text> {
 }
 
 pub fn unsupported_offsets(codes: [Code], id: Size) -> Set<Size> {
-  Set.of(steps.unsupported_offsets(codes, id))
+  Set.of(decoder.unsupported_offsets(codes, id))
 }
 
 fn explain(reason: Reason, code: Code, unsupported: Set<Size>) -> Text {

@@ -5,6 +5,7 @@ part values, displays, branches, statements, blocks, loops, handlers, comprehens
 import ./code { Code, Constant, children }
 import ./condition { Condition }
 import ./endings
+import ./passes
 import ./scopes
 import ./steps { Computation, Op, Place, Step, Try }
 import ./syntax {
@@ -54,7 +55,7 @@ type Reader {
 
 fn Reader.new(codes: [Code], id: Size) -> Reader {
   has_annotations = codes[id].has_annotations()
-  var reader = Reader { codes, id, steps: steps.decode(codes, id), has_annotations }
+  var reader = Reader { codes, id, steps: passes.steps_of(codes, id), has_annotations }
   if codes[id].kind() is :comprehension {
     reader.line_break = filter_on_new_line(reader.steps)
     reader.steps = with_filters_forward(reader.steps)

@@ -150,3 +150,16 @@ fn follows_keyword(
     and all.any(at => at >= start and steps[at].line() is some(line) and line > position.line)
   (position.width() is none) and not is_skipped and not is_continued
 }
+
+// An `:end_body` only says something new where the steps before it end like a simple statement.
+pub fn without_implied_ends(steps: [Step]) -> List<Step> {
+  targets = Set.of(steps.filter_map(step => step.op.target()))
+  var kept = List<Step>()
+  for step in steps {
+    is_implied =
+      step.op is :end_body and (targets.has(step.offset) or kept.last()?.op is some(:end_with))
+    if not is_implied { kept.push(step) }
+  }
+
+  kept
+}

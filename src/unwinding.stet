@@ -1,15 +1,7 @@
 // Leaves out the clean-up that the compiler puts on each way out of a block, so that a `return`, a
 // `break` or a `continue` has the same steps there as anywhere else. Targets are still offsets.
-import ./code { Code, Constant }
-import ./steps { Op, Step }
-
-// Where control goes once the clean-up is done.
-pub type Exit =
-  | jump(target: Size)
-  | return_constant(Constant)  // A constant is loaded after the clean-up,
-  | return_value               // and any other value before it.
-  // A `finally` never ends, so the compiler left out the rest.
-  | overridden(end_of_try: Size, dead: Constant)
+import ./code { Code }
+import ./steps { Exit, Op, Step }
 
 // Returns the exit that these steps begin with, and its number of steps.
 pub fn first_exit(code: Code, steps: [Step]) -> (Exit, Size)? {
@@ -24,9 +16,9 @@ pub fn first_exit(code: Code, steps: [Step]) -> (Exit, Size)? {
 }
 
 // Only a function can say `return`. Anything else that returns None is a jump to the end.
-pub fn Exit.ops(self, code: Code, is_written: Bool, is_break: Bool) -> List<Op> {
+fn ops_of(exit: Exit, code: Code, is_written: Bool, is_break: Bool) -> List<Op> {
   is_return = is_written and not is_break and code.kind() is :function
-  match self {
+  match exit {
     :jump(target) => [:jump(target, is_written)]
     :overridden(end_of_try, _) if not is_written => [:jump(end_of_try, false)]
     // It was a `break` or a `continue`, and either will do. A jump to the top is read as one.
@@ -77,7 +69,7 @@ pub fn without_unwinding(code: Code, steps: [Step]) -> List<Step> {
     is_pass =
       is_last and not is_break and origin.step.op is :nop(_) and code.kind() is not :function
     exit: Exit = if is_pass and found is :overridden(end, _) { :jump(end) } else { found }
-    for op in exit.ops(code, is_written, is_break) { kept.push(Step { ..origin.step, op }) }
+    for op in ops_of(exit, code, is_written, is_break) { kept.push(Step { ..origin.step, op }) }
   }
 
   kept

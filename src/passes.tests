@@ -2,7 +2,7 @@ import ./python
 
 // Decodes the body of `def f():`.
 fn ops(body: Str) -> List<Op> {
-  decode(python.compile_and_load("def f():\n {body}"), 1).map(step => step.op)
+  steps_of(python.compile_and_load("def f():\n {body}"), 1).map(step => step.op)
 }
 
 fn load(name: Str) -> Op { :compute(:load(:name(name))) }
