@@ -13,13 +13,8 @@ data Test {
   kept: Bool?,  // If the jump leaves the value on the stack, this is whether that's true or false.
 }
 
-// Says whether a step that comes before `start` jumps to `at`.
-fn Reader.is_entered(self, at: Size, start: Size) -> Bool {
-  @sources.get(at)?.first() is some(source) and source < start
-}
-
 fn Reader.is_loop_head(self, at: Size) -> Bool {
-  @sources.get(at)?.last() is some(source) and source >= at
+  @sources.to(at).last() is some(source) and source >= at
 }
 
 // Follows forward jumps to where something happens.
@@ -56,7 +51,7 @@ fn Reader.tests(edit self, first: Expr, at: Size) -> List<Test> {
   var whole = copy pending
   loop {
     start = pending[pending.size - 1].end
-    if @is_loop_head(start) or @is_entered(start, at) { return whole }
+    if @is_loop_head(start) or @sources.is_entered(start, at) { return whole }
     var test = @next_test(edit pending, start) else return whole
     while pending.last() is some(earlier) and @merged(earlier, test) is some(both) {
       test = both
@@ -72,7 +67,7 @@ fn Reader.next_test(edit self, edit pending: List<Test>, start: Size) -> Test? {
   if @op(start) is some(:jump(after, _)) { return @conditional_test(edit pending, after) }
 
   value = try @value(start)
-  if @is_entered(value.end, start) { none } else { @single_test(start, value) }
+  if @sources.is_entered(value.end, start) { none } else { @single_test(start, value) }
 }
 
 // In `if (a if c else b):`, the tests of c and a are followed by a jump over the test of b.
@@ -93,7 +88,7 @@ fn Reader.conditional_test(edit self, edit pending: List<Test>, after: Size) -> 
 }
 
 fn Reader.merged(self, first: Test, second: Test) -> Test? {
-  if @is_entered(second.start, first.start) { return none }
+  if @sources.is_entered(second.start, first.start) { return none }
 
   jumps_if = if first.target == second.target and first.kept == second.kept {
     condition.join(:either, first.jumps_if, second.jumps_if)
@@ -114,7 +109,7 @@ fn Reader.branching_value(edit self, first: Expr, at: Size) -> Value? {
 
   var found: Value? = none
   for test in @tests(first, at) {
-    if @is_entered(test.end, at) or test.target <= test.end { continue }
+    if @sources.is_entered(test.end, at) or test.target <= test.end { continue }
     found = if test.kept is some(kept) { @short_circuit(test, kept) } else { @conditional(test) }
     if found is not none { break }
   }
@@ -136,7 +131,7 @@ fn Reader.short_circuit(edit self, test: Test, kept: Bool) -> Value? {
 
 fn Reader.conditional(edit self, test: Test) -> Value? {
   some(:jump(after, _)) = copy @op(test.target - 1) else return none
-  if after <= test.target or @is_entered(test.target, test.start) { return none }
+  if after <= test.target or @sources.is_entered(test.target, test.start) { return none }
 
   then = try @value(test.end)
   if then.end != test.target - 1 { return none }

@@ -7,6 +7,7 @@ part block_idioms
 
 import ./chains { Cleanup }
 import ./code as codes { Code, Constant, Instruction, Position }
+import ./sources { Sources }
 import ./steps { Computation, Op, Step }
 import ./syntax { Comparison, Expr, Operator }
 
@@ -24,15 +25,11 @@ pub fn decode(all: [Code], id: Size) -> (List<Step>, List<Cleanup>) {
     children: codes.children(all, id),
     instructions,
     shapes: instructions.map(shape),
+    sources: Sources.new(instructions, jump => {
+      jump.target.map(target => instructions.partition_point(each => each.offset < target))
+    }),
     has_columns: instructions.any(each => each.position is some(Position { column: some(_), .. })),
     evaluates_annotations: code.has_annotations() and not code.has(:future_annotations),
-  }
-
-  for index, instruction in instructions {
-    if instruction.target is some(target) {
-      decoder.sources.get_or_insert(instructions.partition_point(each => each.offset < target), [])
-        .push(index)
-    }
   }
 
   while decoder.at < instructions.size { decoder.at += decoder.decode_next() }
@@ -63,9 +60,9 @@ type Decoder {
   children: List<Size>,
   instructions: [Instruction],
   shapes: List<Text>,
+  sources: Sources,
   has_columns: Bool,
   evaluates_annotations: Bool,
-  sources: Map<Size, List<Size>> = Map(),  // The jumps to each instruction.
   at: Size = 0,
   steps: List<Step> = [],
   cleanups: List<Cleanup> = [],
@@ -307,8 +304,7 @@ fn Decoder.is_written(self) -> Bool {
   while start > 0 and @shapes[start - 1] == "POP_TOP" { start -= 1 }
   if start == 0 or @instructions[start - 1].position == position { return false }
 
-  sources = @sources.get(start) else return true
-  not sources.any(source => @instructions[source].position == position)
+  not @sources.to(start).any(source => @instructions[source].position == position)
 }
 
 // Guesses whether the POP_TOP that comes next ends `a.b: T = x`. That compiles as `a.b = x` and

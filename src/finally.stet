@@ -1,12 +1,13 @@
 // The compiler copies a `finally` body to each way out of its `try`. This keeps only the last copy,
 // which runs after an exception, and makes each of the others one step. Targets are still offsets.
 import ./code { Code, Constant }
-import ./steps { Exit, Step, index_of }
+import ./sources { Sources }
+import ./steps { Exit, Step, index_of, jump_sources }
 import ./tries { Handlers }
 import ./unwinding
 
 pub fn without_copies(code: Code, take steps: List<Step>) -> List<Step> {
-  var remover = Remover { code, sources: tries.jump_sources(steps), steps }
+  var remover = Remover { code, sources: jump_sources(steps), steps }
   for at, step in remover.steps {
     if step.line() is some(line) { remover.by_line.get_or_insert(line, []).push(at) }
   }
@@ -23,7 +24,7 @@ pub fn without_copies(code: Code, take steps: List<Step>) -> List<Step> {
 
 type Remover {
   code: read Code,
-  sources: Map<Size, List<Size>>,
+  sources: Sources,
   steps: List<Step>,
   by_line: Map<Int, List<Size>> = Map(),
   dropped: Set<Size> = Set(),
@@ -77,7 +78,7 @@ fn Remover.join_reraises(edit self, handlers: Handlers) {
 // guards.
 fn Remover.is_back_in_try(self, at: Size, copy_start: Size, handlers: Handlers) -> Bool {
   if @dropped.has(at) { return false }
-  if @sources.get(at)?.first() is some(source) and source < copy_start { return true }
+  if @sources.is_entered(at, copy_start) { return true }
 
   // A handler's code is guarded in turn by a later one, all the way out.
   wanted = @steps[handlers.start].offset

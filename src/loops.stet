@@ -11,7 +11,7 @@ fn Region.is_break(self, target: Size) -> Bool {
 
 // The last step in the region that jumps back to `head`.
 fn Reader.last_return_to(self, head: Size, region: Region, is_wanted: fn(Op) -> Bool) -> Size? {
-  (try @sources.get(head)).last_where(at => head <= at < region.end and is_wanted(@steps[at].op))
+  @sources.to(head).last_where(at => head <= at < region.end and is_wanted(@steps[at].op))
 }
 
 // A loop's `else` is whatever a `break` jumps over.

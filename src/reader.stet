@@ -7,6 +7,7 @@ import ./condition { Condition }
 import ./endings
 import ./passes
 import ./scopes
+import ./sources { Sources }
 import ./steps { Computation, Op, Place, Step, Try }
 import ./syntax {
   Alias, Clause, Comprehension, Container, Definition, Entry, Expr, Form, Handler, Keyword, Link,
@@ -44,29 +45,31 @@ type Reader {
   codes: [Code],
   id: Size,
   steps: List<Step>,
+  sources: Sources,
   has_annotations: Bool,
-  returns_values: Bool = false,
+  returns_values: Bool,
   inline_bodies: Map<Size, Expr> = Map(),
-  sources: Map<Size, List<Size>> = Map(),  // The steps that jump to each step, in order.
-  line_break: Size? = none,                // The branch whose operand has to start a line.
-  percent_start: Size? = none,             // The statement that has to begin with a `%` format.
+  line_break: Size?,            // The branch whose operand has to start a line.
+  percent_start: Size? = none,  // The statement that has to begin with a `%` format.
   branching_values: Map<Size, Value?> = Map(),
 }
 
 fn Reader.new(codes: [Code], id: Size) -> Reader {
-  has_annotations = codes[id].has_annotations()
-  var reader = Reader { codes, id, steps: passes.steps_of(codes, id), has_annotations }
-  if codes[id].kind() is :comprehension {
-    reader.line_break = filter_on_new_line(reader.steps)
-    reader.steps = with_filters_forward(reader.steps)
+  code = codes[id]
+  var steps = passes.steps_of(codes, id), line_break: Size? = none
+  if code.kind() is :comprehension {
+    line_break = filter_on_new_line(steps)
+    steps = with_filters_forward(steps)
   }
 
-  for at, step in reader.steps {
-    if step.op.target() is some(target) { reader.sources.get_or_insert(target, []).push(at) }
-    if step.op is :return_value
-        and reader.op(at - 1) is not some(:compute(:load(:constant(:nothing)))) {
-      reader.returns_values = true
-    }
+  var reader = Reader {
+    codes,
+    id,
+    sources: Sources.new(steps, step => step.op.target()),
+    has_annotations: code.has_annotations(),
+    returns_values: returns_values(steps),
+    line_break,
+    steps,
   }
 
   for child in children(codes, id) {
@@ -79,6 +82,18 @@ fn Reader.new(codes: [Code], id: Size) -> Reader {
   }
 
   reader
+}
+
+// Says whether a body ever returns anything but None.
+fn returns_values(steps: [Step]) -> Bool {
+  for at, step in steps {
+    if step.op is :return_value
+        and steps.get(at - 1)?.op is not some(:compute(:load(:constant(:nothing)))) {
+      return true
+    }
+  }
+
+  false
 }
 
 fn Reader.inline_body(edit self) -> Expr {
@@ -103,7 +118,7 @@ fn Reader.run(edit self, start: Size) -> Run {
   var stack = Stack {}, at = start
 
   // Where an earlier step jumps in, the values so far are one arm of a larger expression.
-  while at == start or not @is_entered(at, start) {
+  while at == start or not @sources.is_entered(at, start) {
     match copy @op(at) {
       some(:compute(computation)) if operand_count(computation) <= stack.items.size => {
         @compute(edit stack, computation) catch Misfit(_) { fail @stuck(at) }

@@ -1,6 +1,7 @@
 // Steps, which lie between a code object's instructions and its statements. `decoder` makes them,
 // `passes` simplifies them, and `reader` turns them into source.
 import ./code { Constant, Position }
+import ./sources { Sources }
 import ./syntax { Comparison, Container, Expr, Operator, Suspension, Unary }
 
 // A step that takes operands off the stack and leaves a result.
@@ -99,4 +100,8 @@ pub fn Op.target(self) -> Size? {
 
 pub fn index_of(steps: [Step], offset: Size) -> Size {
   steps.partition_point(step => step.offset < offset)
+}
+
+pub fn jump_sources(steps: [Step]) -> Sources {
+  Sources.new(steps, step => step.op.target().map(target => index_of(steps, target)))
 }

@@ -1,6 +1,7 @@
 // Finds where each `try` begins and where its `else` does, since no instruction marks either.
 // Targets are still offsets.
-import ./steps { Op, Step, Try, index_of }
+import ./sources { Sources }
+import ./steps { Op, Step, Try, jump_sources }
 
 // The steps from a `:handle` to its `:end_try`. They're a `try`'s `except` clauses or its
 // `finally`. One that has both is compiled as one inside another.
@@ -24,18 +25,6 @@ pub fn find_handlers(steps: [Step]) -> List<Handlers> {
   }
 
   found
-}
-
-// The steps that jump to each step, in order.
-pub fn jump_sources(steps: [Step]) -> Map<Size, List<Size>> {
-  var sources = Map<Size, List<Size>>()
-  for at, step in steps {
-    if step.op.target() is some(target) {
-      sources.get_or_insert(index_of(steps, target), []).push(at)
-    }
-  }
-
-  sources
 }
 
 // Puts a `:begin_try` before each body, in place of the NOP that its keyword may have left.
@@ -137,17 +126,12 @@ fn end_of_body(steps: [Step], handlers: Handlers) -> Size {
 }
 
 // Says whether the step before `start` is the NOP of a `try`, and not that of a `pass` or a loop.
-fn follows_keyword(
-  steps: [Step],
-  sources: Map<Size, List<Size>>,
-  start: Size,
-  outermost: Handlers,
-) -> Bool {
+fn follows_keyword(steps: [Step], sources: Sources, start: Size, outermost: Handlers) -> Bool {
   some(Step { op: :nop(true), handler: none, position: some(position), .. }) =
     steps.get(start - 1) else return false
-  is_skipped = sources.get(start) is some(all) and all.any(at => at < start or at > outermost.last)
-  is_continued = sources.get(start - 1) is some(all)
-    and all.any(at => at >= start and steps[at].line() is some(line) and line > position.line)
+  is_skipped = sources.to(start).any(at => at < start or at > outermost.last)
+  is_continued = sources.to(start - 1)
+    .any(at => at >= start and steps[at].line() is some(line) and line > position.line)
   (position.width() is none) and not is_skipped and not is_continued
 }
 
