@@ -13,7 +13,7 @@ const swallowing: List<Text> =
   ["POP_JUMP_IF_TRUE", "RERAISE 2"] + restoring + ["POP_TOP", "POP_EXCEPT", "POP_TOP", "POP_TOP"]
 
 // Returns the step for such an idiom, if one comes next, and its instruction count.
-fn Decoder.block_idiom(self) -> (Op, Size)? {
+fn Decoder.block_idiom(self) -> (Op<Offset>, Size)? {
   // A value that's being returned is first swapped out of the way.
   start = @past(@at, ["SWAP 2"]) else @at
   if @past_manager_exit(start) is some(end) { return (:unwind(:with_body), end - @at) }

@@ -1,11 +1,11 @@
 // Makes a chained comparison, such as `a < b < c`, a straight line of steps.
-import ./steps { Step, index_of }
+import ./steps { Offset, Step, index_of }
 
 // The instruction that tidies up when a chained comparison turns out false partway through.
-pub data Cleanup { offset: Size, is_in_test: Bool }
+pub data Cleanup { offset: Offset, is_in_test: Bool }
 
 // Leaves out each cleanup and the jump over it.
-pub fn without_cleanups(steps: [Step], cleanups: [Cleanup]) -> List<Step> {
+pub fn without_cleanups(steps: [Step<Offset>], cleanups: [Cleanup]) -> List<Step<Offset>> {
   var dropped = Set<Int>()
   for cleanup in cleanups {
     at = index_of(steps, cleanup.offset)
@@ -20,7 +20,7 @@ pub fn without_cleanups(steps: [Step], cleanups: [Cleanup]) -> List<Step> {
     for index in first..=last { dropped.add(index) }
   }
 
-  var kept = List<Step>()
+  var kept = List<Step<Offset>>()
   for index, step in steps {
     if not dropped.has(index) or step.op is :unsupported { kept.push(step) }
   }

@@ -34,7 +34,7 @@ fn Reader.comprehension_body(edit self) -> Expr {
 
 // A filter jumps straight back to its loop's head if it's on the line of the last comparison, and
 // otherwise to the jump that closes the loop. So a comparison after one of those starts a line.
-fn filter_on_new_line(steps: [Step]) -> Size? {
+fn filter_on_new_line(steps: [Step<Index>]) -> Size? {
   last = try steps.find_last_where(step => {
     step.op is :branch(target, _, false)
       and steps.get(target)?.op is some(:jump(head, _))
@@ -51,7 +51,7 @@ fn filter_on_new_line(steps: [Step]) -> Size? {
 }
 
 // Sends every filter to the jump that closes its loop, so that they can be read as one test.
-fn with_filters_forward(steps: [Step]) -> List<Step> {
+fn with_filters_forward(steps: [Step<Index>]) -> List<Step<Index>> {
   steps.map(step => {
     :branch(head, when, keeps_value) = step.op else return step
     some(:next_item(exit, _)) = steps.get(head)?.op else return step

@@ -1,11 +1,11 @@
 // The compiler copies the end of a body, or of a `finally`, in place of each jump to it. The copies
 // have been decoded as jumps again, and this leaves out those that say nothing about the source.
-import ./steps { Op, Step }
+import ./steps { Offset, Op, Step }
 
 // Each branch that goes to the end of the body gets a copy of the ending, along with a pop if it
 // keeps a value, as in a final `a and b()`. Keeps one of each run of copies, and none of the last.
 // The end of a `finally` is copied in the same way.
-pub fn without_copied_endings(steps: [Step], end: Size) -> List<Step> {
+pub fn without_copied_endings(steps: [Step<Offset>], end: Offset) -> List<Step<Offset>> {
   ends = Set.of(steps.filter(step => step.op is :end_try).map(step => step.offset) + [end])
   joins = Set.of(steps.filter_map(step => if step.op is :branch(target, _, true) {
     target
@@ -13,7 +13,7 @@ pub fn without_copied_endings(steps: [Step], end: Size) -> List<Step> {
     none
   }))
 
-  var kept = List<Step>()
+  var kept = List<Step<Offset>>()
   for step in steps {
     if step.op is :pop
         and joins.has(step.offset)
@@ -30,4 +30,6 @@ pub fn without_copied_endings(steps: [Step], end: Size) -> List<Step> {
   kept
 }
 
-fn is_ending(op: Op, ends: Set<Size>) -> Bool { op is :jump(target, false) and ends.has(target) }
+fn is_ending(op: Op<Offset>, ends: Set<Offset>) -> Bool {
+  op is :jump(target, false) and ends.has(target)
+}

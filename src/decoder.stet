@@ -8,16 +8,16 @@ part block_idioms
 import ./chains { Cleanup }
 import ./code as codes { Code, Constant, Instruction, Position }
 import ./sources { Sources }
-import ./steps { Computation, Op, Step }
+import ./steps { Computation, Offset, Op, Step, end_of }
 import ./syntax { Comparison, Expr, Operator }
 
 // This looks at every instruction, even those that the passes go on to leave out.
 pub fn unsupported_offsets(all: [Code], id: Size) -> List<Size> {
   (idioms, _) = decode(all, id)
-  idioms.filter(step => step.op is :unsupported).map(step => step.offset)
+  idioms.filter(step => step.op is :unsupported).map(step => Size(step.offset))
 }
 
-pub fn decode(all: [Code], id: Size) -> (List<Step>, List<Cleanup>) {
+pub fn decode(all: [Code], id: Size) -> (List<Step<Offset>>, List<Cleanup>) {
   code = all[id]
   instructions = code.instructions.filter(instruction => not is_bookkeeping(instruction.name))
   var decoder = Decoder {
@@ -54,7 +54,6 @@ fn shape(instruction: Instruction) -> Text {
   }
 }
 
-// While it decodes, targets are still offsets.
 type Decoder {
   code: read Code,
   children: List<Size>,
@@ -64,14 +63,20 @@ type Decoder {
   has_columns: Bool,
   evaluates_annotations: Bool,
   at: Size = 0,
-  steps: List<Step> = [],
+  steps: List<Step<Offset>> = [],
   cleanups: List<Cleanup> = [],
 }
 
 // Adds a step, and returns the number of instructions that it stands for.
-fn Decoder.add(edit self, take op: Op?, count: Size = 1) -> Size {
-  Instruction { offset, handler, position, .. } = @instructions[@at]
-  @steps.push(Step { op: op else :unsupported, offset, handler, position })
+fn Decoder.add(edit self, take op: Op<Offset>?, count: Size = 1) -> Size {
+  first = @instructions[@at]
+  @steps.push(Step {
+    op: op else :unsupported,
+    offset: Offset(first.offset),
+    handler: offset_of_handler(first),
+    position: first.position,
+  })
+
   count
 }
 
@@ -107,7 +112,7 @@ fn Decoder.decode_next(edit self) -> Size {
       @compute(:suspend(:wait), 5)
     // An `async for` ends by an exception.
     ["GET_ANEXT", "LOAD_CONST", "SEND", "YIELD_VALUE", "JUMP_NO_INTERRUPT"] =>
-      @add(first.handler.map(exit => Op.next_item(exit, true)) else :misplaced, 5)
+      @add(offset_of_handler(first).map(exit => Op.next_item(exit, true)) else :misplaced, 5)
     ["END_ASYNC_FOR", ..] => 1
     ["CHECK_EXC_MATCH", "POP_JUMP_IF_FALSE", ..] =>
       @add(offset_of_target(ahead[1]).map(next => Op.match_error(next)), 2)
@@ -119,10 +124,9 @@ fn Decoder.decode_next(edit self) -> Size {
       @compute(comparison(ahead[2]).map(found => Computation.compare_and_go_on(found)), 4)
     }
     // A class whose methods use super() ends in this way.
-    ["LOAD_CLOSURE", "COPY 1", "STORE", "RETURN_VALUE", ..] =>
-      @add(:jump(@code.bytecode.size, false), 4)
+    ["LOAD_CLOSURE", "COPY 1", "STORE", "RETURN_VALUE", ..] => @add(:jump(end_of(@code), false), 4)
     ["LOAD_CONST", "RETURN_VALUE", ..] if @is_ending() =>
-      @add(:jump(@code.bytecode.size, @is_written()), 2)
+      @add(:jump(end_of(@code), @is_written()), 2)
     ["POP_JUMP_IF_NONE" | "POP_JUMP_IF_NOT_NONE", ..] => @none_test(:constant(:nothing), first, 1)
     // A None that's on a line of its own leaves a NOP.
     ["NOP", "POP_JUMP_IF_NONE" | "POP_JUMP_IF_NOT_NONE", ..] =>
@@ -143,7 +147,7 @@ fn Decoder.none_test(edit self, take operand: Expr, jump: Instruction, count: Si
   @add(offset_of_target(jump).map(target => Op.branch(target, when, false)), count)
 }
 
-fn Decoder.single_op(self) -> Op? {
+fn Decoder.single_op(self) -> Op<Offset>? {
   instruction = @instructions[@at]
   shape = @shapes[@at]
   count = try Size.of(instruction.argument else 0)
@@ -227,13 +231,15 @@ table conversion(number: Int) -> u8? {
   else => none
 }
 
-fn offset_of_target(instruction: Instruction) -> Size? { Size.of(try instruction.target) }
+fn offset_of_target(instruction: Instruction) -> Offset? { Offset.of(try instruction.target) }
+
+fn offset_of_handler(instruction: Instruction) -> Offset? { Offset(try instruction.handler) }
 
 fn operator(symbol: Str) -> Operator? { Operator.all.first_where(each => each.symbol == symbol) }
 
 fn is_in_place(instruction: Instruction) -> Bool { instruction.meaning.ends_with("=") }
 
-fn augmentation(instruction: Instruction) -> Op? {
+fn augmentation(instruction: Instruction) -> Op<Offset>? {
   :augment(try operator(instruction.meaning.trim_suffix("=")))
 }
 
@@ -318,7 +324,10 @@ fn Decoder.drops_annotation(self) -> Bool {
   if annotation.first()?.op is not some(:compute(_)) { return false }
 
   pop = @instructions[@at]
-  if annotation.any(step => step.op.target() is some(to) and to > pop.offset) { return false }
+  if annotation.any(step => step.op.target() is some(to) and to > Offset(pop.offset)) {
+    return false
+  }
+
   if store.position is some(target) {
     whole = pop.position else return false
     if whole.line != target.line { return whole.line < target.line }

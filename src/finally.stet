@@ -1,12 +1,12 @@
 // The compiler copies a `finally` body to each way out of its `try`. This keeps only the last copy,
-// which runs after an exception, and makes each of the others one step. Targets are still offsets.
+// which runs after an exception, and makes each of the others one step.
 import ./code { Code, Constant }
 import ./sources { Sources }
-import ./steps { Exit, Step, index_of, jump_sources }
+import ./steps { Exit, Offset, Step, index_of, jump_sources }
 import ./tries { Handlers }
 import ./unwinding
 
-pub fn without_copies(code: Code, take steps: List<Step>) -> List<Step> {
+pub fn without_copies(code: Code, take steps: List<Step<Offset>>) -> List<Step<Offset>> {
   var remover = Remover { code, sources: jump_sources(steps), steps }
   for at, step in remover.steps {
     if step.line() is some(line) { remover.by_line.get_or_insert(line, []).push(at) }
@@ -25,14 +25,14 @@ pub fn without_copies(code: Code, take steps: List<Step>) -> List<Step> {
 type Remover {
   code: read Code,
   sources: Sources,
-  steps: List<Step>,
+  steps: List<Step<Offset>>,
   by_line: Map<Int, List<Size>> = Map(),
   dropped: Set<Size> = Set(),
   last_dead: Int = 0,  // The index of the latest constant that `dead_constant` gave.
 }
 
-fn Remover.remaining(self, start: Size, end: Size) -> List<Step> {
-  var kept = List<Step>()
+fn Remover.remaining(self, start: Size, end: Size) -> List<Step<Offset>> {
+  var kept = List<Step<Offset>>()
   for at in start..end {
     if not @dropped.has(at) { kept.push(@steps[at]) }
   }
@@ -81,8 +81,8 @@ fn Remover.is_back_in_try(self, at: Size, copy_start: Size, handlers: Handlers) 
   if @sources.is_entered(at, copy_start) { return true }
 
   // A handler's code is guarded in turn by a later one, all the way out.
-  wanted = @steps[handlers.start].offset
-  var offset = @steps[at].offset
+  wanted = Size(@steps[handlers.start].offset)
+  var offset = Size(@steps[at].offset)
   while offset < wanted and @code.handler_at(offset) is some(next) and next > offset {
     offset = next
   }
@@ -123,7 +123,8 @@ fn Remover.dead_constant(edit self, start: Size, end: Size) -> Constant? {
   if not is_statement or @code.kind() is not :function { return none }
 
   loads = @code.instructions.filter(each => each.name is "LOAD_CONST" | "KW_NAMES")
-  earlier = loads.filter(load => load.offset < @steps[end].offset).filter_map(load => load.argument)
+  earlier =
+    loads.filter(load => load.offset < Size(@steps[end].offset)).filter_map(load => load.argument)
   turn = 1 + max(@last_dead, earlier.max() else 0)
   if loads.any(load => load.argument == turn) { return none }
   @last_dead = turn

@@ -55,7 +55,12 @@ fn Reader.end_of_with(self, enter: Size, region: Region) -> Size? {
   none
 }
 
-fn Reader.try_statement(edit self, begin: Size, parts: Try, region: Region) -> (Statement, Size) {
+fn Reader.try_statement(
+  edit self,
+  begin: Size,
+  parts: Try<Index>,
+  region: Region,
+) -> (Statement, Size) {
   after = parts.last + 1
   if after > region.end { fail @stuck(begin) }
   if @op(parts.handlers) is some(:handle(false)) {
@@ -80,7 +85,7 @@ fn Reader.try_statement(edit self, begin: Size, parts: Try, region: Region) -> (
 }
 
 // In the copy that's read, only its column shows whether a last `pass` is in an `else`.
-fn Reader.final_body(edit self, parts: Try, region: Region) -> List<Statement> {
+fn Reader.final_body(edit self, parts: Try<Index>, region: Region) -> List<Statement> {
   body = @block(parts.handlers + 1, @up_to(parts.last, region))
   [.., before, :bare(:pass)] = body else return body
   columns = @steps[parts.handlers..parts.last].filter_map(step => try step.position?.column)
@@ -91,7 +96,7 @@ fn Reader.final_body(edit self, parts: Try, region: Region) -> List<Statement> {
 fn Reader.try_except(
   edit self,
   begin: Size,
-  parts: Try,
+  parts: Try<Index>,
   region: Region,
   take final: List<Statement>,
 ) -> Statement {
@@ -110,7 +115,7 @@ fn Reader.try_except(
   :try_block(body, handlers, otherwise, final)
 }
 
-fn Reader.try_body(edit self, begin: Size, parts: Try, region: Region) -> List<Statement> {
+fn Reader.try_body(edit self, begin: Size, parts: Try<Index>, region: Region) -> List<Statement> {
   // The text of a `%` format has no line of its own, so it takes the keyword's, which leaves no
   // NOP.
   is_format = not parts.has_own_line
@@ -143,7 +148,7 @@ fn on_one_line(statements: [Statement]) -> List<Statement> {
 }
 
 // Reads one `except` clause. `all` is the region of all those that are left.
-fn Reader.handler(edit self, start: Size, parts: Try, all: Region) -> (Handler, Size) {
+fn Reader.handler(edit self, start: Size, parts: Try<Index>, all: Region) -> (Handler, Size) {
   var caught: Expr? = none, at = start, end = all.end
   if @op(start) is not some(:pop) {
     value = @value(start) else fail @stuck(start)
@@ -165,7 +170,12 @@ fn Reader.handler(edit self, start: Size, parts: Try, all: Region) -> (Handler, 
 
 // At the end of a function, `pass` has the same instructions as `return None`, and at the end of a
 // `for` loop as `continue`.
-fn Reader.clause_body(edit self, start: Size, parts: Try, region: Region) -> List<Statement> {
+fn Reader.clause_body(
+  edit self,
+  start: Size,
+  parts: Try<Index>,
+  region: Region,
+) -> List<Statement> {
   body = @block(start, region)
   if body is [:bare(:continue_loop)] and @is_as_wide_as_pass(start) { return [:bare(:pass)] }
 

@@ -10,7 +10,12 @@ fn Region.is_break(self, target: Size) -> Bool {
 }
 
 // The last step in the region that jumps back to `head`.
-fn Reader.last_return_to(self, head: Size, region: Region, is_wanted: fn(Op) -> Bool) -> Size? {
+fn Reader.last_return_to(
+  self,
+  head: Size,
+  region: Region,
+  is_wanted: fn(Op<Index>) -> Bool,
+) -> Size? {
   @sources.to(head).last_where(at => head <= at < region.end and is_wanted(@steps[at].op))
 }
 
@@ -158,11 +163,11 @@ fn Reader.endless_test(self, head: Size) -> Constant {
 // This counts the copies of a `finally` too, which have no steps.
 fn Reader.constants_before(self, at: Size) -> List<Constant> {
   loads = @code().instructions
-    .filter(each => each.name == "LOAD_CONST" and each.offset < @steps[at].offset)
+    .filter(each => each.name == "LOAD_CONST" and each.offset < Size(@steps[at].offset))
   loads.filter_map(load => load.argument).map(nth => copy @code().constants[nth])
 }
 
-fn loaded_constants(steps: [Step]) -> List<Constant> {
+fn loaded_constants(steps: [Step<Index>]) -> List<Constant> {
   steps.filter_map(step => {
     :compute(:load(:constant(constant))) = step.op else return none
     constant

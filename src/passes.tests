@@ -1,11 +1,11 @@
 import ./python
 
 // Decodes the body of `def f():`.
-fn ops(body: Str) -> List<Op> {
+fn ops(body: Str) -> List<Op<Index>> {
   steps_of(python.compile_and_load("def f():\n {body}"), 1).map(step => step.op)
 }
 
-fn load(name: Str) -> Op { :compute(:load(:name(name))) }
+fn load(name: Str) -> Op<Index> { :compute(:load(:name(name))) }
 
 test "an idiom is one step" {
   expect ops("a.b += c") == [load("a"), :compute(:attribute("b")), load("c"), :augment(:add)]
@@ -15,7 +15,7 @@ test "an idiom is one step" {
 }
 
 test "a chained comparison is a straight line" {
-  chain: List<Op> = [
+  chain: List<Op<Index>> = [
     load("a"),
     load("b"),
     :compute(:compare_and_go_on(:less)),

@@ -8,7 +8,7 @@ import ./endings
 import ./passes
 import ./scopes
 import ./sources { Sources }
-import ./steps { Computation, Op, Place, Step, Try }
+import ./steps { Computation, Index, Op, Place, Step, Try }
 import ./syntax {
   Alias, Clause, Comprehension, Container, Definition, Entry, Expr, Form, Handler, Keyword, Link,
   Logic, Parameter, Parameters, Statement, WithItem,
@@ -30,7 +30,7 @@ pub fn salvage(codes: [Code], id: Size) -> List<Statement> {
     // This has the offset of the step after it, so getting stuck on it would skip that too.
     while reader.op(at) is some(:begin_try(_)) { at += 1 }
     (statement, end) = reader.simple_statement(reader.run(at)) catch Stuck(stuck) {
-      at = max(at + 1, reader.steps.partition_point(step => step.offset <= stuck.offset))
+      at = max(at + 1, reader.steps.partition_point(step => Size(step.offset) <= stuck.offset))
       continue
     }
 
@@ -44,7 +44,7 @@ pub fn salvage(codes: [Code], id: Size) -> List<Statement> {
 type Reader {
   codes: [Code],
   id: Size,
-  steps: List<Step>,
+  steps: List<Step<Index>>,
   sources: Sources,
   has_annotations: Bool,
   returns_values: Bool,
@@ -85,7 +85,7 @@ fn Reader.new(codes: [Code], id: Size) -> Reader {
 }
 
 // Says whether a body ever returns anything but None.
-fn returns_values(steps: [Step]) -> Bool {
+fn returns_values(steps: [Step<Index>]) -> Bool {
   for at, step in steps {
     if step.op is :return_value
         and steps.get(at - 1)?.op is not some(:compute(:load(:constant(:nothing)))) {
@@ -102,12 +102,12 @@ fn Reader.inline_body(edit self) -> Expr {
 
 fn Reader.code(self) -> read Code { @codes[@id] }
 
-fn Reader.op(self, at: Int) -> read Op? { @steps.get(at)?.op }
+fn Reader.op(self, at: Int) -> read Op<Index>? { @steps.get(at)?.op }
 
 // After the last step there's only the ending, which the last instruction belongs to.
 fn Reader.stuck(self, at: Int) -> Stuck {
-  offset = @steps.get(at)?.offset else @code().instructions.last()?.offset
-  Stuck { offset: offset else 0 }
+  if @steps.get(at) is some(step) { return Stuck { offset: Size(step.offset) } }
+  Stuck { offset: @code().instructions.last()?.offset else 0 }
 }
 
 // The stack after some steps, and the first step that wasn't taken.

@@ -1,12 +1,12 @@
 // Leaves out the clean-up that the compiler puts on each way out of a block, so that a `return`, a
-// `break` or a `continue` has the same steps there as anywhere else. Targets are still offsets.
+// `break` or a `continue` has the same steps there as anywhere else.
 import ./code { Code }
-import ./steps { Exit, Op, Step }
+import ./steps { Exit, Offset, Op, Step, end_of }
 
 // Returns the exit that these steps begin with, and its number of steps.
-pub fn first_exit(code: Code, steps: [Step]) -> (Exit, Size)? {
+pub fn first_exit(code: Code, steps: [Step<Offset>]) -> (Exit, Size)? {
   match steps.first_items(2).map(step => step.op) {
-    [:jump(target, _), ..] if target == code.bytecode.size => (:return_constant(:nothing), 1)
+    [:jump(target, _), ..] if target == end_of(code) => (:return_constant(:nothing), 1)
     [:jump(target, _), ..] => (:jump(target), 1)
     [:compute(:load(:constant(constant))), :return_value] => (:return_constant(constant), 2)
     [:unwind(:finally(exit)), ..] => (exit, 1)
@@ -16,14 +16,14 @@ pub fn first_exit(code: Code, steps: [Step]) -> (Exit, Size)? {
 }
 
 // Only a function can say `return`. Anything else that returns None is a jump to the end.
-fn ops_of(exit: Exit, code: Code, is_written: Bool, is_break: Bool) -> List<Op> {
+fn ops_of(exit: Exit, code: Code, is_written: Bool, is_break: Bool) -> List<Op<Offset>> {
   is_return = is_written and not is_break and code.kind() is :function
   match exit {
     :jump(target) => [:jump(target, is_written)]
     :overridden(end_of_try, _) if not is_written => [:jump(end_of_try, false)]
     // It was a `break` or a `continue`, and either will do. A jump to the top is read as one.
     :overridden(_, _) if code.kind() is not :function => [:jump(0, true)]
-    :return_constant(:nothing) if not is_return => [:jump(code.bytecode.size, is_written)]
+    :return_constant(:nothing) if not is_return => [:jump(end_of(code), is_written)]
     :return_constant(constant) | :overridden(_, constant) => [
       :compute(:load(:constant(constant))),
       :return_value,
@@ -32,9 +32,9 @@ fn ops_of(exit: Exit, code: Code, is_written: Bool, is_break: Bool) -> List<Op> 
   }
 }
 
-pub fn without_unwinding(code: Code, steps: [Step]) -> List<Step> {
+pub fn without_unwinding(code: Code, steps: [Step<Offset>]) -> List<Step<Offset>> {
   targets = Set.of(steps.filter_map(step => step.op.target()))
-  var kept = List<Step>(), at = 0
+  var kept = List<Step<Offset>>(), at = 0
   while at < steps.size {
     if steps[at].op is not :unwind(_) {
       kept.push(steps[at])
@@ -77,7 +77,7 @@ pub fn without_unwinding(code: Code, steps: [Step]) -> List<Step> {
 
 // A block that runs to its end leaves just before its handler. The compiler may copy the end of an
 // `except` to there, but no other block's.
-fn may_end_block(code: Code, way_out: [Step], exit: Exit, rest: [Step]) -> Bool {
+fn may_end_block(code: Code, way_out: [Step<Offset>], exit: Exit, rest: [Step<Offset>]) -> Bool {
   if way_out[1..].any(step => step.op is :unwind(:with_body | :finally(_))) { return false }
   if way_out[0].op is :unwind(:finally(_)) { return rest.first()?.op is some(:handle(true)) }
 
@@ -89,11 +89,16 @@ fn may_end_block(code: Code, way_out: [Step], exit: Exit, rest: [Step]) -> Bool 
 }
 
 // The step that an exit takes the place of, and whether that's a statement or just a block's end.
-data Origin { step: Step, is_written: Bool }
+data Origin { step: Step<Offset>, is_written: Bool }
 
 // A handler's clean-up has the line of the statement that leaves it. Any other has a line of its
 // own, so that statement leaves a NOP before it, or else a pop. This takes that away.
-fn take_origin(edit kept: List<Step>, first: Step, is_last: Bool, targets: Set<Size>) -> Origin {
+fn take_origin(
+  edit kept: List<Step<Offset>>,
+  first: Step<Offset>,
+  is_last: Bool,
+  targets: Set<Offset>,
+) -> Origin {
   if first.op is :unwind(:handler(is_written)) { return Origin { step: first, is_written } }
 
   block_end = Origin { step: Step { ..first, position: kept.last()?.position }, is_written: false }
