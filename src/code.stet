@@ -24,11 +24,6 @@ pub fn Constant.text(self) -> Text? {
 // Where in the lost source an instruction came from. A file may leave the columns out.
 pub data Position { line: Int, end_line: Int?, column: Int?, end_column: Int? }
 
-pub fn Position.width(self) -> Int? {
-  if @end_line != @line { return none }
-  (try @end_column) - (try @column)
-}
-
 pub data Instruction {
   offset: Size,
   name: Text,

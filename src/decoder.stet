@@ -10,6 +10,7 @@ import ./code as codes { Code, Constant, Instruction, Position }
 import ./sources { Sources }
 import ./steps { Computation, Offset, Op, Step, end_of }
 import ./syntax { Comparison, Expr, Operator }
+import ./widths
 
 // This looks at every instruction, even those that the passes go on to leave out.
 pub fn unsupported_offsets(all: [Code], id: Size) -> List<Size> {
@@ -294,7 +295,9 @@ fn Decoder.spread_tuple(self) -> (Expr, Size)? {
 fn Decoder.is_ending(self) -> Bool {
   load = @instructions[@at]
   if @constant(load) != :nothing or @sources.has(@at + 1) or @code.is_inline() { return false }
-  @code.kind() is not :function or not @is_written() or load.position?.width() == "break".size
+
+  // Only a function can say `return`, so anywhere else the pair is always the compiler's.
+  @code.kind() is not :function or not @is_written() or widths.is_break(load.position)
 }
 
 // Guesses whether the next instruction comes from a statement of its own. One that the compiler

@@ -177,13 +177,15 @@ fn Reader.clause_body(
   region: Region,
 ) -> List<Statement> {
   body = @block(start, region)
-  if body is [:bare(:continue_loop)] and @is_as_wide_as_pass(start) { return [:bare(:pass)] }
+  if body is [:bare(:continue_loop)] and widths.may_be_pass(@steps[start].position) {
+    return [:bare(:pass)]
+  }
 
   is_pass = body is [:return_value(none | some(:constant(:nothing)))]
     and region.follow == @steps.size
     and @steps[parts.last].handler is none
     and if @op(parts.handlers) is some(:handle(true)) {
-      @is_as_wide_as_pass(start)
+      widths.may_be_pass(@steps[start].position)
     } else {
       @is_likely_pass(start)
     }
@@ -201,8 +203,5 @@ fn Reader.is_likely_pass(self, at: Size) -> Bool {
     if constants.get(nth + 1) is some(next) and not earlier.has(next) { return false }
   }
 
-  @is_as_wide_as_pass(at) and not @returns_values
+  widths.may_be_pass(@steps[at].position) and not @returns_values
 }
-
-// A `return None` is too, since its position is that of its None.
-fn Reader.is_as_wide_as_pass(self, at: Size) -> Bool { @steps[at].position?.width() == "pass".size }

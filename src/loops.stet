@@ -105,7 +105,7 @@ fn Reader.exit_of_unclosed_loop(self, head: Size, region: Region) -> Size? {
 // Returns where the first `break` after `start` goes, apart from those of loops that begin later.
 fn Reader.first_break(self, start: Size, region: Region) -> Size? {
   for at in start + 1..region.end {
-    if @steps[at].position?.width() != "break".size { continue }
+    if not widths.is_break(@steps[at].position) { continue }
     exit = match @steps[at].op {
       :nop(true) => at + 1
       :jump(target, true) if at < target <= region.end => target

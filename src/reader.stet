@@ -13,6 +13,7 @@ import ./syntax {
   Alias, Clause, Comprehension, Container, Definition, Entry, Expr, Form, Handler, Keyword, Link,
   Logic, Parameter, Parameters, Statement, WithItem,
 }
+import ./widths
 
 // No source was found for the instruction at this offset.
 pub data Stuck { offset: Size }

@@ -1,6 +1,7 @@
 // Finds where each `try` begins and where its `else` does, since no instruction marks either.
 import ./sources { Sources }
 import ./steps { Offset, Op, Step, Try, jump_sources }
+import ./widths
 
 // The steps from a `:handle` to its `:end_try`. They're a `try`'s `except` clauses or its
 // `finally`. One that has both is compiled as one inside another.
@@ -136,7 +137,7 @@ fn follows_keyword(
   is_skipped = sources.to(start).any(at => at < start or at > outermost.last)
   is_continued = sources.to(start - 1)
     .any(at => at >= start and steps[at].line() is some(line) and line > position.line)
-  (position.width() is none) and not is_skipped and not is_continued
+  widths.may_be_try(position) and not is_skipped and not is_continued
 }
 
 // An `:end_body` only says something new where the steps before it end like a simple statement.

@@ -2,6 +2,7 @@
 // `break` or a `continue` has the same steps there as anywhere else.
 import ./code { Code }
 import ./steps { Exit, Offset, Op, Step, end_of }
+import ./widths
 
 // Returns the exit that these steps begin with, and its number of steps.
 pub fn first_exit(code: Code, steps: [Step<Offset>]) -> (Exit, Size)? {
@@ -59,7 +60,7 @@ pub fn without_unwinding(code: Code, steps: [Step<Offset>]) -> List<Step<Offset>
 
     is_last = may_end_block(code, steps[start..at], found, steps[at..])
     origin = take_origin(edit kept, steps[start], is_last, targets)
-    is_break = origin.step.position?.width() == "break".size
+    is_break = widths.is_break(origin.step.position)
 
     // After a `finally`, a `break` may go straight to an outer loop's head, and it's no `continue`.
     is_threaded = is_break and found is :jump(target) and target < origin.step.offset
