@@ -1,6 +1,7 @@
 // The compiler copies a `finally` body to each way out of its `try`. This keeps only the last copy,
 // which runs after an exception, and makes each of the others one step.
 import ./code { Code, Constant }
+import ./constant_order
 import ./sources { Sources }
 import ./steps { Exit, Offset, Step, index_of, jump_sources }
 import ./tries { Handlers }
@@ -28,7 +29,7 @@ type Remover {
   steps: List<Step<Offset>>,
   by_line: Map<Int, List<Size>> = Map(),
   dropped: Set<Size> = Set(),
-  last_dead: Int = 0,  // The index of the latest constant that `dead_constant` gave.
+  last_dead: Int = 0,  // The place of the latest constant that `dead_constant` gave.
 }
 
 fn Remover.remaining(self, start: Size, end: Size) -> List<Step<Offset>> {
@@ -116,17 +117,12 @@ fn extra_exit(take exits: List<Exit>, own: [Exit]) -> Exit? {
   exits.pop()
 }
 
-// Nothing loads the constant of a `return` that's overridden, but it takes its turn after the
-// copy's.
+// Nothing loads the constant of a `return` that's overridden, but the compiler added it after those
+// of the copy.
 fn Remover.dead_constant(edit self, start: Size, end: Size) -> Constant? {
   is_statement = @steps.get(start - 1)?.op is some(:nop(true) | :unwind(_))
   if not is_statement or @code.kind() is not :function { return none }
 
-  loads = @code.instructions.filter(each => each.name is "LOAD_CONST" | "KW_NAMES")
-  earlier =
-    loads.filter(load => load.offset < Size(@steps[end].offset)).filter_map(load => load.argument)
-  turn = 1 + max(@last_dead, earlier.max() else 0)
-  if loads.any(load => load.argument == turn) { return none }
-  @last_dead = turn
-  @code.constants.get(turn)
+  @last_dead = try constant_order.unloaded_place(@code, @steps[end].offset, taken: @last_dead)
+  @code.constants.get(@last_dead)
 }

@@ -184,24 +184,15 @@ fn Reader.clause_body(
   is_pass = body is [:return_value(none | some(:constant(:nothing)))]
     and region.follow == @steps.size
     and @steps[parts.last].handler is none
-    and if @op(parts.handlers) is some(:handle(true)) {
-      widths.may_be_pass(@steps[start].position)
-    } else {
-      @is_likely_pass(start)
-    }
-
+    and @is_likely_pass(start, parts)
   if is_pass { [:bare(:pass)] } else { body }
 }
 
-// Only the `return` adds None to the constants, so their order may tell which it was.
-fn Reader.is_likely_pass(self, at: Size) -> Bool {
-  constants = @code().constants
-  if constants.find(:nothing) is some(nth) and nth > 0 {
-    earlier = loaded_constants(@steps[..at])
-    before = constants[nth - 1]
-    if not earlier.has(before) and loaded_constants(@steps[at..]).has(before) { return true }
-    if constants.get(nth + 1) is some(next) and not earlier.has(next) { return false }
-  }
+// Guesses whether a clause of the `try` that ends a function says `pass`, or `return None`.
+fn Reader.is_likely_pass(self, at: Size, parts: Try<Index>) -> Bool {
+  may_be_pass = widths.may_be_pass(@steps[at].position)
 
-  widths.may_be_pass(@steps[at].position) and not @returns_values
+  // A `finally` adds its constants at its first copy, which has no steps to go by.
+  if @op(parts.handlers) is some(:handle(true)) { return may_be_pass }
+  constant_order.is_pass(@code(), @steps, at) else (may_be_pass and not @returns_values)
 }

@@ -147,34 +147,6 @@ test "a break that goes through a finally to the head of an outer loop" {
   expect_round_trip("for x in a:\n{inner}{each("", "\nelse:\n    h()")}".replace("\n", "\n    "))
 }
 
-test "the order of the constants tells a final pass from a return" {
-  handler = each("pass", "return None", "if a:\n            pass\n        else:\n            g(1)")
-  expect_round_trip("""
-    def f():
-        \"\"\"About.\"\"\"
-        try:
-            return g()
-        except E:
-            {handler}
-        except F:
-            g(2)
-    """)
-}
-
-test "a finally that never ends can follow handlers, and override a constant" {
-  expect_round_trip("""
-    def f(a):
-        try:
-            if a:
-                return 1
-            g(2)
-        except E:
-            h(4)
-        finally:
-            {each("return 3", "return a", "raise F")}
-    """)
-}
-
 test "a guarded body and a finally can end with a pass, or with an and" {
   last = each("if b:\n        pass", "b and g()")
   expect_block("{each("with a", "async with a", "try:\n    g()\nfinally")}:\n    {last}")
@@ -201,12 +173,6 @@ test "a finally that never ends can be the last thing in another block" {
     ("for x in a", "break", "break"),
   )
   expect_round_trip("{head}:\n    try:\n        {body}\n    finally:\n        {final}\ndone()")
-}
-
-test "a 1 in a finally doesn't turn while True into while 1" {
-  expect_round_trip(
-    "def f():\n    try:\n        if a:\n            return\n        while True:\n            g(3)\n    finally:\n        g(1)"
-  )
 }
 
 test "an async target stays below the first line of its statement" {

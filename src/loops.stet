@@ -85,7 +85,7 @@ fn Reader.endless_loop(edit self, head: Size, region: Region) -> (Statement, Siz
   closing = @last_return_to(head + 1, region, op => op is :jump(_, _))
   exit = if closing is some(last) { last + 1 } else { try @exit_of_unclosed_loop(head, region) }
   body = @while_body(head + 1, closing else exit, Loop { head, exit })
-  (:while_loop(:constant(@endless_test(head)), body, []), exit)
+  (:while_loop(:constant(constant_order.endless_test(@code(), @steps, head)), body, []), exit)
 }
 
 // If a body never gets to its end, only a `break` can show where that is.
@@ -129,47 +129,4 @@ fn Reader.while_body(edit self, start: Size, end: Size, current: Loop) -> List<S
   }
 
   body
-}
-
-// No instruction loads the `1` of `while 1`, but it takes its turn among the constants.
-fn Reader.endless_test(self, head: Size) -> Constant {
-  (one, yes) = (Constant.integer("1"), Constant.boolean(true))
-  one_at = @code().constants.find(one) else return yes
-  yes_at = @code().constants.find(yes) else return one
-
-  // Several idioms add None with no step that loads it, so its place says nothing.
-  earlier = Set.of(@constants_before(head) + [:nothing])
-  if yes_at < one_at and not earlier.has(yes) { return yes }
-
-  added = Set.of(loaded_constants(@steps[head..]).filter(constant => not earlier.has(constant)))
-
-  // An earlier `while 1` has had its turn, and a True that nothing loads comes next.
-  if one_at < yes_at
-      and earlier.has(@code().constants[yes_at - 1])
-      and @code().constants[yes_at - 1] != :nothing
-      and not earlier.has(yes)
-      and not added.has(yes) {
-    return yes
-  }
-
-  // The constants that come before any new one are there already. The first may be a docstring.
-  turn = 1
-    + (@code().constants[1..].find_where(constant => added.has(constant))
-      else @code().constants.size)
-  is_one_due = one_at <= turn and not earlier.has(one) and added.keys().first() != one
-  if is_one_due or yes_at > turn { one } else { yes }
-}
-
-// This counts the copies of a `finally` too, which have no steps.
-fn Reader.constants_before(self, at: Size) -> List<Constant> {
-  loads = @code().instructions
-    .filter(each => each.name == "LOAD_CONST" and each.offset < Size(@steps[at].offset))
-  loads.filter_map(load => load.argument).map(nth => copy @code().constants[nth])
-}
-
-fn loaded_constants(steps: [Step<Index>]) -> List<Constant> {
-  steps.filter_map(step => {
-    :compute(:load(:constant(constant))) = step.op else return none
-    constant
-  })
 }

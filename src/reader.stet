@@ -4,6 +4,7 @@ part values, displays, branches, statements, blocks, loops, handlers, comprehens
 
 import ./code { Code, Constant, children }
 import ./condition { Condition }
+import ./constant_order
 import ./endings
 import ./passes
 import ./scopes

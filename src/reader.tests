@@ -320,21 +320,6 @@ test "an else stays where it decides the order of the constants" {
   )
 }
 
-test "while 1 is told from while True after a True" {
-  expect_round_trip("def f():\n    a = True\n    while 1:\n        g(2)")
-  expect_round_trip("def f():\n    a = True\n    while True:\n        g(1)")
-}
-
-test "a None that a yield from added earlier doesn't turn while True into while 1" {
-  expect_round_trip("""
-    def f(a):
-        \"\"\"About.\"\"\"
-        yield from g(1)
-        while True:
-            g(None, True)
-    """)
-}
-
 test "a tuple that's unpacked as all of a call's arguments" {
   expect_round_trip(each("f(*(a, b))", "a.f(*(1, 2))"))
 }
@@ -389,15 +374,7 @@ test "async for in a comprehension" {
   )
 }
 
-test "while True is told from an earlier while 1" {
-  expect_round_trip("while 1:\n    if g(2):\n        break\nwhile True:\n    g(3)")
-}
-
 test "a pass stays on the line of its while" { expect_block("while a: pass\ng()") }
-
-test "while 1 is kept after a True, and after a tuple that the compiler adds last" {
-  expect_round_trip("def f(a):\n    g(**a)\n    g(True)\n    while 1:\n        g()")
-}
 
 test "an inner loop's break doesn't end a loop that never gets to its own end" {
   expect_round_trip("""

@@ -99,14 +99,7 @@ fn Draft.try_source(edit self, id: Size, depth: Size) {
   }
 
   @check(id, depth) catch Reason(reason) {
-    if codes[id].docstring() is none { fail reason }
-    first_try = @bodies[id].statements
-    second_try = limited.run(() => endings.run_off(first_try)) catch tasks.StopReport(_) {
-      fail reason
-    }
-
-    @bodies[id].statements = second_try
-    @check(id, depth) catch Reason(_) { fail reason }
+    if not @matches_with_other_ending(id, depth) { fail reason }
   }
 
   if incomplete is not none
@@ -118,6 +111,21 @@ fn Draft.try_source(edit self, id: Size, depth: Size) {
   for child in children(codes, id) {
     if codes[child].is_inline() { @set_family(child, :verified) }
   }
+}
+
+// A function's first constant is its docstring, or else None. So only in one with a docstring does
+// None's place depend on how the body ends, where the reader may have chosen the wrong spelling.
+fn Draft.matches_with_other_ending(edit self, id: Size, depth: Size) -> Bool {
+  if @codes[id].docstring() is none { return false }
+
+  first_try = @bodies[id].statements
+  second_try = limited.run(() => endings.run_off(first_try)) catch tasks.StopReport(_) {
+    return false
+  }
+
+  @bodies[id].statements = second_try
+  @check(id, depth) catch Reason(_) { return false }
+  true
 }
 
 // Returns a listed class whose stub would raise its error inside a `try` or a `with`.
