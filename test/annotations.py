@@ -1,33 +1,21 @@
 #!/usr/bin/env python3
 """An annotated assignment to an attribute or an item is verified, however little the file says of positions."""
 import itertools
-import os
-import subprocess
-import sys
-from pathlib import Path
+import marshal
 
-if sys.version_info[:2] != (3, 11):
-    Path(os.environ["SKIP_FILE"]).write_text("python3 isn't Python 3.11")
-    sys.exit()
+from harness import HEADER, compiled, dumped, printed
 
-STRIP_LINES = """
-import marshal, pathlib
-def bare(code):
-    return code.replace(co_linetable=b'', co_consts=tuple(bare(c) if type(c) is type(code) else c for c in code.co_consts))
-file = pathlib.Path('lost.pyc')
-file.write_bytes(file.read_bytes()[:16] + marshal.dumps(bare(marshal.loads(file.read_bytes()[16:]))))
-"""
+
+def without_lines(code):
+    constants = tuple(without_lines(each) if type(each) is type(code) else each for each in code.co_consts)
+    return code.replace(co_linetable=b"", co_consts=constants)
 
 
 def rebuilt(source, positions):
-    Path("lost.py").write_text(source)
-    options = ["-X", "no_debug_ranges"] if positions == "lines" else []
-    subprocess.run([sys.executable, *options, "-m", "compileall", "-qbf", "lost.py"], check=True)
+    contents = compiled(source, "-X", "no_debug_ranges") if positions == "lines" else compiled(source)
     if positions == "none":
-        subprocess.run([sys.executable, "-c", STRIP_LINES], check=True)
-    run = subprocess.run([os.environ["PROGRAM"], "lost.pyc"], capture_output=True, text=True)
-    assert run.returncode == 0, (source, positions, run.stdout)
-    return run.stdout
+        contents = dumped(without_lines(marshal.loads(contents[len(HEADER) :])))
+    return printed(contents, exit_code=0)
 
 
 LINES = ["app.cache: dict = {}", "rows[0]: int = 1", "rows[0]: 'int' = 1"]

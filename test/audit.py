@@ -1,25 +1,17 @@
 """Runs the program on a module, and checks all that it says, with none of the program's code."""
 import ast
 import dis
-import importlib.util
 import inspect
 import io
 import itertools
-import marshal
-import os
 import re
 import struct
-import subprocess
 import sys
-import tempfile
 import tokenize
 import types
 import warnings
-from pathlib import Path
 
-if sys.version_info[:2] != (3, 11):
-    Path(os.environ["SKIP_FILE"]).write_text("python3 isn't Python 3.11")
-    sys.exit()
+from harness import dumped, rebuild
 
 warnings.simplefilter("ignore")
 sys.set_int_max_str_digits(0)
@@ -204,10 +196,7 @@ class Output:
 def audit(source, name="lost.py", optimize=0):
     """Returns the labeled code objects, each with its verdict."""
     module = compile(source, name, "exec", dont_inherit=True, optimize=optimize)
-    with tempfile.NamedTemporaryFile(dir=".", suffix=".pyc") as file:
-        file.write(importlib.util.MAGIC_NUMBER + bytes(12) + marshal.dumps(module))
-        file.flush()
-        run = subprocess.run([os.environ["PROGRAM"], file.name], capture_output=True)
+    run = rebuild(dumped(module))
 
     try:
         assert run.returncode in (0, 1), run.stderr

@@ -1,27 +1,12 @@
 #!/usr/bin/env python3
 """A small file can't keep the program busy, or fill the memory."""
 import dis
-import importlib.util
 import marshal
-import os
 import struct
-import subprocess
-import sys
-import tempfile
 from concurrent.futures import ThreadPoolExecutor
 from itertools import pairwise
-from pathlib import Path
 
-if sys.version_info[:2] != (3, 11):
-    Path(os.environ["SKIP_FILE"]).write_text("python3 isn't Python 3.11")
-    sys.exit()
-
-
-def run(marshaled):
-    with tempfile.NamedTemporaryFile(dir=".", suffix=".pyc") as file:
-        file.write(importlib.util.MAGIC_NUMBER + bytes(12) + marshaled)
-        file.flush()
-        return subprocess.run([os.environ["PROGRAM"], file.name], capture_output=True, text=True, timeout=300)
+from harness import HEADER, dumped, printed, rebuild
 
 
 def with_constant(marshaled):
@@ -47,7 +32,7 @@ def repeated(statement, count, **parts):
 
 
 def expect_refused(name, marshaled):
-    result = run(marshaled)
+    result = rebuild(HEADER + marshaled, text=True)
     assert (result.returncode, result.stdout) == (2, ""), (name, result.stderr)
     assert "is refused: it can't be loaded" in result.stderr, (name, result.stderr)
 
@@ -82,7 +67,7 @@ def doubled_lambda(depth):
 
 
 def expect_listed(name, function):
-    result = run(beside_another(function))
+    result = rebuild(HEADER + beside_another(function), text=True)
     assert result.returncode == 1, (name, result.stderr)
     assert "# NOT RECOVERED: function f," in result.stdout and "# VERIFIED: function g\n" in result.stdout, name
 
@@ -111,5 +96,4 @@ with ThreadPoolExecutor(4) as pool:
     list(pool.map(expect_listed, LISTED, LISTED.values()))
 
 # The compiler shares these rows too, and that's no reason to refuse them.
-table = run(marshal.dumps(compile(f"x = {((0,) * 1000,) * 300}", "lost.py", "exec")))
-assert table.returncode == 0, table.stderr
+printed(dumped(compile(f"x = {((0,) * 1000,) * 300}", "lost.py", "exec")), exit_code=0)

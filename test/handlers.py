@@ -1,24 +1,12 @@
 #!/usr/bin/env python3
 """Runs the program on `try`, `with` and `async for`, and imports what it prints."""
-import importlib.util
-import marshal
-import os
-import subprocess
-from pathlib import Path
-
 from audit import audit
-
-
-def run(module, exit_code):
-    Path("lost.pyc").write_bytes(importlib.util.MAGIC_NUMBER + bytes(12) + marshal.dumps(module))
-    result = subprocess.run([os.environ["PROGRAM"], "lost.pyc"], capture_output=True, text=True)
-    assert result.returncode == exit_code, result.stdout + result.stderr
-    return result.stdout
+from harness import dumped, printed
 
 
 def rebuilt(source, exit_code):
     audit(source)
-    return run(compile(source, "lost.py", "exec"), exit_code)
+    return printed(dumped(compile(source, "lost.py", "exec")), exit_code)
 
 
 def verified(count, source):
@@ -112,7 +100,7 @@ module = compile(source, "lost.py", "exec")
 function, *others = module.co_consts
 table = bytearray(function.co_exceptiontable)
 table[1] -= 5  # This is the first range's length, in pairs of bytes.
-output = run(module.replace(co_consts=(function.replace(co_exceptiontable=bytes(table)), *others)), 1)
+output = printed(dumped(module.replace(co_consts=(function.replace(co_exceptiontable=bytes(table)), *others))), 1)
 assert "# NOT RECOVERED: function f," in output and "An exception from offset 4 up to 22 is handled at 34." in output
 
 output = rebuilt("""

@@ -1,16 +1,10 @@
 #!/usr/bin/env python3
 """Rebuilds a module that's long in each way that generated code tends to be, and never runs it."""
 import os
-import py_compile
-import subprocess
-import sys
-from pathlib import Path
 
-if sys.version_info[:2] != (3, 11):
-    Path(os.environ["SKIP_FILE"]).write_text("python3 isn't Python 3.11")
-    sys.exit()
+from harness import compiled, printed, saved
 
-Path("large.py").write_text("\n".join([
+contents = compiled("\n".join([
     f"open({os.path.abspath('ran')!r}, 'w')",
     *(f"import m{n}\ndef f{n}(a): return m{n}.g(a)" for n in range(2000)),
     "def choose(a):\n if a: g()",
@@ -22,11 +16,10 @@ Path("large.py").write_text("\n".join([
     "total = " + " + ".join(["a"] * 2000),
     "table = {" + ", ".join(f"{n}: g({n})" for n in range(5000)) + "}",
 ]))
-py_compile.compile("large.py", "large.pyc", doraise=True)
 
-run = subprocess.run([os.environ["PROGRAM"], "large.pyc"], capture_output=True, text=True, check=True)
-assert "Functions: 2003 verified, 0 not recovered" in run.stdout, run.stderr
+text = printed(contents, exit_code=0)
+assert "Functions: 2003 verified, 0 not recovered" in text, text[:200]
 
-subprocess.run([os.environ["PROGRAM"], "--into", "out", "large.pyc"], capture_output=True, check=True)
-assert Path("out/large.py").read_text() == run.stdout
+exit_code, _, saved_text = saved(contents)
+assert exit_code == 0 and saved_text == text
 assert not os.path.exists("ran")

@@ -1,20 +1,15 @@
 #!/usr/bin/env python3
 """Saves modules on a real disk, where the program's limits, links and pipes come into it."""
+import functools
 import os
-import py_compile
 import resource
 import signal
-import subprocess
-import sys
 from pathlib import Path
 
-if sys.version_info[:2] != (3, 11):
-    Path(os.environ["SKIP_FILE"]).write_text("python3 isn't Python 3.11")
-    sys.exit()
+import harness
+from harness import compiled
 
-
-def rebuild(*args, **options):
-    return subprocess.run([os.environ["PROGRAM"], *args], capture_output=True, timeout=60, **options)
+rebuild = functools.partial(harness.run, timeout=60)
 
 
 def expect_saved(folder):
@@ -33,7 +28,7 @@ def expect_not_saved(folder, reason, **options):
 
 Path("mine.py").write_text(f"def double(n=1):\n    return 2 * n\ntext = '{'é' * 2_000_000}'\n", "utf-8")
 mine = Path("mine.py").read_bytes()
-py_compile.compile("mine.py", "lost.pyc", doraise=True)
+Path("lost.pyc").write_bytes(compiled(mine.decode()))
 printed = rebuild("lost.pyc", check=True)
 
 for folder in ["out", "new/shop", os.path.abspath("far/away"), "."]:
@@ -81,8 +76,7 @@ assert rebuild("--into", "never/made", "mine.py").returncode == 2
 assert not os.path.exists("never")
 
 # A name in __pycache__ that isn't UTF-8 neither keeps a stub from being saved, nor hides its compiled file.
-Path("cart.py").write_text("match a:\n case []: pass")
-py_compile.compile("cart.py", "cart.pyc", doraise=True)
+Path("cart.pyc").write_bytes(compiled("match a:\n case []: pass"))
 for folder, name, exit_code in [(b"odd", b"\xff.cpython-311.pyc", 1), (b"odder", b"cart.\xff.pyc", 3)]:
     os.makedirs(folder + b"/__pycache__")
     open(folder + b"/__pycache__/" + name, "x").close()

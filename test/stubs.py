@@ -1,39 +1,31 @@
 #!/usr/bin/env python3
 """Imports and calls stubs, which may only raise NotImplementedError."""
 import itertools
-import os
-import py_compile
-import subprocess
-import sys
-import tempfile
 import textwrap
 from concurrent.futures import ThreadPoolExecutor
-from pathlib import Path
 
 from audit import audit
+from harness import compiled, python, saved
 
 
-def saved(source):
+def with_stubs(source):
     """Returns the folder that the rebuilt module is in, and its text."""
     audit(source)
-    top = Path(tempfile.mkdtemp(dir="."))
-    (top / "lost.py").write_text(source)
-    py_compile.compile(top / "lost.py", top / "lost.pyc", doraise=True)
-    run = subprocess.run([os.environ["PROGRAM"], "--into", "out", "lost.pyc"], cwd=top, capture_output=True)
-    assert run.returncode == 1, run
-    return top / "out", (top / "out/lost.py").read_text()
+    exit_code, out, text = saved(compiled(source))
+    assert exit_code == 1, text
+    return out, text
 
 
 def expect_raises(folder, statement):
     """The last line has to raise the built-in error, and nothing may be printed."""
     *setup, last = statement.split("\n")
     script = "\n".join([*setup, f"try: {last}", "except NotImplementedError: pass", "else: exit('nothing was raised')"])
-    run = subprocess.run([sys.executable, "-c", script], cwd=folder, capture_output=True, text=True)
+    run = python(folder, "-c", script)
     assert (run.returncode, run.stdout, run.stderr) == (0, "", ""), (statement, run.stdout, run.stderr)
 
 
 for windows in ["", 'if sys.platform == "win32":\n    import winreg\n']:
-    out, text = saved(f"""
+    out, text = with_stubs(f"""
 import atexit, os, sys
 {windows}if __name__ == "__main__":
     @atexit.register
@@ -49,7 +41,7 @@ import atexit, os, sys
     assert "# VERIFIED: function tidy\n" in text and "\n@atexit.register\ndef tidy():\n" in text
     assert ("\nimport winreg\n" in text) == bool(windows)
 
-out, text = saved("""
+out, text = with_stubs("""
 class Order:
     @property
     def total(self):
@@ -72,7 +64,7 @@ expect_raises(out, "import lost\nlost.h([1])")
 assert "# VERIFIED: function Order.total.<locals>.add\n" in text and "def add(n, get=prices.get):" in text
 assert "# VERIFIED: function h.<locals>.g\n" in text and "def g(n=limit):" in text
 
-out, text = saved("""
+out, text = with_stubs("""
 class A:
     a = []
     if a:
@@ -86,7 +78,7 @@ class A:
 expect_raises(out, "import lost")
 assert all(label in text for label in ["PARTLY RECOVERED: module", "NOT RECOVERED: class A,", "VERIFIED: function A.g\n"])
 
-out, text = saved("""
+out, text = with_stubs("""
 async def f(a):
     @a.route
     def g(): pass
@@ -138,7 +130,7 @@ CASES += [
 
 def check(source, use):
     try:
-        expect_raises(saved(source)[0], use)
+        expect_raises(with_stubs(source)[0], use)
     except AssertionError as error:
         return f"{source}\n{error}\n"
 
