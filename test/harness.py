@@ -14,6 +14,11 @@ if sys.version_info[:2] != (3, 11):
 HEADER = importlib.util.MAGIC_NUMBER + bytes(12)
 
 
+def case(check):
+    """Runs a function as soon as it's defined, so that a failure's traceback names what was being checked."""
+    check()
+
+
 def python(folder, *args):
     return subprocess.run([sys.executable, "-E", *args], cwd=folder, capture_output=True, text=True)
 

@@ -5,11 +5,12 @@ import textwrap
 from concurrent.futures import ThreadPoolExecutor
 
 from audit import audit
-from harness import compiled, python, saved
+from harness import case, compiled, python, saved
 
 
 def with_stubs(source):
     """Returns the folder that the rebuilt module is in, and its text."""
+    source = textwrap.dedent(source)
     audit(source)
     exit_code, out, text = saved(compiled(source))
     assert exit_code == 1, text
@@ -24,68 +25,81 @@ def expect_raises(folder, statement):
     assert (run.returncode, run.stdout, run.stderr) == (0, "", ""), (statement, run.stdout, run.stderr)
 
 
-for windows in ["", 'if sys.platform == "win32":\n    import winreg\n']:
-    out, text = with_stubs(f"""
-import atexit, os, sys
-{windows}if __name__ == "__main__":
-    @atexit.register
-    def tidy():
-        os.remove("orders.db")
-    match sys.argv:
-        case [_, x]:
-            print(x)
-""")
-    (out / "orders.db").touch()
+@case
+def the_stub_of_a_module_raises_before_its_imports_and_decorators():
+    for windows in ["", 'if sys.platform == "win32":\n                import winreg']:
+        out, text = with_stubs(f"""
+            import atexit, os, sys
+            {windows}
+            if __name__ == "__main__":
+                @atexit.register
+                def tidy():
+                    os.remove("orders.db")
+                match sys.argv:
+                    case [_, x]:
+                        print(x)
+        """)
+        (out / "orders.db").touch()
+        expect_raises(out, "import lost")
+        assert (out / "orders.db").exists(), "importing the stub deleted orders.db"
+        assert "# VERIFIED: function tidy\n" in text and "\n@atexit.register\ndef tidy():\n" in text
+        assert ("\nimport winreg\n" in text) == bool(windows)
+
+
+@case
+def the_stub_of_a_function_raises_before_the_defaults_that_it_keeps():
+    out, text = with_stubs("""
+        class Order:
+            @property
+            def total(self):
+                prices = {"tax": 2}
+                def add(n, get=prices.get):
+                    return n + get("tax") * len(prices)
+                match [10]:
+                    case [n]:
+                        return add(n)
+        def h(a):
+            limit = 3
+            def g(n=limit):
+                return n
+            match a:
+                case [x]:
+                    return g()
+    """)
+    expect_raises(out, "import lost\ngetattr(lost.Order(), 'total', 0)")
+    expect_raises(out, "import lost\nlost.h([1])")
+    assert "# VERIFIED: function Order.total.<locals>.add\n" in text and "def add(n, get=prices.get):" in text
+    assert "# VERIFIED: function h.<locals>.g\n" in text and "def g(n=limit):" in text
+
+
+@case
+def the_stub_of_a_class_raises_before_its_decorators():
+    out, text = with_stubs("""
+        class A:
+            a = []
+            if a:
+                @print
+                def g(self):
+                    return 1
+            match a:
+                case [x]:
+                    pass
+    """)
     expect_raises(out, "import lost")
-    assert (out / "orders.db").exists(), "importing the stub deleted orders.db"
-    assert "# VERIFIED: function tidy\n" in text and "\n@atexit.register\ndef tidy():\n" in text
-    assert ("\nimport winreg\n" in text) == bool(windows)
+    assert all(label in text for label in ["PARTLY RECOVERED: module", "NOT RECOVERED: class A,", "VERIFIED: function A.g\n"])
 
-out, text = with_stubs("""
-class Order:
-    @property
-    def total(self):
-        prices = {"tax": 2}
-        def add(n, get=prices.get):
-            return n + get("tax") * len(prices)
-        match [10]:
-            case [n]:
-                return add(n)
-def h(a):
-    limit = 3
-    def g(n=limit):
-        return n
-    match a:
-        case [x]:
-            return g()
-""")
-expect_raises(out, "import lost\ngetattr(lost.Order(), 'total', 0)")
-expect_raises(out, "import lost\nlost.h([1])")
-assert "# VERIFIED: function Order.total.<locals>.add\n" in text and "def add(n, get=prices.get):" in text
-assert "# VERIFIED: function h.<locals>.g\n" in text and "def g(n=limit):" in text
 
-out, text = with_stubs("""
-class A:
-    a = []
-    if a:
-        @print
-        def g(self):
-            return 1
-    match a:
-        case [x]:
-            pass
-""")
-expect_raises(out, "import lost")
-assert all(label in text for label in ["PARTLY RECOVERED: module", "NOT RECOVERED: class A,", "VERIFIED: function A.g\n"])
+@case
+def the_stub_of_an_async_function_raises_when_it_is_awaited():
+    out, text = with_stubs("""
+        async def f(a):
+            @a.route
+            def g(): pass
+            match a:
+                case [x]: pass
+    """)
+    expect_raises(out, "import asyncio, lost\ncall = lost.f(1)\nasyncio.run(call)")
 
-out, text = with_stubs("""
-async def f(a):
-    @a.route
-    def g(): pass
-    match a:
-        case [x]: pass
-""")
-expect_raises(out, "import asyncio, lost\ncall = lost.f(1)\nasyncio.run(call)")
 
 # Each kind of body, and how its callers would run it.
 BODIES = [
@@ -135,6 +149,8 @@ def check(source, use):
         return f"{source}\n{error}\n"
 
 
-with ThreadPoolExecutor(4) as pool:
-    failures = list(filter(None, pool.map(check, *zip(*CASES))))
-assert not failures, f"{len(failures)} of {len(CASES)} stubs did something else:\n" + "\n".join(failures)
+@case
+def every_kind_of_stub_only_raises_whatever_it_keeps():
+    with ThreadPoolExecutor(4) as pool:
+        failures = list(filter(None, pool.map(check, *zip(*CASES))))
+    assert not failures, f"{len(failures)} of {len(CASES)} stubs did something else:\n" + "\n".join(failures)
