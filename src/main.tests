@@ -5,38 +5,109 @@ import ./python { Python }
 
 fn with_tool(scene: fn()) { scenarios.run(main, autostart: false, scene) }
 
-fn refusal(reason: Str) -> CommandResult {
-  CommandResult { exit_code: 2, stderr: "rebuild: lost.pyc is refused: {reason}\n" }
+const header_of_3_11: List<u8> = concat([[0xa7, 0x0d], "\r\n", [u8(0); 12]])
+
+fn compiled(source: Str) -> List<u8> { concat([header_of_3_11, Python.compile(source)]) }
+
+const double = "def double(n=1):\n    return 2 * n\n"
+const with_match = "def f(a):\n    match a:\n        case [x]:\n            return x\n"
+
+const summary_of_double =
+  "rebuild: Functions: 1 verified, 0 not recovered. Other code objects not recovered: 0.\n"
+
+fn all_files() -> List<Text> { main_host().edit_disk(disk => disk.files.keys().sorted()) }
+
+fn has_folder(path: Str) -> Bool { main_host().run_function(() => io.exists("./{path}")) }
+
+fn refusal(file: Str, reason: Str) -> CommandResult {
+  CommandResult { exit_code: 2, stderr: "rebuild: {file} is refused: {reason}\n" }
 }
 
-test "a file that isn't from Python 3.11 is refused" with scenarios {
-  with_tool(() => {
-    write_file("lost.pyc", concat([[0xcb, 0x0d], "\r\n", [u8(0); 12]]))
-    expect run_command("lost.pyc")
-      == refusal("it's from Python 3.12 (magic number 3531), and only Python 3.11 can be read")
+const not_compiled = "it isn't a compiled Python file"
 
-    write_file("lost.pyc", "x = 1\n")
-    expect run_command("lost.pyc") == refusal("it isn't a compiled Python file")
+// The contents of a file with another magic number, and the reason that it's refused.
+fn from_other_version(version: Str, magic: u16) -> (List<u8>, Text) {
+  (
+    concat([magic.le_bytes(), "\r\n", [u8(0); 12], "N"]),
+    "it's from {version} (magic number {magic}), and only Python 3.11 can be read",
+  )
+}
+
+// Whatever the options, a run that gets no further than its file says the same and creates nothing.
+fn expect_only_message(file: Str, expected: CommandResult) {
+  before = all_files()
+  for options in ["", "--into out", "--into out/shop", "--into shop"] {
+    expect run_command("{options} {file}") == expected
+    expect all_files() == before and not has_folder("out")
+  }
+}
+
+test "a file that's not compiled, damaged or from another version is refused" with scenarios {
+  cases: List<(List<u8>, Text)> = [
+    ([], not_compiled),
+    (copy "x = 1\n".bytes, not_compiled),
+    (copy double.bytes, not_compiled),
+    (copy "try:\n    import json\nexcept ImportError:\n    json = None\n".bytes, not_compiled),
+    (header_of_3_11, "it can't be loaded: EOFError: EOF read where object expected"),
+    from_other_version("Python 3.8", 3413),
+    from_other_version("Python 3.10", 3439),
+    from_other_version("a preview of Python 3.11", 3450),
+    from_other_version("Python 3.12", 3531),
+  ]
+  (contents, reason) = each(cases)
+  file = each(
+    "lost.pyc",
+    "__pycache__/lost.cpython-310.pyc",
+    "shop/__pycache__/cart.cpython-310.pyc",
+    "shop/__pycache__/cart.cpython-311.pyc",
+  )
+  with_tool(() => {
+    write_file(file, contents)
+    expect_only_message(file, refusal(file, reason))
   })
 }
 
-test "a missing file is reported" with scenarios {
+test "a file that can't be read is reported" with scenarios {
+  (file, reason) = each(
+    ("x", "no such file or folder"),
+    ("missing.pyc", "no such file or folder"),
+    ("kept/cart.cpython-311.pyc", "no such file or folder"),
+    ("__pycache__", "it's a folder"),
+    ("__pycache__/", "it's a folder"),
+  )
   with_tool(() => {
-    expect run_command("x")
-      == CommandResult { exit_code: 2, stderr: "rebuild: \"x\": no such file or folder\n" }
+    write_file("__pycache__/lost.cpython-311.pyc", "")
+    write_file("shop/__pycache__/cart.cpython-311.pyc", "")
+    stderr = "rebuild: \"{file}\": {reason}\n"
+    expect_only_message(file, CommandResult { exit_code: 2, stderr })
   })
 }
 
-test "a damaged file is refused" with scenarios {
+test "a name that begins with a dot is refused, but only for saving" with scenarios {
+  (file, contents) = (each(".pyc", "a/.lost.pyc"), compiled(double))
   with_tool(() => {
-    write_file("lost.pyc", concat([[0xa7, 0x0d], "\r\n", [u8(0); 12]]))
-    expect run_command("lost.pyc")
-      == refusal("it can't be loaded: EOFError: EOF read where object expected")
+    write_file(file, contents)
+    expect run_command("--into other {file}") == refusal(file, "its name begins with a dot")
+    expect not has_folder("other")
+    expect run_command(file).exit_code == 0
   })
 }
 
-fn compiled(source: Str) -> List<u8> {
-  concat([[0xa7, 0x0d], "\r\n", [u8(0); 12], Python.compile(source)])
+test "such a name is refused for saving before the file is read" with scenarios {
+  (file, contents, reason) = each(
+    ("__pycache__/.cpython-311.pyc", "", not_compiled[..]),
+    (
+      ".lost.pyc",
+      "a\r\r\n",
+      "it's from Python 3.9 (magic number 3425), and only Python 3.11 can be read",
+    ),
+  )
+  with_tool(() => {
+    write_file(file, contents)
+    expect run_command("--into . {file}") == refusal(file, "its name begins with a dot")
+    expect run_command(file) == refusal(file, reason)
+    expect all_files() == [file]
+  })
 }
 
 test "the summary counts functions, and the other code that's listed" with scenarios {
@@ -71,31 +142,6 @@ test "the exit code says whether everything was recovered" with scenarios {
     expect listed.exit_code == 1 and listed.stdout.contains("MATCH_SEQUENCE  <-- unsupported")
   })
 }
-
-test "source that has a try is refused, and so are older and empty files" with scenarios {
-  cases: List<(Text, Text)> = [
-    ("try:\n    import json\nexcept ImportError:\n    json = None\n", "refused"),
-    ("o\r\r\n{"\u{0}".repeat(12)}N", "3.10"),
-    ("U\r\r\n{"\u{0}".repeat(12)}N", "3.8"),
-    ("", "refused"),
-  ]
-  (contents, reason) = each(cases)
-  with_tool(() => {
-    write_file("lost.pyc", contents)
-    result = run_command("lost.pyc")
-    expect result.exit_code == 2 and result.stdout == "" and result.stderr.contains(reason)
-  })
-}
-
-const double = "def double(n=1):\n    return 2 * n\n"
-const with_match = "def f(a):\n    match a:\n        case [x]:\n            return x\n"
-
-const summary_of_double =
-  "rebuild: Functions: 1 verified, 0 not recovered. Other code objects not recovered: 0.\n"
-
-fn all_files() -> List<Text> { main_host().edit_disk(disk => disk.files.keys().sorted()) }
-
-fn has_folder(path: Str) -> Bool { main_host().run_function(() => io.exists("./{path}")) }
 
 test "a module is saved as it's printed, under its compiled file's name" with scenarios {
   cases: List<(Text, Text, Text)> = [
@@ -176,39 +222,6 @@ test "an async generator's stub is printed and saved, in a file that hides its e
     expect run_command("--into a//b/ lost.pyc")
       == CommandResult { exit_code: 1, stderr: "{summary}rebuild: saved a/b/lost.py\n" }
     expect read_file("a/b/lost.py") == printed.stdout
-  })
-}
-
-test "a name that begins with a dot is refused, but only for saving" with scenarios {
-  (file, contents) = (each(".pyc", "a/.lost.pyc"), compiled(double))
-  with_tool(() => {
-    write_file(file, contents)
-    stderr = "rebuild: {file} is refused: its name begins with a dot\n"
-    expect run_command("--into other {file}") == CommandResult { exit_code: 2, stderr }
-    expect not has_folder("other")
-    expect run_command(file).exit_code == 0
-  })
-}
-
-test "nothing is created for a file that's unreadable or refused" with scenarios {
-  cases: List<(Text, Text, Text)> = [
-    ("out", "source.pyc", "refused"),
-    ("out", "__pycache__/lost.cpython-310.pyc", "3.10"),
-    ("out/shop", "empty.pyc", "refused"),
-    ("out", "missing.pyc", "missing.pyc"),
-    ("out", "damaged.pyc", "can't be loaded"),
-    ("out", "__pycache__/", "folder"),
-  ]
-  (folder, file, reason) = each(cases)
-  with_tool(() => {
-    write_file("source.pyc", double)
-    write_file("__pycache__/lost.cpython-310.pyc", concat(["o\r\r\n", [u8(0); 12], "N"]))
-    write_file("empty.pyc", "")
-    write_file("damaged.pyc", concat([[0xa7, 0x0d], "\r\n", [u8(0); 12]]))
-    result = run_command("--into {folder} {file}")
-    expect result.exit_code == 2 and result.stdout == "" and result.stderr.contains(reason)
-    expect result == run_command(file)
-    expect not has_folder("out")
   })
 }
 
@@ -387,23 +400,5 @@ test "a module with nothing listed is saved beside its compiled file" with scena
     write_file("shop/__pycache__/cart.cpython-311.pyc", contents)
     expect run_command("--into shop shop/__pycache__/cart.cpython-311.pyc")
       == CommandResult { stderr: "{summary_of_double}rebuild: saved shop/cart.py\n" }
-  })
-}
-
-test "a file that can't be rebuilt is refused, whatever __pycache__ holds" with scenarios {
-  cases: List<(Text, Text)> = [
-    ("--into shop shop/__pycache__/cart.cpython-310.pyc", "3.10"),
-    ("--into shop shop/__pycache__/cart.cpython-311.pyc", "refused"),
-    ("--into shop kept/cart.cpython-311.pyc", "kept/cart.cpython-311.pyc"),
-    ("--into . __pycache__/.cpython-311.pyc", "dot"),
-  ]
-  (command, reason) = each(cases)
-  with_tool(() => {
-    write_file("shop/__pycache__/cart.cpython-310.pyc", concat(["o\r\r\n", [u8(0); 12], "N"]))
-    write_file("shop/__pycache__/cart.cpython-311.pyc", "")
-    write_file("__pycache__/.cpython-311.pyc", "")
-    result = run_command(command)
-    expect result.exit_code == 2 and result.stdout == "" and result.stderr.contains(reason)
-    expect all_files().size == 3
   })
 }
