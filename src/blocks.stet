@@ -29,13 +29,24 @@ fn Reader.block(edit self, start: Size, region: Region) -> List<Statement> {
     if end > region.end { fail @stuck(at) }
     if found is some(statement) {
       if @steps[at].shares_line { statements.push(:same_line) }
-      @add_statement(edit statements, statement)
+      if @has_annotations
+          and annotated.joined_name(@code(), edit statements, statement) is some(joined) {
+        statements.push(joined)
+      } else if not is_echo_of_pass(statements, statement) {
+        statements.push(statement)
+      }
     }
 
     at = end
   }
 
   statements
+}
+
+// The `pass` of an `if` leaves no NOP, and gives its line to the end of the block around it. That's
+// then read as a second `pass`.
+fn is_echo_of_pass(earlier: [Statement], statement: Statement) -> Bool {
+  statement is :bare(:pass) and earlier.last() is some(:branch(_, [], []))
 }
 
 // Returns no statement for steps that the compiler added.

@@ -82,11 +82,6 @@ pub table Flag       | bit: u32 {
 
 pub fn Code.has(self, flag: Flag) -> Bool { (@flags & flag.bit) != 0 }
 
-// A module or a class that has an annotated statement sets up a place for its annotations.
-pub fn Code.has_annotations(self) -> Bool {
-  @instructions.any(each => each.name == "SETUP_ANNOTATIONS")
-}
-
 pub fn Code.handler_at(self, offset: Size) -> Size? {
   (try @instructions.get(@instructions.partition_point(each => each.offset < offset))).handler
 }

@@ -5,6 +5,7 @@
 // recompiled code differ, so it can't end up verified.
 part block_idioms
 
+import ./annotated
 import ./chains { Cleanup }
 import ./code as codes { Code, Constant, Instruction, Position }
 import ./sources { Sources }
@@ -30,7 +31,7 @@ pub fn decode(all: [Code], id: Size) -> (List<Step<Offset>>, List<Cleanup>) {
       jump.target.map(target => instructions.partition_point(each => each.offset < target))
     }),
     has_columns: instructions.any(each => each.position is some(Position { column: some(_), .. })),
-    evaluates_annotations: code.has_annotations() and not code.has(:future_annotations),
+    drops_annotations: annotated.may_drop(code),
   }
 
   while decoder.at < instructions.size { decoder.at += decoder.decode_next() }
@@ -62,7 +63,7 @@ type Decoder {
   shapes: List<Text>,
   sources: Sources,
   has_columns: Bool,
-  evaluates_annotations: Bool,
+  drops_annotations: Bool,
   at: Size = 0,
   steps: List<Step<Offset>> = [],
   cleanups: List<Cleanup> = [],
@@ -165,7 +166,9 @@ fn Decoder.single_op(self) -> Op<Offset>? {
     "UNPACK_EX" => :unpack(count % 256 + 1 + count / 256, count % 256)
     "COPY 1" => :duplicate
     "SWAP 2" | "SWAP 3" => :swap(count)
-    "POP_TOP" => if @drops_annotation() { :drop_annotation } else { :pop }
+    "POP_TOP" if @drops_annotations and annotated.is_drop(@code, @steps, instruction) =>
+      :drop_annotation
+    "POP_TOP" => :pop
     "NOP" => :nop(@steps.is_empty() or @is_written())
     "LIST_APPEND" | "SET_ADD" | "MAP_ADD" => :collect
     "RETURN_VALUE" => :return_value
@@ -304,9 +307,7 @@ fn Decoder.is_ending(self) -> Bool {
 // added has no position, or that of an instruction which leads to it.
 fn Decoder.is_written(self) -> Bool {
   position = @instructions[@at].position else return false
-  if @steps.last() is some(last) and last.op is :drop_annotation and last.position == position {
-    return false
-  }
+  if annotated.lends_position(@steps, position) { return false }
 
   // A `break` or a `return` begins by dropping the iterators of the loops that it leaves.
   var start = @at
@@ -314,31 +315,4 @@ fn Decoder.is_written(self) -> Bool {
   if start == 0 or @instructions[start - 1].position == position { return false }
 
   not @sources.to(start).any(source => @instructions[source].position == position)
-}
-
-// Guesses whether the POP_TOP that comes next ends `a.b: T = x`. That compiles as `a.b = x` and
-// then `T` do, except that the pop has the position of the whole statement.
-fn Decoder.drops_annotation(self) -> Bool {
-  if not @evaluates_annotations { return false }
-  at = @steps.find_last_where(step => step.op is not :compute(_) | :branch(_, _, _) | :jump(_, _))
-    else return false
-  (store, annotation) = (@steps[at], @steps[at + 1..])
-  if store.op is not :store(:attribute(_) | :subscript) { return false }
-  if annotation.first()?.op is not some(:compute(_)) { return false }
-
-  pop = @instructions[@at]
-  if annotation.any(step => step.op.target() is some(to) and to > Offset(pop.offset)) {
-    return false
-  }
-
-  if store.position is some(target) {
-    whole = pop.position else return false
-    if whole.line != target.line { return whole.line < target.line }
-    if whole.column is some(start) and target.column is some(column) { return start <= column }
-  }
-
-  // Positions don't tell. A call is likelier to be a statement, so long as an annotated name
-  // explains why the body has annotations.
-  annotation.last()?.op is not some(:compute(:call(_, _) | :call_unpacked(_)))
-    or not @code.names.has("__annotations__")
 }

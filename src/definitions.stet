@@ -83,7 +83,7 @@ fn Reader.annotations(self, packed: Expr) -> Map<Text, Expr> {
   var annotations = Map<Text, Expr>()
   for pair in items.map(on_any_line).chunks(2) {
     [:constant(key), value] = pair else fail Misfit {}
-    annotation = @annotation(value)
+    annotation = annotated.as_written(@code(), value)
     starts_line = annotations.size == first_below
     annotations[key.text() else fail Misfit {}] = if starts_line {
       :on_new_line(annotation)
@@ -97,16 +97,6 @@ fn Reader.annotations(self, packed: Expr) -> Map<Text, Expr> {
 
 fn on_any_line(value: Expr) -> Expr {
   if value is :on_new_line(inner) { inner } else { value }
-}
-
-fn Reader.annotation(self, value: Expr) -> Expr {
-  if @code().has(:future_annotations)
-      and value is :constant(constant)
-      and constant.text() is some(text) {
-    return :postponed(text)
-  }
-
-  value
 }
 
 fn annotate(edit parameters: Parameters, annotations: Map<Text, Expr>) {
@@ -132,34 +122,6 @@ fn Reader.build_class(self, edit stack: Stack, arguments: [Expr], take keywords:
     name: @codes[id].name,
     form: :class(bases, keywords),
   }))
-}
-
-// Outside a function, `a: T = x` is an assignment followed by an entry in `__annotations__`.
-fn Reader.add_statement(self, edit statements: List<Statement>, take statement: Statement) {
-  if @has_annotations
-      and statement is :assign([:subscript(:name("__annotations__"), :constant(key))], written)
-      and key.text() is some(name) {
-    var value: Expr? = none
-    if statements.last() is some(:assign([:name(target)], assigned)) and target == name {
-      value = assigned
-      _ = statements.pop()
-    }
-
-    return statements.push(:annotate(:name(name), @annotation(written), value))
-  }
-
-  // The `pass` of an `if` gives its line to the end of the block around it, and leaves no NOP.
-  if statement is :bare(:pass) and statements.last() is some(:branch(_, [], [])) { return }
-
-  statements.push(statement)
-}
-
-// Reads the annotation of an attribute or an item, if that comes after the assignment to it.
-fn Reader.dropped_annotation(edit self, target: Expr, start: Size) -> Value? {
-  if not @has_annotations or @sources.has(start) { return none }
-  if target is not :attribute(_, _) | :subscript(_, _) { return none }
-  value = try @value(start)
-  if @op(value.end) is some(:drop_annotation) { value } else { none }
 }
 
 fn Reader.lambda_body(edit self) -> Expr {

@@ -2,6 +2,7 @@
 // What it returns is only a proposal, until it has been compiled and compared.
 part values, displays, branches, statements, blocks, loops, handlers, comprehensions, definitions
 
+import ./annotated
 import ./code { Code, Constant, children }
 import ./condition { Condition }
 import ./constant_order
@@ -68,7 +69,7 @@ fn Reader.new(codes: [Code], id: Size) -> Reader {
     codes,
     id,
     sources: Sources.new(steps, step => step.op.target()),
-    has_annotations: code.has_annotations(),
+    has_annotations: annotated.has_any(code),
     returns_values: returns_values(steps),
     line_break,
     steps,

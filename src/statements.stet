@@ -76,15 +76,27 @@ fn Reader.assignment(edit self, edit stack: Stack, at: Size) -> (Statement, Size
   }
 
   (target, end) = @finish_target(edit stack, at)
-  if stack.items.size == 1 {
-    annotation = @dropped_annotation(target, end) else return (assign([target], stack.pop()), end)
-    return (:annotate(target, annotation.expr, stack.pop()), annotation.end + 1)
-  }
+  if stack.items.size == 1 { return @single_assignment(target, stack.pop(), end) }
 
   // For `a, b = x, y` with local variables, the compiler stores from right to left.
   values = stack.pop_many(max(stack.items.size, 2))
   (others, last_end) = @targets(end, values.size - 1)
   (:assign([:display(:tuple, others.reversed() + [target])], :display(:tuple, values)), last_end)
+}
+
+// `after` is the step after the store, where an annotation may follow.
+fn Reader.single_assignment(
+  edit self,
+  take target: Expr,
+  take value: Expr,
+  after: Size,
+) -> (Statement, Size) {
+  may_follow = @has_annotations and annotated.is_dropped_for(target) and not @sources.has(after)
+  if may_follow and @value(after) is some(next) and @op(next.end) is some(:drop_annotation) {
+    return (:annotate(target, next.expr, value), next.end + 1)
+  }
+
+  (assign([target], value), after)
 }
 
 fn Reader.chained_assignment(edit self, take value: Expr, start: Size) -> (Statement, Size) {
