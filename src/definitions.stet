@@ -129,38 +129,3 @@ fn Reader.lambda_body(edit self) -> Expr {
   if run.stack.items is [:value(body)] and @op(run.end) is some(:return_value) { return body }
   fail @stuck(run.end)
 }
-
-// Adds what a body has no statements for: its docstring, and its `global` and `nonlocal` lines.
-fn Reader.completed(self, take statements: List<Statement>) -> List<Statement> {
-  code = @code()
-  if code.kind() is :class
-      and statements
-        is [:assign([:name("__module__")], _), :assign([:name("__qualname__")], _), ..] {
-    statements.remove_range(0, 2)  // The compiler starts every class with these.
-  }
-
-  // A `yield` that's never reached has no instructions, but still makes the function a generator.
-  is_generator = code.has(:generator) or code.has(:async_generator)
-  if is_generator and not @steps.any(step => step.op is :compute(:suspend(:give | :delegate))) {
-    if statements.last() is not some(:return_value(_) | :raise(_, _)) {
-      statements.push(:return_value(none))
-    }
-
-    statements.push(:evaluate(:suspend(:give, none)))
-  }
-
-  var docstring = List<Statement>()
-  if code.kind() is :function {
-    if code.constants.first() is some(:string(text)) {
-      docstring.push(:evaluate(:constant(:string(text))))
-    }
-  } else if statements is [:assign([:name("__doc__")], :constant(:string(text))), ..] {
-    docstring.push(:evaluate(:constant(:string(text))))
-    _ = statements.remove(0)
-  }
-
-  // Nothing but a docstring may come before `from __future__ import`.
-  futures = statements.count(each => each is :import_from(some("__future__"), _, 0))
-  rest = statements.split_off(futures)
-  docstring + statements + scopes.declarations(@codes, @id) + rest
-}

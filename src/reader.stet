@@ -1,6 +1,7 @@
 // Reads a code object's steps as Python statements, by following what they'd do to the stack.
 // What it returns is only a proposal, until it has been compiled and compared.
 part values, displays, branches, statements, blocks, loops, handlers, comprehensions, definitions
+part bodies
 
 import ./annotated
 import ./code { Code, Constant, children }
