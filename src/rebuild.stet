@@ -10,14 +10,15 @@ import ./printer
 import ./python { Rejected }
 import ./reader { Stuck }
 import ./report { Outcome }
-import ./stubs { Surroundings }
+import ./stubs
+import ./surroundings { Surroundings }
 import ./syntax { Body, Expr, Statement }
 
 pub fn rebuild(codes: [Code]) -> Accepted {
   claim result.is_true_of(codes)
 
-  // Each function is tried among stubs. It's rare for one to compile differently in the finished
-  // text, and then it's listed in the next round.
+  // Each function is tried by itself, in its surroundings. It's rare for one to compile differently
+  // in the finished text, and then it's listed in the next round.
   var rejected = Set<Size>()
   loop {
     var draft = Draft.new(codes, rejected), ancestors = List<Surroundings>()
@@ -60,18 +61,18 @@ fn Draft.new(codes: [Code], take rejected: Set<Size>) -> Draft {
   }
 }
 
-// Settles a body, after the definitions inside it. For its trial, each of its ancestors is a stub
-// that defines only the next, so its id in the recompiled code is the number of those.
+// Settles a body, after the definitions inside it. For its trial, each of its ancestors defines
+// only the next, so its id in the recompiled code is the number of those.
 fn Draft.visit(edit self, id: Size, edit ancestors: List<Surroundings>) {
   codes = @codes
   defined = defined_children(codes, id)
   if not defined.is_empty() {
-    ancestors.push(stubs.surroundings(codes, id))
+    ancestors.push(surroundings.of(codes, id))
     for child in defined { @visit(child, edit ancestors) }
     _ = ancestors.pop()
   }
 
-  used = stubs.used_names(codes, id)
+  used = surroundings.used_names(codes, id)
   for nth, ancestor in ancestors {
     next = ancestors.get(nth + 1)?.id else id
     @bodies[ancestor.id].statements = ancestor.for_trial(codes, next, used)
