@@ -2,10 +2,10 @@
 // have been decoded as jumps again, and this leaves out those that say nothing about the source.
 import ./steps { Offset, Op, Step }
 
-// Each branch that goes to the end of the body gets a copy of the ending, along with a pop if it
+// Each branch that goes to the end of the body gets a copy of that end, along with a pop if it
 // keeps a value, as in a final `a and b()`. Keeps one of each run of copies, and none of the last.
 // The end of a `finally` is copied in the same way.
-pub fn without_copied_endings(steps: [Step<Offset>], end: Offset) -> List<Step<Offset>> {
+pub fn without_copies(steps: [Step<Offset>], end: Offset) -> List<Step<Offset>> {
   ends = Set.of(steps.filter(step => step.op is :end_try).map(step => step.offset) + [end])
   joins = Set.of(steps.filter_map(step => if step.op is :branch(target, _, true) {
     target
@@ -18,11 +18,11 @@ pub fn without_copied_endings(steps: [Step<Offset>], end: Offset) -> List<Step<O
     if step.op is :pop
         and joins.has(step.offset)
         and kept is [.., Step { op: :pop, .. }, last]
-        and is_ending(last.op, ends) {
+        and is_jump_to_end(last.op, ends) {
       kept.truncate(kept.size - 2)
     }
 
-    if is_ending(step.op, ends) and kept.last()?.op == step.op { _ = kept.pop() }
+    if is_jump_to_end(step.op, ends) and kept.last()?.op == step.op { _ = kept.pop() }
     kept.push(step)
   }
 
@@ -30,6 +30,6 @@ pub fn without_copied_endings(steps: [Step<Offset>], end: Offset) -> List<Step<O
   kept
 }
 
-fn is_ending(op: Op<Offset>, ends: Set<Offset>) -> Bool {
+fn is_jump_to_end(op: Op<Offset>, ends: Set<Offset>) -> Bool {
   op is :jump(target, false) and ends.has(target)
 }

@@ -127,7 +127,7 @@ fn Decoder.decode_next(edit self) -> Size {
     }
     // A class whose methods use super() ends in this way.
     ["LOAD_CLOSURE", "COPY 1", "STORE", "RETURN_VALUE", ..] => @add(:jump(end_of(@code), false), 4)
-    ["LOAD_CONST", "RETURN_VALUE", ..] if @is_ending() =>
+    ["LOAD_CONST", "RETURN_VALUE", ..] if @is_implicit_return() =>
       @add(:jump(end_of(@code), @is_written()), 2)
     ["POP_JUMP_IF_NONE" | "POP_JUMP_IF_NOT_NONE", ..] => @none_test(:constant(:nothing), first, 1)
     // A None that's on a line of its own leaves a NOP.
@@ -295,7 +295,7 @@ fn Decoder.spread_tuple(self) -> (Expr, Size)? {
 
 // Says whether the LOAD_CONST and RETURN_VALUE that come next stand for reaching the end of the
 // body. The compiler copies that pair in place of a jump to it, even for a `break`.
-fn Decoder.is_ending(self) -> Bool {
+fn Decoder.is_implicit_return(self) -> Bool {
   load = @instructions[@at]
   if @constant(load) != :nothing or @sources.has(@at + 1) or @code.is_inline() { return false }
 

@@ -118,7 +118,7 @@ fn constant(edit rng: Rng) -> Str {
 }
 
 // The statements that end a function. Each may add a constant, and the compiler adds None.
-fn ending(edit rng: Rng, depth: Int, indent: Str, forever: Str) -> Text {
+fn last_statements(edit rng: Rng, depth: Int, indent: Str, forever: Str) -> Text {
   var text = ""
   for _ in 0..rng.below(3) {
     value = constant(edit rng)
@@ -137,8 +137,8 @@ fn ending(edit rng: Rng, depth: Int, indent: Str, forever: Str) -> Text {
     3 => "{indent}raise g({value})\n"
     else => {
       (then, otherwise) = (
-        ending(edit rng, depth - 1, "{indent} ", forever),
-        ending(edit rng, depth - 1, "{indent} ", forever),
+        last_statements(edit rng, depth - 1, "{indent} ", forever),
+        last_statements(edit rng, depth - 1, "{indent} ", forever),
       )
       "{indent}if a:\n{then}{indent}else:\n{otherwise}"
     }
@@ -149,7 +149,7 @@ test "a function with a docstring is verified, however it ends" (seed: u32) {
   var rng = random.new(seed)
   for _ in 0..10 {
     forever = ["1", "True"][rng.below(2)]
-    source = "def f(a):\n 'About.'\n{ending(edit rng, 2, " ", forever)}"
+    source = "def f(a):\n 'About.'\n{last_statements(edit rng, 2, " ", forever)}"
     expect helpers.rebuilt(source).contains("# VERIFIED: module")
   }
 }

@@ -17,8 +17,8 @@ pub fn expect_rebuilt_as(source: Str, expected: Str) {
 
 pub fn expect_round_trip(source: Str) { expect_rebuilt_as(source, source) }
 
-// Tries a block at the end of a function, where the compiler copies the ending into each branch,
-// and with a statement after it.
+// Tries a block at the end of a function, where the compiler copies its implicit return into each
+// branch, and with a statement after it.
 pub fn expect_block(block: Str) {
   indented = block.lines().map(line => "    {line}").join("\n")
   keyword = if block.contains("async ") { "async def" } else { "def" }

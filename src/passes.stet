@@ -19,7 +19,7 @@ pub fn steps_of(all: [Code], id: Size) -> List<Step<Index>> {
     steps = tries.without_implied_ends(tries.with_beginnings(steps))
   }
 
-  steps = copied_ends.without_copied_endings(steps, end_of(code))
+  steps = copied_ends.without_copies(steps, end_of(code))
   steps.map(step => Step {
     op: with_indexes(step.op, steps),
     offset: step.offset,

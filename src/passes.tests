@@ -26,7 +26,7 @@ test "a chained comparison is a straight line" {
   expect ops("if a < b < c: del d") == chain + [:branch(7, false, false), :delete(:variable("d"))]
 }
 
-test "the copies of a function's ending become one place, and a written return stays" {
+test "the copies of an implicit return become one place, and a written return stays" {
   expect ops("if a and b: c")
     == [load("a"), :branch(6, false, false), load("b"), :branch(6, false, false), load("c"), :pop]
   expect ops("if a: return\n c")[2..4] == [:compute(:load(:constant(:nothing))), :return_value]

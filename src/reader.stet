@@ -108,7 +108,7 @@ fn Reader.code(self) -> read Code { @codes[@id] }
 
 fn Reader.op(self, at: Int) -> read Op<Index>? { @steps.get(at)?.op }
 
-// After the last step there's only the ending, which the last instruction belongs to.
+// After the last step there's only the implicit return, which has the last instruction.
 fn Reader.stuck(self, at: Int) -> Stuck {
   if @steps.get(at) is some(step) { return Stuck { offset: Size(step.offset) } }
   Stuck { offset: @code().instructions.last()?.offset else 0 }

@@ -182,7 +182,7 @@ fn Draft.use_stub(edit self, id: Size, take reason: Reason) {
   }
 
   // Something here has a name that source can't spell, as in an obfuscated file.
-  @bodies[id].statements = stubs.ending(codes[id], @stub_error)
+  @bodies[id].statements = stubs.plain(codes[id], @stub_error)
   for child in children(codes, id) { @set_family(child, :only_listed) }
 }
 

@@ -42,11 +42,11 @@ fn stub(
     kept.insert(0, :branch(always, [failure(codes[id], error)], []))
   }
 
-  own.declarations() + kept + ending(codes[id], error)
+  own.declarations() + kept + plain(codes[id], error)
 }
 
-// This is a whole stub, where there's nothing to keep.
-pub fn ending(code: Code, error: Expr) -> List<Statement> {
+// The stub that keeps nothing. Every other stub ends with these statements too.
+pub fn plain(code: Code, error: Expr) -> List<Statement> {
   var statements: List<Statement> = [failure(code, error)]
 
   // Without a `yield`, an `async for` over the stub would raise TypeError and never run it.

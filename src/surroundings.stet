@@ -1,8 +1,8 @@
 // What makes names mean what they did, for the code that's defined in a body: that body's
 // declarations, variables and imports.
 //
-// For its trial, a definition is compiled inside only that much of each body around it. The text
-// of a trial is never run or shown, and unlike a stub, nothing in it raises.
+// For its trial, a definition is compiled inside only that much of each body around it. Those
+// bodies are never shown, so unlike stubs, they don't raise.
 import ./code { Code, family }
 import ./reader
 import ./salvage
