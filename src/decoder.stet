@@ -14,9 +14,9 @@ import ./syntax { Comparison, Expr, Operator }
 import ./widths
 
 // This looks at every instruction, even those that the passes go on to leave out.
-pub fn unsupported_offsets(all: [Code], id: Size) -> List<Size> {
+pub fn unsupported_offsets(all: [Code], id: Size) -> Set<Size> {
   (idioms, _) = decode(all, id)
-  idioms.filter(step => step.op is :unsupported).map(step => Size(step.offset))
+  Set.of(idioms.filter(step => step.op is :unsupported).map(step => Size(step.offset)))
 }
 
 pub fn decode(all: [Code], id: Size) -> (List<Step<Offset>>, List<Cleanup>) {

@@ -1,7 +1,7 @@
 // The annotated listing of a code object that couldn't be recovered.
 import ./code { Code, Instruction }
 import ./compare { Difference }
-import ./decoder
+import ./decoder { unsupported_offsets }
 
 pub type Reason =
   | unsupported
@@ -43,10 +43,6 @@ pub fn list(codes: [Code], id: Size, reason: Reason) -> List<Text> {
   lines.append(rows(code, unsupported, reason))
   lines.append(code.handlers.map(handler => "An exception from offset {handler}."))
   lines
-}
-
-pub fn unsupported_offsets(codes: [Code], id: Size) -> Set<Size> {
-  Set.of(decoder.unsupported_offsets(codes, id))
 }
 
 fn explain(reason: Reason, code: Code, unsupported: Set<Size>) -> Text {

@@ -3,6 +3,7 @@ import tasks
 import ./accept { Accepted, Overstated, Status }
 import ./code { Code, children, defined_children, family }
 import ./compare { Difference }
+import ./decoder
 import ./endings
 import ./limited
 import ./listing { Reason }
@@ -84,7 +85,7 @@ fn Draft.visit(edit self, id: Size, edit ancestors: List<Surroundings>) {
 // Reads a body's statements, and fails with the reason if they don't compile to it again.
 fn Draft.try_source(edit self, id: Size, depth: Size) {
   codes = @codes
-  if not listing.unsupported_offsets(codes, id).is_empty() { fail Reason.unsupported }
+  if not decoder.unsupported_offsets(codes, id).is_empty() { fail Reason.unsupported }
   if @rejected.has(id) { fail Reason.differs_in_place }
 
   incomplete = defined_children(codes, id).first_where(child => @outcomes[child] is not :verified)
