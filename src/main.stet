@@ -68,13 +68,13 @@ fn main() -> u8 {
       }
     } else {
       io.printed() == "".bytes and after rebuild.rebuild(_) returned accepted {
-        result == 3 or any saving.save(_, _, text, _) returned _ { text == accepted.source.bytes }
+        result == 3 or any saving.save(_, text, _) returned _ { text == accepted.source.bytes }
       }
     }
   }
 
   // Saving is told whether anything is listed, so that it can protect the compiled file.
-  claim before saving.save(_, _, _, has_listing) {
+  claim before saving.save(_, _, has_listing) {
     every rebuild.rebuild(_) returned accepted {
       has_listing == any status in accepted.statuses { status is not :verified }
     }
@@ -99,16 +99,17 @@ fn main() -> u8 {
   claim after python.load_checked(_) returned _ { rebuild.rebuild returned _ }
 
   // Without --into, files are only read.
-  claim before saving.save(_, _, _, _) {
+  claim before saving.save(_, _, _) {
     any cli.read<Options>(_, _, _, _, _) returned options { options.into is not none }
   }
 
   claim never uses files except [files.read, saving.save]
 
   options = cli.read<Options>("rebuild") catch e { return cli.report(e) }
-  name = saving.own_name(options.file.setting().path_text())
-  if options.into is not none and name.starts_with(".") {
-    return refuse(options.file, "its name begins with a dot")
+  var destination: saving.Destination? = none
+  if options.into is some(folder) {
+    destination = saving.destination(folder.path(), options.file.setting().path_text())
+    if destination is none { return refuse(options.file, "its name begins with a dot") }
   }
 
   file = io.read(options.file.path()) catch e { return io.report(2, "rebuild: {e}") }
@@ -119,9 +120,10 @@ fn main() -> u8 {
 
   accepted = rebuild.rebuild(codes)
   summary = system.unquoted_line(report.summary(codes, accepted.statuses))
-  exit_code: u8 = if accepted.statuses.all(status => status is :verified) { 0 } else { 1 }
-  if options.into is some(folder) {
-    path = saving.save(folder.path(), name, accepted.source, has_listing: exit_code != 0) catch e {
+  has_listing = accepted.statuses.any(status => status is not :verified)
+  exit_code: u8 = if has_listing { 1 } else { 0 }
+  if destination is some(place) {
+    path = saving.save(place, accepted.source, has_listing) catch e {
       return io.report(3, "rebuild: the module wasn't saved: {e}")
     }
 

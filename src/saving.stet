@@ -17,18 +17,23 @@ Hazard is Shown {
   }
 }
 
-// Returns a file's own name, without its folders.
-pub fn own_name(path: Str) -> Str {
-  (before, after) = path.cut_last('/')
-  after else before
+// The folder that a module goes in, and the name that it's imported by.
+pub type Destination { folder: Path, module: Text }
+
+// A module is named after its compiled file, as lost is for kept/lost.cpython-311.pyc. Returns none
+// if that file's own name begins with a dot.
+pub fn destination(folder: Path, compiled_path: Str) -> Destination? {
+  (before, after) = compiled_path.cut_last('/')
+  name = after else before
+  if name.starts_with(".") { none } else { Destination { folder, module: name.cut('.').0 } }
 }
 
 // A shell completes a folder's name with a slash.
 pub fn shown(path: Path) -> Text { path.display().replace("//", "/") }
 
-// Saves a module under its compiled file's name, as lost.py for lost.cpython-311.pyc, and returns
-// where it is. It's saved whole or not at all, and never replaces a file.
-pub fn save(folder: Path, compiled_name: Str, source: [u8], has_listing: Bool) -> Path {
+// Saves a module, and returns where it is. It's saved whole or not at all, and never replaces a
+// file. One that an earlier run has saved counts as saved, whatever else is in the way.
+pub fn save(to: Destination, source: [u8], has_listing: Bool) -> Path {
   // Nothing here can replace or remove a file, or write a part of one.
   claim never uses files except [files.read, io.make_folders, io.save_new, io.sync, io.sync_parent]
 
@@ -39,26 +44,25 @@ pub fn save(folder: Path, compiled_name: Str, source: [u8], has_listing: Bool) -
 
   claim before io.save_new(_, _) { not has_listing or check_cache returned _ }
 
-  (stem, _) = compiled_name.cut('.')
-  path: Path = "{folder}/{stem}.py"
-  io.make_folders(folder)
-  {
-    if has_listing { check_cache(folder, stem) }
-    io.save_new(path, source)
-  } catch e {
-    is_in_the_way = e is Hazard(_) | io.Error(io.Error { reason: :exists, .. })
-    if not is_in_the_way or not holds(path, source) { fail e }
+  path: Path = "{to.folder}/{to.module}.py"
+  io.make_folders(to.folder)
+  if has_listing {
+    check_cache(to.folder, to.module) catch hazard {
+      if confirm_saved(path, source) { return path }
+      fail hazard
+    }
+  }
 
-    // An earlier run has saved it, but may have been stopped before that was durable.
-    io.sync(path)
-    io.sync_parent(path)
+  io.save_new(path, source) catch e {
+    if e.reason is :exists and confirm_saved(path, source) { return path }
+    fail e
   }
 
   path
 }
 
-// Fails unless the folder's __pycache__ is known to hold no STEM.*.pyc.
-fn check_cache(folder: Path, stem: Str) {
+// Fails unless the folder's __pycache__ is known to hold no MODULE.*.pyc.
+fn check_cache(folder: Path, module: Str) {
   cache: Path = "{folder}/__pycache__"
   names = io.list_names(cache) catch e {
     if e.reason is :missing { return }
@@ -66,10 +70,20 @@ fn check_cache(folder: Path, stem: Str) {
   }
 
   for name in names {
-    if name.strip_prefix("{stem}.") is some(rest) and rest.ends_with(".pyc") {
+    if name.strip_prefix("{module}.") is some(rest) and rest.ends_with(".pyc") {
       fail Hazard.compiled_file("{shown(cache)}/{name}")
     }
   }
+}
+
+// Says whether an earlier run has saved this source. It may have been stopped before that was
+// durable, so this finishes the job.
+fn confirm_saved(path: Path, source: [u8]) -> Bool {
+  if not holds(path, source) { return false }
+
+  io.sync(path)
+  io.sync_parent(path)
+  true
 }
 
 // Whatever can't be read, such as a broken link, isn't known to hold the source.
