@@ -32,7 +32,7 @@ pub fn destination(folder: Path, compiled_path: Str) -> Destination? {
 pub fn shown(path: Path) -> Text { path.display().replace("//", "/") }
 
 // Saves a module, and returns where it is. It's saved whole or not at all, and never replaces a
-// file. One that an earlier run has saved counts as saved, whatever else is in the way.
+// file. One that an earlier run has saved counts as saved, whatever __pycache__ holds.
 pub fn save(to: Destination, source: [u8], has_listing: Bool) -> Path {
   // Nothing here can replace or remove a file, or write a part of one.
   claim never uses files except [files.read, io.make_folders, io.save_new, io.sync, io.sync_parent]
